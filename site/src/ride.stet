@@ -1,0 +1,140 @@
+// A ride across a yard, which the front wheel leads one short step at a time.
+import ./rig { Pose, Wheel, never_slides }
+import ./vector { Vector }
+import ./yard { Bowl, Lump, Yard, is_inside_walls }
+
+// Each step is this many centimeters.
+pub const step_length = 2
+
+// After 150 meters the clay has dried. That keeps a ride small enough to draw and to save.
+pub const max_steps = 7500
+
+pub type Stop =
+  | too_sharp
+  | no_reversing
+  | jackknifed
+  | hit_bowl(wheel: Wheel, bowl: Bowl)
+  | hit_wall(Wheel)
+  | gate_shut
+  | clay_dried
+
+pub type Status = rolling | stopped(Stop) | finished
+
+// `poses` has where the wheels began, and where they were after each step. What has been pressed is
+// always worked out from those, so there's no tally that could count a lump twice.
+pub type Ride {
+  pub readonly yard: Yard,
+  pub readonly poses: List<Pose>,
+  pub readonly status: Status = :rolling,
+}
+  claim 1 <= @poses.size <= max_steps + 1
+  claim every pose in @poses { @yard.rig.holds_together(pose) }
+  claim every i in 1..@poses.size { never_slides(@poses[i - 1], @poses[i]) }
+  claim every i in 1..@poses.size { can_steer(@yard, @poses[i - 1], @poses[i].front) }
+  claim every i in 1..@poses.size { misses_bowls(@yard, @poses[i]) }
+  claim if @status is :finished {
+    every lump in @yard.lumps { was_rolled_over(lump, @poses) }
+  }
+
+spec fn can_steer(yard: Yard, pose: Pose, front: Vector) -> Bool {
+  gear = pose.gear_toward(front) else return false
+  gear == :forward or yard.allows_reversing
+}
+
+spec fn misses_bowls(yard: Yard, pose: Pose) -> Bool {
+  every bowl in yard.bowls {
+    every wheel: Wheel { not bowl.is_hit_by(wheel, pose) }
+  }
+}
+
+spec fn was_rolled_over(lump: Lump, poses: [Pose]) -> Bool {
+  any pose in poses { lump.is_under(lump.wheel, pose) }
+}
+
+pub fn Ride.new(yard: Yard) -> Ride { Ride { yard, poses: [yard.start()] } }
+
+pub fn Ride.steps(self) -> Int { @poses.size - 1 }
+pub fn Ride.pose(self) -> Pose { @poses[@steps()] }
+pub fn Ride.centimeters(self) -> Int { @steps() * step_length }
+
+pub fn Ride.has_pressed(self, lump: Lump) -> Bool {
+  claim result == was_rolled_over(lump, @poses)
+
+  @poses.any(pose => lump.is_under(lump.wheel, pose))
+}
+
+pub fn Ride.pressed_count(self) -> Int {
+  claim result == @yard.lumps.count(lump => was_rolled_over(lump, @poses))
+  claim result <= @yard.lumps.size
+
+  @yard.lumps.count(lump => @has_pressed(lump))
+}
+
+pub fn Ride.is_gate_open(self) -> Bool { @yard.lumps.all(lump => @has_pressed(lump)) }
+
+// Whether a wheel has been over a lump that's marked for another. It can still be pressed.
+pub fn Ride.has_smudged(self, lump: Lump) -> Bool {
+  Wheel.all.any(wheel => wheel != lump.wheel and @poses.any(pose => lump.is_under(wheel, pose)))
+}
+
+// Where a step takes the front wheel. `heading` is in radians, clockwise from the right.
+fn step_from(pose: Pose, heading: F64) -> Vector {
+  pose.front + Vector.at_angle(heading) * F64(step_length)
+}
+
+// Takes one step, or else ends the ride where it stands.
+pub fn Ride.roll(edit self, heading: F64) {
+  spec target = step_from(old @pose(), heading)
+  claim identical(@yard, old @yard)
+  claim if old @status is not :rolling { identical(self, old self) }
+  claim if @status is not :rolling { identical(@poses, old @poses) }
+  claim if @status is :rolling {
+    identical(@poses, old @poses + [@pose()]) and identical(@pose().front, target)
+  }
+
+  claim if old @status is :rolling {
+    (@status is :stopped(:too_sharp)) == ((old @pose()).gear_toward(target) is none)
+  }
+
+  if @status is not :rolling { return }
+  next = @yard.rig.moved(@pose(), step_from(@pose(), heading))
+  status = @status_at(next)
+  if status is :rolling { @poses.push(next) }
+  @status = status
+}
+
+// What would become of the ride if it went on to `next`.
+fn Ride.status_at(self, next: Pose) -> Status {
+  gear = @pose().gear_toward(next.front) else return :stopped(:too_sharp)
+  if gear == :backward and not @yard.allows_reversing { return :stopped(:no_reversing) }
+  if @yard.is_through_gate(next.front) {
+    return if @is_gate_open() { :finished } else { :stopped(:gate_shut) }
+  }
+
+  if next.is_jackknifed() { return :stopped(:jackknifed) }
+  if collision(@yard, next) is some(stop) { return :stopped(stop) }
+  if @steps() == max_steps { :stopped(:clay_dried) } else { :rolling }
+}
+
+fn collision(yard: Yard, pose: Pose) -> Stop? {
+  claim if result is none { misses_bowls(yard, pose) }
+
+  for wheel in Wheel.all {
+    place = pose.place_of(wheel) else continue
+    if not is_inside_walls(place) { return :hit_wall(wheel) }
+    if yard.bowls.first_where(bowl => bowl.is_hit_by(wheel, pose)) is some(bowl) {
+      return :hit_bowl(wheel, bowl)
+    }
+  }
+
+  none
+}
+
+// Rubs out all but the first `steps` steps, so that the ride can go on from there.
+pub fn Ride.wind_back(edit self, steps: Int) {
+  require 0 <= steps <= @steps()
+  claim identical(@poses, (old @poses)[..steps + 1]) and @status is :rolling
+
+  @poses.truncate(steps + 1)
+  @status = :rolling
+}

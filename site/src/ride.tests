@@ -1,0 +1,112 @@
+import ./rig { Rig }
+
+// A bicycle starts here with its back wheel at (46, 400), and its front wheel at (156, 400).
+const bare_yard = Yard { entrance: 400.0, gate: 400.0 }
+
+fn lump_at(x: F64, wheel: Wheel) -> Lump { Lump { center: Vector(x, 400.0), wheel } }
+
+// Rolls with the handlebars held at an angle.
+fn pedal(edit ride: Ride, steps: Int, degrees: F64 = 0.0) {
+  for _ in 0..steps {
+    ride.roll(ride.pose().frame().angle() + degrees.to_radians())
+  }
+}
+
+test "a turn beyond the limit stops the ride at that point, and it goes no further" {
+  var ride = Ride(bare_yard)
+  pedal(edit ride, 10)
+  pedal(edit ride, 1, degrees: 61.0)
+  pedal(edit ride, 10)
+  expect ride.status == :stopped(:too_sharp)
+  expect ride.pose().front == Vector(176.0, 400.0) and ride.centimeters() == 20
+}
+
+test "a lump counts only when its own wheel gets there" {
+  lump = lump_at(300.0, :back)
+  var ride = Ride(Yard { ..bare_yard, lumps: [lump] })
+  expect not ride.has_smudged(lump)
+  pedal(edit ride, 116)
+  expect ride.pressed_count() == 0 and ride.has_smudged(lump)
+  pedal(edit ride, 2)
+  expect ride.pressed_count() == 1
+}
+
+test "a lump that's rolled over three times counts once" {
+  lumps = [lump_at(200.0, :front), lump_at(700.0, :front)]
+  var ride = Ride(Yard { ..bare_yard, allows_reversing: true, lumps })
+  for degrees in [0.0, 180.0, 0.0] { pedal(edit ride, 40, degrees: degrees) }
+  expect ride.status == :rolling and ride.pressed_count() == 1
+  expect not ride.has_smudged(lumps[0])
+}
+
+test "winding back gives up the lumps that were pressed later, and frees a stopped ride" {
+  var ride = Ride(Yard { ..bare_yard, lumps: [lump_at(200.0, :front), lump_at(300.0, :front)] })
+  pedal(edit ride, 100)
+  pedal(edit ride, 1, degrees: 90.0)
+  expect ride.pressed_count() == 2
+  ride.wind_back(30)
+  expect ride.pressed_count() == 1 and ride.status == :rolling and ride.centimeters() == 60
+}
+
+test "the gate lets the ride out only when every lump is pressed" {
+  (wheel, status) = each((Wheel.back, Status.finished), (Wheel.trailer, Status.stopped(:gate_shut)))
+  var ride = Ride(Yard { ..bare_yard, lumps: [lump_at(300.0, :front), lump_at(400.0, wheel)] })
+  pedal(edit ride, 400)
+  expect ride.status == status
+}
+
+test "the wall beside the gate stops the ride" {
+  var ride = Ride(Yard { ..bare_yard, gate: 461.0 })
+  pedal(edit ride, 400)
+  expect ride.status == :stopped(:hit_wall(:front))
+}
+
+test "the back wheel can cut the corner into a bowl that the front wheel missed" {
+  bowl = Bowl { center: Vector(140.0, 480.0), radius: 20.0 }
+  var ride = Ride(Yard { ..bare_yard, bowls: [bowl] })
+  pedal(edit ride, 150, degrees: 50.0)
+  expect ride.status == :stopped(:hit_bowl(:back, bowl))
+}
+
+test "reversing is refused unless the yard allows it" {
+  (allows_reversing, stop) = each((false, Stop.no_reversing), (true, Stop.hit_wall(:back)))
+  var ride = Ride(Yard { ..bare_yard, allows_reversing })
+  pedal(edit ride, 20, degrees: 180.0)
+  expect ride.status == :stopped(stop)
+}
+
+test "a trailer jackknifes in a long, tight turn" {
+  var ride = Ride(Yard { ..bare_yard, rig: :bicycle_and_trailer })
+  pedal(edit ride, 100)
+  pedal(edit ride, 1000, degrees: 59.0)
+  expect ride.status == :stopped(:jackknifed)
+}
+
+test "the clay dries after 150 meters" {
+  var ride = Ride(bare_yard)
+  pedal(edit ride, 150)
+  pedal(edit ride, 8000, degrees: 50.0)
+  expect ride.status == :stopped(:clay_dried) and ride.centimeters() == 15_000
+}
+
+type Degrees = Int where -180 <= it <= 180
+
+// This measures with angles, so that it shares no arithmetic with the claims.
+test "however it's steered, the frame keeps its length and the back wheel rolls along it" (
+  rig: Rig,
+  turns: List<Degrees>,
+) {
+  var ride = Ride(Yard { ..bare_yard, rig, allows_reversing: true })
+  for degrees in turns {
+    pedal(edit ride, 15, degrees: F64(degrees))
+    ride.wind_back(ride.steps())
+  }
+
+  for i in 1..ride.poses.size {
+    (before, after) = (ride.poses[i - 1], ride.poses[i])
+    frame = after.frame()
+    expect frame.x.hypot(frame.y).is_near(if rig == :tandem { 170.0 } else { 110.0 }, 1e-9)
+    expect ((after.back - before.back).angle() - frame.angle()).sin().abs() < 1e-9
+    expect ((after.front - before.front).angle() - before.frame().angle()).cos().abs() > 0.4999
+  }
+}
