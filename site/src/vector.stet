@@ -12,3 +12,8 @@ pub fn Vector.cross(self, other: Vector) -> F64 { @x * other.y - @y * other.x }
 pub fn Vector.length(self) -> F64 { @dot(self).sqrt() }
 pub fn Vector.angle(self) -> F64 { @y.atan2(@x) }
 pub fn Vector.distance_to(self, other: Vector) -> F64 { (other - self).length() }
+
+// The same direction, or nothing at all if the vector isn't longer than `amount`.
+pub fn Vector.shortened_by(self, amount: F64) -> Vector {
+  if @length() <= amount { Vector {} } else { self * (1.0 - amount / @length()) }
+}
