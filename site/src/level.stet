@@ -1,0 +1,34 @@
+// A level is a yard, with its part of the story and the marks that a ride there can earn.
+import ./rig { Wheel }
+import ./ride { Ride }
+import ./route { Leg }
+import ./vector { Vector }
+import ./yard { Bowl, Lump, Yard }
+
+pub data Level {
+  // Tiles are saved under this, so it mustn't change.
+  key id: Text,
+  title: Text,
+  story: Text,
+  tip: Text,
+  glaze_hue: Int,
+  par_meters: Int,
+  yard: Yard,
+  route: List<Leg>,
+}
+
+// A ride is clean if no wheel touched another's lump, and short if it's no longer than par.
+pub data Marks { is_clean: Bool, is_short: Bool }
+
+pub fn Level.marks_for(self, ride: Ride) -> Marks {
+  Marks {
+    is_clean: not @yard.lumps.any(lump => ride.has_smudged(lump)),
+    is_short: ride.centimeters() <= @par_meters * 100,
+  }
+}
+
+pub fn bowl(x: Int, y: Int, radius: Int) -> Bowl {
+  Bowl { center: Vector(F64(x), F64(y)), radius: F64(radius) }
+}
+
+pub fn lump(wheel: Wheel, x: Int, y: Int) -> Lump { Lump { center: Vector(F64(x), F64(y)), wheel } }
