@@ -17,3 +17,8 @@ pub fn Vector.distance_to(self, other: Vector) -> F64 { (other - self).length() 
 pub fn Vector.shortened_by(self, amount: F64) -> Vector {
   if @length() <= amount { Vector {} } else { self * (1.0 - amount / @length()) }
 }
+
+pub fn Vector.turned(self, angle: F64) -> Vector {
+  (cosine, sine) = (angle.cos(), angle.sin())
+  Vector(@x * cosine - @y * sine, @x * sine + @y * cosine)
+}
