@@ -44,11 +44,54 @@ h2 { font-size: 2rem; font-weight: 500; line-height: 1.15 }
   position: relative;
   aspect-ratio: 1;
   overflow: hidden;
+  user-select: none;
   border-radius: 6px;
   box-shadow: 0 0.75rem 2.5rem #0008;
 }
 
 .yard canvas { position: absolute; inset: 0; width: 100%; height: 100% }
+
+#scene { touch-action: none; cursor: crosshair }
+
+.handle { position: absolute; width: 10%; aspect-ratio: 1; translate: -50% -50%; pointer-events: none }
+
+.handle::before {
+  content: "";
+  position: absolute;
+  inset: 0;
+  border: 2px solid #fffaeb;
+  border-radius: 50%;
+  animation: beckon 1.1s ease-in-out infinite alternate;
+}
+
+@keyframes beckon { to { scale: 1.15; opacity: 0.35 } }
+
+.handle span {
+  position: absolute;
+  top: 115%;
+  left: 50%;
+  translate: -50%;
+  padding: 0.1em 0.7em;
+  border-radius: 1em;
+  font-size: clamp(0.65rem, 2vmin, 0.85rem);
+  white-space: nowrap;
+  background: #24508f;
+}
+
+.notice { position: absolute; inset: 1% 2% auto; display: grid; justify-items: center; pointer-events: none }
+.notice.low { inset: auto 2% 1% }
+.notice p { padding: 0.4rem 1rem; border-radius: var(--radius); text-align: center; background: #241914e6 }
+.notice b { display: block; color: #ffb59c }
+
+.panel { grid-area: panel; display: grid; gap: 0.9rem; align-content: start }
+
+.scorecard { margin: 0; padding: 0; border-top: 1px solid var(--rule) }
+.scorecard li { display: flex; align-items: center; gap: 0.6rem; margin: 0; padding: 0.3rem 0; border-bottom: 1px solid var(--rule) }
+.scorecard b { margin-inline-start: auto; font-variant-numeric: tabular-nums; white-space: nowrap }
+.scorecard .done { color: var(--gold) }
+.swatch { width: 1rem; height: 1rem; border: 1.5px solid var(--cream); border-radius: 50% }
+.mark svg { width: 1rem; height: 1rem; color: var(--gold); fill: currentColor }
+.mark.lost, .mark.lost svg { color: #a08d79; fill: none }
 
 @media (max-width: 44rem), (orientation: portrait) {
   main {
@@ -59,4 +102,9 @@ h2 { font-size: 2rem; font-weight: 500; line-height: 1.15 }
   h1 { font-size: 0.8rem }
   h2 { font-size: 1.6rem }
   .story { font-size: 1rem }
+  .notice { font-size: 0.8rem }
+}
+
+@media (prefers-reduced-motion: reduce) {
+  *, ::before { animation: none !important }
 }

@@ -1,10 +1,10 @@
 // A game in which the player draws a bicycle's front track, to roll its back wheel over clay.
-import ./levels
-import ./ride { Ride }
+import ./game
+import ./scorecard { Scorecard }
 import ./yard_view { YardView }
 
 view Page() {
-  level = levels.all[0]
+  level = game.level
 
   <main class="dark">
     <header>
@@ -12,6 +12,10 @@ view Page() {
       <h2>{level.title}</h2>
       <p class="story">"“{level.story}”"</p>
     </header>
-    <div class="stage"><YardView ride={Ride(level.yard)}/></div>
+    <div class="stage"><YardView/></div>
+    <div class="panel">
+      <p>{level.tip}</p>
+      <Scorecard level={level} ride={game.ride}/>
+    </div>
   </main>
 }

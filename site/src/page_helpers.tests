@@ -1,9 +1,29 @@
 // Steps and questions for page tests, in the yard's own centimeters.
-import test_tabs { BrowserTab, TestColor, css }
+import test_tabs { BrowserTab, TestColor, css, wait }
 
-fn scene() -> Text { css("#scene") }
+pub fn scene() -> Text { css("#scene") }
 
-fn pixels_per_centimeter(tab: BrowserTab) -> F64 { tab.bounding_box(scene()).width / 800.0 }
+pub fn pixels_per_centimeter(tab: BrowserTab) -> F64 { tab.bounding_box(scene()).width / 800.0 }
+
+pub fn point_at(tab: BrowserTab, x: F64, y: F64) {
+  scale = pixels_per_centimeter(tab)
+  tab.point_at(scene(), x * scale, y * scale)
+}
+
+// Draws one line through these places, and waits for the wheel to catch up.
+pub fn draw(tab: BrowserTab, places: [(F64, F64)]) {
+  for i, (x, y) in places {
+    point_at(tab, x, y)
+    if i == 0 { tab.pointer_down() }
+  }
+
+  tab.pointer_up()
+  wait(400ms)
+}
+
+pub fn scores(tab: BrowserTab) -> List<Text> { tab.texts(css(".scorecard b")) }
+pub fn distance(tab: BrowserTab) -> Text { scores(tab).last() else panic("there's no scorecard") }
+pub fn notice(tab: BrowserTab) -> Text { tab.texts(css(".notice p")).join("") }
 
 pub fn color_at(tab: BrowserTab, x: F64, y: F64) -> TestColor {
   scale = pixels_per_centimeter(tab)
@@ -12,3 +32,4 @@ pub fn color_at(tab: BrowserTab, x: F64, y: F64) -> TestColor {
 
 pub fn is_red(color: TestColor) -> Bool { color.r > color.g + 60 and color.r > color.b + 60 }
 pub fn is_white(color: TestColor) -> Bool { color.a > 200 and color.b > 210 }
+pub fn is_blue(color: TestColor) -> Bool { color.b > color.r + 50 }

@@ -57,6 +57,18 @@ pub fn Ride.steps(self) -> Int { @poses.size - 1 }
 pub fn Ride.pose(self) -> Pose { @poses[@steps()] }
 pub fn Ride.centimeters(self) -> Int { @steps() * step_length }
 
+pub fn Ride.track(self, wheel: Wheel) -> List<Vector> {
+  @poses.filter_map(pose => pose.place_of(wheel))
+}
+
+// How far the handlebars were turned for the last step, in degrees clockwise.
+pub fn Ride.last_steering(self) -> F64 {
+  if @steps() == 0 { return 0.0 }
+  before = @poses[@steps() - 1]
+  move = @pose().front - before.front
+  (before.frame().cross(move) / before.frame().dot(move)).atan().to_degrees()
+}
+
 pub fn Ride.has_pressed(self, lump: Lump) -> Bool {
   claim result == was_rolled_over(lump, @poses)
 

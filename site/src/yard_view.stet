@@ -1,12 +1,18 @@
 // The yard on the page, as one canvas for the ground and another for what moves on it.
 import browser
+import ./game
 import ./paint/brush { fresh_pen }
 import ./paint/ground { paint_ground }
 import ./paint/scene { paint_scene }
-import ./ride { Ride }
+import ./vector { Vector }
+import ./words { reason_for }
 import ./yard { yard_size }
 
-pub view YardView(ride: Ride) {
+fn place_of(event: PointerEvent) -> Vector { Vector(event.x, event.y) * (yard_size / event.width) }
+
+fn percent(centimeters: F64) -> F64 { centimeters / yard_size * 100.0 }
+
+pub view YardView() {
   var width = 0
 
   fn watch_width(element: HTMLElement) {
@@ -14,21 +20,54 @@ pub view YardView(ride: Ride) {
   }
 
   task repaint_ground {
-    restart on ride.yard, @width
+    restart on game.level.yard, @width
 
     await next_draw()
-    paint_ground(fresh_pen(document.element("canvas#ground"), yard_size), ride.yard)
+    paint_ground(fresh_pen(document.element("canvas#ground"), yard_size), game.level.yard)
   }
 
   task repaint_scene {
-    restart on ride, @width
+    restart on game.ride, game.bars, game.line, @width
 
     await next_draw()
-    paint_scene(fresh_pen(document.element("canvas#scene"), yard_size), ride)
+    pen = fresh_pen(document.element("canvas#scene"), yard_size)
+    paint_scene(pen, game.ride, game.bars, game.line?.ahead else [])
   }
 
   <div class="yard" on.mount={watch_width(element)}>
     <canvas id="ground" aria-hidden="true"></canvas>
-    <canvas id="scene" role="img" aria-label="The potter’s yard"></canvas>
+    <canvas
+      id="scene"
+      role="img"
+      aria-label="The potter’s yard"
+      on.pointerdown={if event.button == 0 { game.press(event.id, place_of(event)) }}
+      on.pointermove={game.drag(event.id, place_of(event))}
+      on.pointerup={game.release(event.id)}
+      on.pointercancel={game.release(event.id)}
+    ></canvas>
+    if not game.is_drawing and game.ride.status is not :finished { <Handle/> }
+    <Notice/>
+  </div>
+}
+
+// A ring that shows where to take hold of the front wheel.
+view Handle() {
+  front = game.ride.pose().front
+
+  <div class="handle" style.left="{percent(front.x)}%" style.top="{percent(front.y)}%">
+    if game.ride.steps() == 0 { <span>"Drag from here"</span> }
+  </div>
+}
+
+// The notice keeps to the half of the yard that the front wheel isn't in.
+view Notice() {
+  <div class="notice" class.low={game.ride.pose().front.y < yard_size / 2.0} role="status">
+    if game.ride.status is :stopped(stop) {
+      <p><b>"{reason_for(stop)} "</b>"Drag from anywhere on the blue track to try again."</p>
+    } else if game.has_missed {
+      <p>"Start your line at the blue front wheel, or on its track."</p>
+    } else if game.ride.status is :rolling and game.ride.is_gate_open() {
+      <p>"The gate is open. Ride out to make your tile."</p>
+    }
   </div>
 }

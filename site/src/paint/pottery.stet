@@ -33,6 +33,33 @@ pub fn paint_bowl(pen: Pen, bowl: Bowl) {
   }
 }
 
+// Cracks spread from the side of the bowl that the wheel hit.
+pub fn paint_cracks(pen: Pen, bowl: Bowl, wheel: Vector) {
+  cracks = Path2D("M10 0 6 1 3-1-1 1-4-1-9 2 M6 1 5 4 1 6 0 10 M3-1 2-5-2-6-4-9 M10 0 7-3 8-6")
+  placed(pen, bowl.center, (wheel - bowl.center).angle(), () => {
+    pen.scale(bowl.radius / 10.0, bowl.radius / 10.0)
+    stroke(pen, cracks, 22.0 / bowl.radius, "#4a3526")
+  })
+}
+
+// A lump that its wheel has flattened.
+pub fn paint_splat(pen: Pen, lump: Lump) {
+  pen.global_alpha = 0.4
+  pen.fill_style = wheel_color(lump.wheel)
+  pen.fill(blob(lump, lump_radius * 1.3, 0.07))
+  for drop in 0..9 {
+    way = Vector.at_angle(F64(drop) * 2.4 + lump.center.x) * F64(33 + drop % 3 * 3)
+    disc(pen, lump.center + way, F64(4 - drop % 3), wheel_color(lump.wheel))
+  }
+
+  pen.global_alpha = 1
+}
+
+// A dark ring shows that the wrong wheel has been over a lump.
+pub fn paint_smudge(pen: Pen, lump: Lump) {
+  dashed(pen, circle(lump.center, lump_radius + 7.0), 3.5, "rgb(50 35 25 / 0.7)", dash: 5.1)
+}
+
 pub fn paint_lump(pen: Pen, lump: Lump) {
   outline = blob(lump, lump_radius, 0.04)
   pen.fill_style = shade

@@ -1,0 +1,43 @@
+// What the ride has to do, and how it's going.
+import icons { Icon }
+import ./level { Level }
+import ./paint/brush
+import ./ride { Ride }
+import ./rig { Wheel }
+import ./words { meters, wheel_name }
+
+pub view Scorecard(level: Level, ride: Ride) {
+  live marks = level.marks_for(ride)
+  live smudges = ride.yard.lumps.count(lump => ride.has_smudged(lump))
+
+  <ul class="scorecard" aria-label="This ride">
+    for wheel in Wheel.all { <Lumps ride={ride} wheel={wheel}/> }
+    <Mark is_kept={@marks.is_clean} goal="No wheel on another’s lump">
+      if @smudges == 0 { "Clean" } else { "{@smudges} smudged" }
+    </Mark>
+    <Mark is_kept={@marks.is_short} goal="No longer than {level.par_meters} m">
+      {meters(ride.centimeters())}
+    </Mark>
+  </ul>
+}
+
+view Lumps(ride: Ride, wheel: Wheel) {
+  live lumps = ride.yard.lumps.filter(lump => lump.wheel == wheel)
+  live pressed = @lumps.count(lump => ride.has_pressed(lump))
+
+  if not @lumps.is_empty() {
+    <li>
+      <span class="swatch" style.background-color={brush.wheel_color(wheel)}></span>
+      <span>"Lumps for the {wheel_name(wheel)} "</span>
+      <b class.done={@pressed == @lumps.size}>"{@pressed} of {@lumps.size}"</b>
+    </li>
+  }
+}
+
+view Mark(is_kept: Bool, goal: Str, children: view()) {
+  <li class="mark" class.lost={not is_kept}>
+    <Icon name={icons.star}/>
+    <span>"{goal} "</span>
+    <b>children()</b>
+  </li>
+}

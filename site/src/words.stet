@@ -1,0 +1,29 @@
+// How the page puts a ride into words.
+import ./ride { Stop, max_steps, step_length }
+import ./rig { Wheel, steering_limit }
+
+pub table wheel_name(wheel: Wheel) -> Str {
+  :front   => "front wheel"
+  :back    => "back wheel"
+  :trailer => "trailer"
+}
+
+// This rounds up, so that a ride that's just over par never reads as par.
+pub fn meters(centimeters: Int) -> Text {
+  tenths = centimeters.ceil_div(10)
+  "{tenths / 10}.{tenths % 10} m"
+}
+
+expect meters(0) == "0.0 m" and meters(1100) == "11.0 m" and meters(1102) == "11.1 m"
+
+pub fn reason_for(stop: Stop) -> Text {
+  match stop {
+    :too_sharp => "Too sharp! The handlebars only turn {steering_limit}°."
+    :no_reversing => "There’s no reversing in this yard."
+    :jackknifed => "The trailer jackknifed."
+    :hit_bowl(wheel, _) => "Crunch! The {wheel_name(wheel)} hit a bowl."
+    :hit_wall(wheel) => "The {wheel_name(wheel)} reached the edge of the yard."
+    :gate_shut => "The gate stays shut until every lump is pressed."
+    :clay_dried => "After {max_steps * step_length / 100} m, the clay has dried."
+  }
+}

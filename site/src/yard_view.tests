@@ -1,0 +1,82 @@
+import test_tabs { css, open_tab, wait }
+import ./page_helpers {
+  color_at, distance, draw, is_blue, is_red, notice, pixels_per_centimeter, point_at, scene, scores,
+}
+
+with test_tabs
+
+// In the first yard, the back wheel starts at (46, 620) and the front at (156, 620). The front
+// wheel rests 15 or 16 cm short of a line's end.
+
+test "a line leads the front wheel, and each wheel leaves its own track" {
+  tab = open_tab("/")
+  expect tab.is_visible("Drag from here") and scores(tab) == ["0 of 2", "Clean", "0.0 m"]
+  draw(tab, [(156.0, 620.0), (467.0, 620.0)])
+  expect distance(tab) == "3.0 m" and not tab.is_visible("Drag from here")
+
+  // Only the back wheel has been left of x = 156.
+  start = List.filled_by(10, i => color_at(tab, 80.0 + F64(i), 620.0))
+  expect start.any(is_red) and not start.any(is_blue)
+}
+
+test "the back wheel cuts the corner through a lump that the front wheel went around" {
+  tab = open_tab("/")
+  draw(tab, [(156.0, 620.0), (330.0, 620.0), (385.0, 590.0), (416.0, 535.0), (416.0, 300.0)])
+  expect scores(tab)[..2] == ["1 of 2", "Clean"]
+  corner = List.filled_by(10, i => color_at(tab, 396.0 + F64(i) * 0.5, 568.0 - F64(i) * 0.9))
+  expect corner.any(is_blue) and not corner.any(is_red)
+}
+
+test "the front wheel smudges the back wheel's lump, which still counts when that gets there" {
+  tab = open_tab("/")
+  draw(tab, [(156.0, 620.0), (380.0, 536.0)])
+  expect scores(tab)[..2] == ["0 of 2", "1 smudged"]
+  draw(tab, [(366.0, 541.0), (516.0, 485.0)])
+  expect scores(tab)[..2] == ["1 of 2", "1 smudged"]
+}
+
+test "a square corner stops the ride, and a press on the track goes on from there" {
+  tab = open_tab("/")
+  draw(tab, [(156.0, 620.0), (400.0, 620.0), (400.0, 750.0)])
+  expect tab.texts(css(".notice b")) == ["Too sharp! The handlebars only turn 60°."]
+  expect distance(tab) == "2.5 m"
+  draw(tab, [(252.0, 620.0)])
+  expect notice(tab) == "" and distance(tab) == "1.0 m"
+}
+
+test "a bowl stops the ride" {
+  tab = open_tab("/")
+  draw(tab, [(156.0, 620.0), (700.0, 620.0)])
+  expect tab.texts(css(".notice b")) == ["Crunch! The front wheel hit a bowl."]
+  expect distance(tab) == "3.8 m"
+}
+
+test "a line that begins away from the wheel moves nothing, and the page says where to begin" {
+  tab = open_tab("/")
+  draw(tab, [(400.0, 400.0), (500.0, 400.0)])
+  expect notice(tab) == "Start your line at the blue front wheel, or on its track."
+  expect distance(tab) == "0.0 m"
+}
+
+test "the wheel doesn't follow a pointer that has let go" {
+  tab = open_tab("/")
+  draw(tab, [(156.0, 620.0), (267.0, 620.0)])
+  point_at(tab, 400.0, 620.0)
+  wait(400ms)
+  expect distance(tab) == "1.0 m"
+}
+
+test "a second finger is ignored, and a touch that's interrupted can be taken up again" {
+  tab = open_tab("/")
+  tab.resize(390, 800)
+  scale = pixels_per_centimeter(tab)
+  tab.finger_down(scene(), 156.0 * scale, 620.0 * scale)
+  tab.finger_move(scene(), 367.0 * scale, 620.0 * scale)
+  tab.finger_down(scene(), 200.0 * scale, 620.0 * scale, finger: 2)
+  tab.finger_move(scene(), 200.0 * scale, 100.0 * scale, finger: 2)
+  tab.cancel_touch()
+  wait(400ms)
+  expect distance(tab) == "2.0 m" and notice(tab) == ""
+  draw(tab, [(352.0, 620.0), (467.0, 620.0)])
+  expect distance(tab) == "3.0 m"
+}
