@@ -38,7 +38,7 @@ h1 { font-size: 1rem; letter-spacing: 0.14em; text-transform: uppercase; color: 
 h2 { font-size: 2rem; font-weight: 500; line-height: 1.15 }
 .story { font: italic 1.1rem/1.35 var(--font-heading); color: var(--faded) }
 
-.stage { grid-area: stage }
+.stage { grid-area: stage; container-type: inline-size }
 
 .yard {
   position: relative;
@@ -92,6 +92,14 @@ h2 { font-size: 2rem; font-weight: 500; line-height: 1.15 }
 .swatch { width: 1rem; height: 1rem; border: 1.5px solid var(--cream); border-radius: 50% }
 .mark svg { width: 1rem; height: 1rem; color: var(--gold); fill: currentColor }
 .mark.lost, .mark.lost svg { color: #a08d79; fill: none }
+
+.toolbar { display: flex; gap: 0.25rem; margin-top: 0.75rem }
+
+@container (max-width: 38rem) {
+  .toolbar { gap: 0; margin-top: 0.4rem }
+  .toolbar button { flex: 1; flex-direction: column; gap: 0.15rem; height: auto; margin: 0; padding: 0.4rem 0; font-size: 0.7rem; white-space: nowrap }
+  .toolbar svg { width: 1.2rem; height: 1.2rem }
+}
 
 @media (max-width: 44rem), (orientation: portrait) {
   main {

@@ -1,4 +1,5 @@
 // A game in which the player draws a bicycle's front track, to roll its back wheel over clay.
+import ./controls { Toolbar }
 import ./game
 import ./scorecard { Scorecard }
 import ./yard_view { YardView }
@@ -6,13 +7,13 @@ import ./yard_view { YardView }
 view Page() {
   level = game.level
 
-  <main class="dark">
+  <main class="dark" on.keydown={controls.press_key(event)}>
     <header>
       <h1>"The Back Wheel’s Story"</h1>
       <h2>{level.title}</h2>
       <p class="story">"“{level.story}”"</p>
     </header>
-    <div class="stage"><YardView/></div>
+    <div class="stage"><YardView/><Toolbar/></div>
     <div class="panel">
       <p>{level.tip}</p>
       <Scorecard level={level} ride={game.ride}/>

@@ -1,8 +1,14 @@
 // The ride that's under way, and everything that a player can do to it.
+import extra/undo { History }
 import ./levels
 import ./line { Line, steps_kept }
 import ./ride { Ride }
+import ./rig { Gear, steering_limit }
 import ./vector { Vector }
+
+// What one press of a key does.
+const steps_per_key = 5
+const degrees_per_key = 5
 
 pub var level = levels.all[0]
 pub var ride = Ride(@level.yard)
@@ -17,6 +23,16 @@ pub var has_missed = false
 // The pointer that's drawing. Any other finger is ignored until it lifts.
 var drawing_pointer: Int? = none
 
+var history = History<Ride>.new(max_steps: 100)
+
+// The ride as it was when this move began. It goes into the history once the move changes
+// something, so that Undo never seems to do nothing.
+var before_move: Ride? = none
+var is_key_move = false
+
+pub live can_undo = @history.can_undo()
+pub live can_redo = @history.can_redo()
+pub live has_begun = @ride.steps() > 0 or @ride.status is not :rolling
 pub live is_drawing = @drawing_pointer is not none
 live has_line_to_ride = @ride.status is :rolling and (@line?.ahead.size else 0) > 0
 
@@ -25,10 +41,14 @@ pub fn press(pointer: Int, place: Vector) {
   follow_line()
   if @ride.status is :finished { return }
 
-  kept = steps_kept(@ride, place)
-  @has_missed = kept is none
-  @ride.wind_back(kept else return)
-  @bars = @ride.last_steering()
+  kept = steps_kept(@ride, place) else {
+    @has_missed = true
+    return
+  }
+
+  begin_move()
+  @ride.wind_back(kept)
+  note_change()
   @line = Line(@ride.pose().front, place)
   @drawing_pointer = pointer
 }
@@ -55,5 +75,71 @@ task chase_line {
 fn follow_line(count: Int = Int.max_value()) {
   if not @has_line_to_ride { return }
   if edit @line is some(line) { line.lead(edit @ride, count: count) }
+  note_change()
+}
+
+// The keys stop a notch short of the steering limit.
+pub fn steer(notches: Int) {
+  most = steering_limit / degrees_per_key - 1
+  notch = (@bars / F64(degrees_per_key)).round().to_int_clamped() + notches
+  @bars = F64(notch.clamp(-most, most) * degrees_per_key)
+}
+
+pub fn pedal(gear: Gear, is_repeat: Bool) {
+  begin_key_move(is_repeat)
+  turn = (@bars + if gear == :backward { 180.0 } else { 0.0 }).to_radians()
+  for _ in 0..steps_per_key { @ride.roll(@ride.pose().frame().angle() + turn) }
+  note_change()
+}
+
+pub fn rub_out(is_repeat: Bool) {
+  begin_key_move(is_repeat)
+  @ride.wind_back(max(@ride.steps() - steps_per_key, 0))
+  note_change()
+}
+
+pub fn start_over() {
+  begin_move()
+  @ride.wind_back(0)
+  note_change()
+}
+
+pub fn undo() {
+  @history.undo(edit @ride)
+  settle()
+}
+
+pub fn redo() {
+  @history.redo(edit @ride)
+  settle()
+}
+
+fn begin_move() {
+  end_move()
+  @before_move = @ride
+}
+
+// A key that's held down makes one move, however often it repeats.
+fn begin_key_move(is_repeat: Bool) {
+  if not (is_repeat and @is_key_move) { begin_move() }
+  @is_key_move = true
+}
+
+fn note_change() {
+  if @before_move != @ride and @before_move.take() is some(before) { @history.record(before) }
   @bars = @ride.last_steering()
+}
+
+// Ends whatever move was under way, after the ride has been swapped for another.
+fn settle() {
+  end_move()
+  @before_move = none
+  @bars = @ride.last_steering()
+}
+
+fn end_move() {
+  @line = none
+  @drawing_pointer = none
+  @is_key_move = false
+  @has_missed = false
 }

@@ -1,0 +1,58 @@
+// The buttons under the yard, and the keys.
+import icons { Icon }
+import widgets/shortcuts { Command }
+import ./game
+
+pub type Order = pedal | reverse | steer_left | steer_right | rub_out | undo | redo | start_over
+
+// Only the commands that apply now are listed, so that the rest leave their keys to the browser.
+pub live commands = every_command.filter(command => applies(command.id))
+
+pub const every_command: List<Command<Order>> = [
+  Command { id: :pedal, label: "Pedal", keys: "up" },
+  Command { id: :steer_left, label: "Steer left", keys: "left" },
+  Command { id: :steer_right, label: "Steer right", keys: "right" },
+  Command { id: :reverse, label: "Reverse, where that’s allowed", keys: "down" },
+  Command { id: :rub_out, label: "Rub out a little track", keys: "backspace" },
+  Command { id: :undo, label: "Undo", keys: "mod+z" },
+  Command { id: :redo, label: "Redo", keys: "mod+shift+z" },
+  Command { id: :start_over, label: "Start over", keys: "r" },
+]
+
+var listener = shortcuts.Listener()
+
+fn applies(order: Order) -> Bool {
+  is_riding = game.ride.status is not :finished
+  match order {
+    :undo | :redo | :start_over => true
+    :reverse => is_riding and game.ride.yard.allows_reversing
+    else => is_riding
+  }
+}
+
+pub fn press_key(event: KeyEvent) {
+  match @listener.press(event, @commands) else return {
+    :pedal => game.pedal(:forward, event.repeat)
+    :reverse => game.pedal(:backward, event.repeat)
+    :steer_left => game.steer(-1)
+    :steer_right => game.steer(1)
+    :rub_out => game.rub_out(event.repeat)
+    :undo => game.undo()
+    :redo => game.redo()
+    :start_over => game.start_over()
+  }
+}
+
+pub view Toolbar() {
+  <div class="toolbar">
+    <button class="ghost" disabled={not game.can_undo} on.click={game.undo()}>
+      <Icon name={icons.undo_2}/>"Undo"
+    </button>
+    <button class="ghost" disabled={not game.can_redo} on.click={game.redo()}>
+      <Icon name={icons.redo_2}/>"Redo"
+    </button>
+    <button class="ghost" disabled={not game.has_begun} on.click={game.start_over()}>
+      <Icon name={icons.rotate_ccw}/>"Start over"
+    </button>
+  </div>
+}

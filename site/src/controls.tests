@@ -1,0 +1,63 @@
+import test_tabs { css, open_tab, wait }
+import ./page_helpers { distance, draw, notice, point_at, scores }
+
+with test_tabs
+
+test "Undo and Redo go a line at a time, and starting over can be undone" {
+  tab = open_tab("/")
+  expect tab.is_disabled("Undo") and tab.is_disabled("Redo") and tab.is_disabled("Start over")
+  draw(tab, [(156.0, 620.0), (267.0, 620.0)])
+  draw(tab, [(252.0, 620.0), (300.0, 620.0), (367.0, 620.0)])
+  steps = [("Start over", "0.0 m"), ("Undo", "2.0 m"), ("Undo", "1.0 m"), ("Redo", "2.0 m")]
+  for (button, expected) in steps {
+    tab.click(button)
+    expect distance(tab) == expected
+  }
+}
+
+test "a tap on the wheel leaves nothing to undo" {
+  tab = open_tab("/")
+  draw(tab, [(156.0, 620.0), (160.0, 620.0)])
+  expect tab.is_disabled("Undo")
+}
+
+test "undoing in the middle of a line ends that line" {
+  tab = open_tab("/")
+  point_at(tab, 156.0, 620.0)
+  tab.pointer_down()
+  point_at(tab, 400.0, 620.0)
+  wait(50ms)
+  tab.press("ctrl+z")
+  point_at(tab, 450.0, 620.0)
+  wait(400ms)
+  expect distance(tab) == "0.0 m" and tab.is_enabled("Redo")
+}
+
+test "the keys steer left onto the first lump" {
+  tab = open_tab("/")
+  for _ in 0..4 { tab.press("left") }
+  for _ in 0..6 { tab.press("up") }
+  for _ in 0..3 { tab.press("right") }
+  for _ in 0..29 { tab.press("up") }
+  expect scores(tab) == ["1 of 2", "1 smudged", "3.5 m"]
+}
+
+test "the keys can't steer beyond the limit, and a held key is one move" {
+  tab = open_tab("/")
+  for _ in 0..15 { tab.press("left") }
+  tab.key_down("up")
+  for _ in 0..4 { tab.key_repeat("up") }
+  tab.key_up("up")
+  expect distance(tab) == "0.5 m" and notice(tab) == ""
+  tab.click("Undo")
+  expect distance(tab) == "0.0 m"
+}
+
+test "a stopped ride can't be pedaled until some of it is rubbed out" {
+  tab = open_tab("/")
+  draw(tab, [(156.0, 620.0), (400.0, 620.0), (400.0, 750.0)])
+  tab.press("up")
+  expect distance(tab) == "2.5 m" and tab.is_visible(css(".notice b"))
+  tab.press("backspace")
+  expect distance(tab) == "2.4 m" and notice(tab) == ""
+}
