@@ -95,6 +95,33 @@ h2 { font-size: 2rem; font-weight: 500; line-height: 1.15 }
 
 .toolbar { display: flex; gap: 0.25rem; margin-top: 0.75rem }
 
+.tile { display: block; width: 100%; aspect-ratio: 1 }
+
+dialog::backdrop { background: #120c09d9 }
+
+dialog.kiln {
+  display: flex;
+  flex-flow: row wrap;
+  align-items: center;
+  justify-content: center;
+  gap: 1.25rem 2.5rem;
+  width: fit-content;
+  max-width: calc(100vw - 1rem);
+  max-height: calc(100dvh - 1rem);
+  padding: clamp(1rem, 4vmin, 2.25rem);
+  color: var(--cream);
+  background: #2b1f19;
+}
+
+.kiln .tile { width: min(36rem, 76vmin); filter: drop-shadow(0 0.6rem 0.9rem #000a); animation: fire 1.6s ease-out }
+
+/* A tile comes out of the kiln glowing, and cools to its own colors. */
+@keyframes fire { from { filter: drop-shadow(0 0 2.5rem #ff7a1a) sepia(1) saturate(6) brightness(1.5) hue-rotate(-25deg) } }
+
+.verdict { display: grid; gap: 0.5rem; width: min(20rem, 100%) }
+.verdict h3 { font-size: 2rem; font-weight: 500; line-height: 1.15; color: var(--gold) }
+.verdict .scorecard { margin: 0.4rem 0 0.7rem }
+
 @container (max-width: 38rem) {
   .toolbar { gap: 0; margin-top: 0.4rem }
   .toolbar button { flex: 1; flex-direction: column; gap: 0.15rem; height: auto; margin: 0; padding: 0.4rem 0; font-size: 0.7rem; white-space: nowrap }

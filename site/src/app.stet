@@ -2,6 +2,7 @@
 import ./controls { Toolbar }
 import ./game
 import ./scorecard { Scorecard }
+import ./tile_view { TileDialog }
 import ./yard_view { YardView }
 
 view Page() {
@@ -18,5 +19,6 @@ view Page() {
       <p>{level.tip}</p>
       <Scorecard level={level} ride={game.ride}/>
     </div>
+    if game.shown_tile is some(tile) { <TileDialog tile={tile} level={level}/> }
   </main>
 }

@@ -4,6 +4,7 @@ import ./levels
 import ./line { Line, steps_kept }
 import ./ride { Ride }
 import ./rig { Gear, steering_limit }
+import ./tile { Tile, pressed_from }
 import ./vector { Vector }
 
 // What one press of a key does.
@@ -19,6 +20,9 @@ pub var bars = 0.0
 
 // Whether the last press was on neither the front wheel nor its track.
 pub var has_missed = false
+
+// The tile that's being looked at close up.
+pub var shown_tile: Tile? = none
 
 // The pointer that's drawing. Any other finger is ignored until it lifts.
 var drawing_pointer: Int? = none
@@ -99,6 +103,7 @@ pub fn rub_out(is_repeat: Bool) {
 }
 
 pub fn start_over() {
+  put_tile_away()
   begin_move()
   @ride.wind_back(0)
   note_change()
@@ -114,6 +119,8 @@ pub fn redo() {
   settle()
 }
 
+pub fn put_tile_away() { @shown_tile = none }
+
 fn begin_move() {
   end_move()
   @before_move = @ride
@@ -128,6 +135,10 @@ fn begin_key_move(is_repeat: Bool) {
 fn note_change() {
   if @before_move != @ride and @before_move.take() is some(before) { @history.record(before) }
   @bars = @ride.last_steering()
+  if pressed_from(@ride, @level) is some(tile) {
+    end_move()
+    @shown_tile = tile
+  }
 }
 
 // Ends whatever move was under way, after the ride has been swapped for another.

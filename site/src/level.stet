@@ -20,6 +20,8 @@ pub data Level {
 // A ride is clean if no wheel touched another's lump, and short if it's no longer than par.
 pub data Marks { is_clean: Bool, is_short: Bool }
 
+pub fn Marks.stars(self) -> Int { Int(@is_clean) + Int(@is_short) }
+
 pub fn Level.marks_for(self, ride: Ride) -> Marks {
   Marks {
     is_clean: not @yard.lumps.any(lump => ride.has_smudged(lump)),

@@ -1,6 +1,17 @@
 // Steps and questions for page tests, in the yard's own centimeters.
 import test_tabs { BrowserTab, TestColor, css, wait }
 
+// Two ways to finish the first yard within its par.
+pub const clean_line: List<(F64, F64)> = [
+  (156.0, 620.0), (330.0, 620.0), (385.0, 590.0), (416.0, 535.0), (416.0, 225.0), (447.0, 170.0),
+  (502.0, 140.0), (535.0, 140.0), (795.0, 140.0),
+]
+
+pub const smudging_line: List<(F64, F64)> = [
+  (156.0, 620.0), (250.0, 620.0), (310.0, 595.0), (420.0, 510.0), (440.0, 440.0), (416.0, 225.0),
+  (447.0, 170.0), (502.0, 140.0), (795.0, 140.0),
+]
+
 pub fn scene() -> Text { css("#scene") }
 
 pub fn pixels_per_centimeter(tab: BrowserTab) -> F64 { tab.bounding_box(scene()).width / 800.0 }

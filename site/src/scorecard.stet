@@ -34,7 +34,7 @@ view Lumps(ride: Ride, wheel: Wheel) {
   }
 }
 
-view Mark(is_kept: Bool, goal: Str, children: view()) {
+pub view Mark(is_kept: Bool, goal: Str, children: view()) {
   <li class="mark" class.lost={not is_kept}>
     <Icon name={icons.star}/>
     <span>"{goal} "</span>

@@ -1,6 +1,7 @@
 // How the page puts a ride into words.
 import ./ride { Stop, max_steps, step_length }
 import ./rig { Wheel, steering_limit }
+import ./tile { Finish }
 
 pub table wheel_name(wheel: Wheel) -> Str {
   :front   => "front wheel"
@@ -26,4 +27,10 @@ pub fn reason_for(stop: Stop) -> Text {
     :gate_shut => "The gate stays shut until every lump is pressed."
     :clay_dried => "After {max_steps * step_length / 100} m, the clay has dried."
   }
+}
+
+pub table advice_for(finish: Finish) -> Str {
+  :terracotta => "Good honest clay. One star would earn it a glaze, and both would earn it gold."
+  :glazed     => "One star earns it a glaze. With both, the potter gets out the gold."
+  :gilded     => "Both stars! The back wheel’s side of the story is set down in gold."
 }

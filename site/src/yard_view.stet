@@ -66,7 +66,9 @@ view Notice() {
       <p><b>"{reason_for(stop)} "</b>"Drag from anywhere on the blue track to try again."</p>
     } else if game.has_missed {
       <p>"Start your line at the blue front wheel, or on its track."</p>
-    } else if game.ride.status is :rolling and game.ride.is_gate_open() {
+    } else if game.ride.status is :finished {
+      <p>"This ride is finished. Start over to make another tile."</p>
+    } else if game.ride.is_gate_open() {
       <p>"The gate is open. Ride out to make your tile."</p>
     }
   </div>

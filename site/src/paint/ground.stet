@@ -19,7 +19,7 @@ pub fn paint_ground(pen: Pen, yard: Yard) {
   paint_walls(pen, yard, edit rng)
 }
 
-fn anywhere(edit rng: Rng) -> Vector { Vector(rng.float(), rng.float()) * yard_size }
+pub fn anywhere(edit rng: Rng) -> Vector { Vector(rng.float(), rng.float()) * yard_size }
 
 fn paint_damp(pen: Pen, edit rng: Rng) {
   for _ in 0..26 {

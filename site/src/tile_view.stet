@@ -1,0 +1,66 @@
+// A tile on the page, and the dialog that shows one close up.
+import browser
+import icons { Icon }
+import widgets/dialog
+import ./game
+import ./level { Level }
+import ./paint/brush { fresh_pen, pen_at_size }
+import ./paint/ceramic { paint_tile }
+import ./scorecard { Mark }
+import ./tile { Tile }
+import ./words { advice_for, meters }
+import ./yard { yard_size }
+
+const picture_pixels = 1600.0
+
+pub view TilePicture(tile: Tile, level: Level) {
+  var canvas: HTMLCanvasElement? = none
+
+  task repaint {
+    restart on tile, level, @canvas is none
+
+    await next_draw()
+    paint_tile(fresh_pen(@canvas else return, yard_size), tile, level)
+  }
+
+  <canvas
+    class="tile"
+    role="img"
+    aria-label="{tile.finish().title} tile of {level.title}"
+    on.mount={@canvas = element}
+  ></canvas>
+}
+
+action save_picture(tile: Tile, level: Level) {
+  skip if running
+
+  canvas = document.create_element("canvas")
+  paint_tile(pen_at_size(canvas, yard_size, picture_pixels), tile, level)
+  encoder = OffscreenCanvas(picture_pixels, picture_pixels)
+  (encoder.get_context("2d") else panic("a canvas has a 2D context")).draw_image(canvas, 0, 0)
+  picture = await encoder.convert_to_blob()
+  Files.download(File([picture], "{level.id}-tile.png", type: "image/png"))
+}
+
+pub view TileDialog(tile: Tile, level: Level) {
+  <dialog.Dialog class="kiln" aria-label="Your tile" on.close={game.put_tile_away()}>
+    <TilePicture tile={tile} level={level}/>
+    <div class="verdict">
+      <h3>"{tile.finish().title} tile"</h3>
+      <p>{advice_for(tile.finish())}</p>
+      <ul class="scorecard" aria-label="Stars">
+        <Mark is_kept={tile.marks.is_clean} goal="No wheel on another’s lump">
+          if tile.marks.is_clean { "Clean" } else { "Smudged" }
+        </Mark>
+        <Mark is_kept={tile.marks.is_short} goal="No longer than {level.par_meters} m">
+          {meters(tile.centimeters)}
+        </Mark>
+      </ul>
+      <button on.click={game.start_over()}><Icon name={icons.rotate_ccw}/>"Ride it again"</button>
+      <button on.click={save_picture(tile, level)}>
+        <Icon name={icons.download}/>"Save picture"
+      </button>
+      <button class="ghost" on.click={game.put_tile_away()}>"Close"</button>
+    </div>
+  </dialog.Dialog>
+}

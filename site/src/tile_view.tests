@@ -1,0 +1,65 @@
+import test_tabs { BrowserTab, TestColor, css, open_tab, role, wait }
+import ./page_helpers { clean_line, distance, draw, notice, point_at, smudging_line }
+
+with test_tabs
+
+// The tile's colors along a short stretch, which goes right from this place.
+fn colors_from(tab: BrowserTab, x: F64, y: F64) -> List<TestColor> {
+  scale = tab.bounding_box(css("dialog canvas")).width / 800.0
+  List.filled_by(14, i => tab.color_at(css("dialog canvas"), (x + F64(i)) * scale, y * scale))
+}
+
+fn is_gold(color: TestColor) -> Bool { color.r > 200 and color.b < 130 }
+fn is_ivory(color: TestColor) -> Bool { color.r > 200 and color.b > 200 }
+
+test "a clean, short ride is pressed into a gilded tile that shows both treads" {
+  tab = open_tab("/")
+  draw(tab, clean_line)
+  wait(2s)
+  expect tab.texts(css("dialog h3")) == ["Gilded tile"] and tab.count(css("dialog .lost")) == 0
+  (back, front, bare) =
+    (colors_from(tab, 80.0, 620.0), colors_from(tab, 730.0, 140.0), colors_from(tab, 300.0, 300.0))
+  expect back.any(is_gold) and not back.all(is_gold) and not back.any(is_ivory)
+  expect front.any(is_ivory) and not front.all(is_ivory) and not front.any(is_gold)
+  expect not bare.any(is_gold) and not bare.any(is_ivory)
+}
+
+test "a smudged ride loses that star" {
+  tab = open_tab("/")
+  draw(tab, smudging_line)
+  expect tab.texts(css("dialog h3")) == ["Glazed tile"]
+  expect tab.texts(css("dialog .lost")) == ["No wheel on another’s lump Smudged"]
+}
+
+test "the tile stays when the pointer that drew it lets go" {
+  tab = open_tab("/")
+  draw(tab, clean_line[..clean_line.size - 1])
+  point_at(tab, 520.0, 140.0)
+  tab.pointer_down()
+  point_at(tab, 1300.0, 140.0)
+  wait(1s)
+  tab.pointer_up()
+  expect tab.is_visible(role(:dialog))
+  tab.click("Ride it again")
+  expect tab.is_visible("Drag from here") and not tab.is_visible(role(:dialog))
+}
+
+test "a finished ride can't be drawn on" {
+  tab = open_tab("/")
+  draw(tab, clean_line)
+  length = distance(tab)
+  tab.click("Close")
+  draw(tab, [(250.0, 620.0), (300.0, 620.0)])
+  expect distance(tab) == length and not tab.is_visible(role(:dialog))
+  expect notice(tab) == "This ride is finished. Start over to make another tile."
+}
+
+test "a tile is saved as a PNG of 1600 pixels" {
+  tab = open_tab("/")
+  draw(tab, clean_line)
+  tab.click("Save picture")
+  expect test_tabs.becomes_true(10s, () => tab.downloads().size == 1)
+  file = tab.downloads()[0]
+  expect file.name == "first-corner-tile.png"
+  expect file.body[1..].starts_with("PNG") and file.body.be32(16) == 1600
+}
