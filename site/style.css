@@ -83,7 +83,7 @@ h2 { font-size: 2rem; font-weight: 500; line-height: 1.15 }
 .notice p { padding: 0.4rem 1rem; border-radius: var(--radius); text-align: center; background: #241914e6 }
 .notice b { display: block; color: #ffb59c }
 
-.panel { grid-area: panel; display: grid; gap: 0.9rem; align-content: start }
+.panel { grid-area: panel; display: flex; flex-direction: column; gap: 0.9rem }
 
 .scorecard { margin: 0; padding: 0; border-top: 1px solid var(--rule) }
 .scorecard li { display: flex; align-items: center; gap: 0.6rem; margin: 0; padding: 0.3rem 0; border-bottom: 1px solid var(--rule) }
@@ -96,6 +96,30 @@ h2 { font-size: 2rem; font-weight: 500; line-height: 1.15 }
 .toolbar { display: flex; gap: 0.25rem; margin-top: 0.75rem }
 
 .tile { display: block; width: 100%; aspect-ratio: 1 }
+
+.wall { margin: auto 0 3rem }
+.wall header { display: flex; align-items: center; justify-content: space-between; min-height: 2.4rem }
+.wall h3 { font-size: 1.25rem; font-weight: 500 }
+.wall h3 small { margin-inline-start: 0.3rem; font: 0.85rem var(--font-sans); color: var(--faded) }
+.wall > div { display: grid; grid-template-columns: repeat(4, minmax(0, 1fr)); gap: 3px }
+
+.wall .plain {
+  display: grid;
+  place-content: center stretch;
+  gap: 0;
+  aspect-ratio: 1;
+  padding: 0;
+  border-radius: 3px;
+  text-align: center;
+  white-space: normal;
+  color: var(--faded);
+  background: #f6ead510;
+}
+
+.wall .plain:hover { filter: brightness(1.2); background: #f6ead520 }
+.wall .plain b { font: 1.6rem/1.2 var(--font-heading) }
+.wall .plain small { min-height: 2.4em; padding: 0 0.3rem; font-size: 0.72rem; line-height: 1.2; color: inherit }
+.wall .plain[aria-current="true"] { color: var(--gold); box-shadow: 0 0 0 2px var(--gold) }
 
 dialog::backdrop { background: #120c09d9 }
 

@@ -3,6 +3,7 @@ import ./controls { Toolbar }
 import ./game
 import ./scorecard { Scorecard }
 import ./tile_view { TileDialog }
+import ./wall_view { WallView }
 import ./yard_view { YardView }
 
 view Page() {
@@ -18,6 +19,7 @@ view Page() {
     <div class="panel">
       <p>{level.tip}</p>
       <Scorecard level={level} ride={game.ride}/>
+      <WallView/>
     </div>
     if game.shown_tile is some(tile) { <TileDialog tile={tile} level={level}/> }
   </main>

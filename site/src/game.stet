@@ -1,17 +1,23 @@
 // The ride that's under way, and everything that a player can do to it.
+import storage
 import extra/undo { History }
+import ./level { Level }
 import ./levels
 import ./line { Line, steps_kept }
 import ./ride { Ride }
 import ./rig { Gear, steering_limit }
 import ./tile { Tile, pressed_from }
 import ./vector { Vector }
+import ./wall { Wall }
 
 // What one press of a key does.
 const steps_per_key = 5
 const degrees_per_key = 5
 
-pub var level = levels.all[0]
+live saved_wall = storage.slot("wall", Wall {})
+pub live wall = @saved_wall.value
+
+pub var level = levels.all.first_where(other => not @wall.tiles.has(other.id)) else levels.all[0]
 pub var ride = Ride(@level.yard)
 pub var line: Line? = none
 
@@ -119,6 +125,16 @@ pub fn redo() {
   settle()
 }
 
+pub fn enter(chosen: Level) {
+  put_tile_away()
+  if chosen == @level { return }
+  @level = chosen
+  @ride = Ride(chosen.yard)
+  @history.clear()
+  settle()
+}
+
+pub fn show_hung_tile() { @shown_tile = @wall.tiles.get(@level.id) }
 pub fn put_tile_away() { @shown_tile = none }
 
 fn begin_move() {
@@ -137,6 +153,8 @@ fn note_change() {
   @bars = @ride.last_steering()
   if pressed_from(@ride, @level) is some(tile) {
     end_move()
+    id = @level.id
+    @saved_wall.change(it => it.hang(id, tile))
     @shown_tile = tile
   }
 }

@@ -1,4 +1,5 @@
 // A level is a yard, with its part of the story and the marks that a ride there can earn.
+import json { Json }
 import ./rig { Wheel }
 import ./ride { Ride }
 import ./route { Leg }
@@ -19,6 +20,7 @@ pub data Level {
 
 // A ride is clean if no wheel touched another's lump, and short if it's no longer than par.
 pub data Marks { is_clean: Bool, is_short: Bool }
+pub Marks is Json
 
 pub fn Marks.stars(self) -> Int { Int(@is_clean) + Int(@is_short) }
 

@@ -1,8 +1,10 @@
 // The tile that a finished ride is pressed into.
+import json { Json }
 import ./level { Level, Marks }
 import ./ride { Ride }
 import ./rig { Wheel }
 import ./vector { Vector }
+import ./yard { is_inside_walls }
 
 // A tile keeps one place in this many from each track, which is too fine to see.
 const thinning = 3
@@ -13,13 +15,13 @@ pub table Finish | title: Str {
   gilded         | "Gilded"
 }
 
-pub data Tile {
-  front: List<Vector>,
-  back: List<Vector>,
-  trailer: List<Vector>,
-  centimeters: Size,
-  marks: Marks,
-} where front.size == back.size
+// A damaged save could otherwise have a track that takes for ever to paint.
+pub type Track = List<Vector> where it.all(is_inside_walls)
+
+pub data Tile { front: Track, back: Track, trailer: Track, centimeters: Size, marks: Marks }
+  where front.size == back.size
+
+pub Tile is Json
 
 // Only a finished ride makes a tile.
 pub fn pressed_from(ride: Ride, level: Level) -> Tile? {

@@ -4,6 +4,7 @@ import icons { Icon }
 import widgets/dialog
 import ./game
 import ./level { Level }
+import ./levels
 import ./paint/brush { fresh_pen, pen_at_size }
 import ./paint/ceramic { paint_tile }
 import ./scorecard { Mark }
@@ -56,6 +57,14 @@ pub view TileDialog(tile: Tile, level: Level) {
           {meters(tile.centimeters)}
         </Mark>
       </ul>
+      if game.wall.tiles.get(level.id) is some(hung) and hung != tile {
+        <p>"Your better tile stays on the wall."</p>
+      }
+      if levels.after(level) is some(next) {
+        <button class="primary" on.click={game.enter(next)}>
+          "Next yard"<Icon name={icons.arrow_right}/>
+        </button>
+      }
       <button on.click={game.start_over()}><Icon name={icons.rotate_ccw}/>"Ride it again"</button>
       <button on.click={save_picture(tile, level)}>
         <Icon name={icons.download}/>"Save picture"

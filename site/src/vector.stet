@@ -1,6 +1,9 @@
+import json { Json }
+
 // A place or a movement on the ground, in centimeters, with y pointing down the screen.
 pub data Vector { x: F64 = 0.0, y: F64 = 0.0 }
 pub Vector is vector
+pub Vector is Json
 
 pub fn Vector.new(x: F64, y: F64) -> Vector { Vector { x, y } }
 

@@ -1,0 +1,43 @@
+// The wall of tiles, which is also how a yard is chosen.
+import icons { Icon }
+import ./game
+import ./level { Level }
+import ./levels
+import ./tile_view { TilePicture }
+
+pub view WallView() {
+  live hung = levels.all.count(level => game.wall.tiles.has(level.id))
+
+  <nav class="wall" aria-label="Yards">
+    <header>
+      <h3>"Your wall " <small>"{@hung} of {levels.all.size} tiles"</small></h3>
+      if game.wall.tiles.has(game.level.id) {
+        <button class="ghost small" on.click={game.show_hung_tile()}>
+          <Icon name={icons.zoom_in}/>"See tile"
+        </button>
+      }
+    </header>
+    <div>
+      for index, level in levels.all { <Place number={index + 1} level={level}/> }
+    </div>
+  </nav>
+}
+
+view Place(number: Int, level: Level) {
+  live tile = game.wall.tiles.get(level.id)
+
+  <button
+    class="plain"
+    aria-label="Yard {number}: {level.title}"
+    aria-description={@tile?.finish().title}
+    aria-current={level.id == game.level.id}
+    on.click={game.enter(level)}
+  >
+    if @tile is some(tile) {
+      <TilePicture tile={tile} level={level}/>
+    } else {
+      <b>"{number} "</b>
+      <small>{level.title}</small>
+    }
+  </button>
+}

@@ -1,0 +1,54 @@
+import test_tabs { BrowserTab, css, open_tab, role }
+import ./page_helpers { clean_line, distance, draw, scores, smudging_line }
+
+with test_tabs
+
+fn title(tab: BrowserTab) -> Text { tab.texts(css("h2")).join("") }
+
+test "a tile goes on the wall, and after a reload the story goes on from the next yard" {
+  tab = open_tab("/")
+  expect tab.count(css(".wall canvas")) == 0 and not tab.is_visible("See tile")
+  draw(tab, clean_line)
+  tab.click("Next yard")
+  expect title(tab) == "Swing Wide" and scores(tab) == ["0 of 4", "Clean", "0.0 m"]
+  expect tab.is_disabled("Undo")
+  tab.reload()
+  expect title(tab) == "Swing Wide" and tab.is_visible("1 of 4 tiles")
+  tab.click("Yard 1: The First Corner")
+  tab.click("See tile")
+  expect tab.texts(css("dialog b")) == ["Clean", "9.9 m"]
+}
+
+test "a worse ride's tile is shown, but the better one stays on the wall" {
+  tab = open_tab("/")
+  draw(tab, clean_line)
+  expect not tab.is_visible("Your better tile stays on the wall.")
+  tab.click("Ride it again")
+  draw(tab, smudging_line)
+  expect tab.is_visible("Glazed tile") and tab.is_visible("Your better tile stays on the wall.")
+  tab.click("Close")
+  expect tab.name_of(css(".wall canvas")) == "Gilded tile of The First Corner"
+}
+
+test "choosing the yard that's open doesn't wipe its ride" {
+  tab = open_tab("/")
+  draw(tab, [(156.0, 620.0), (267.0, 620.0)])
+  tab.click("Yard 1: The First Corner")
+  expect distance(tab) == "1.0 m"
+}
+
+test "a ride still gets its tile when nothing can be saved" {
+  tab = open_tab("/")
+  tab.set_storage_full(true)
+  draw(tab, clean_line)
+  expect tab.is_visible("Gilded tile") and tab.count(role(:alert)) > 0
+}
+
+test "a saved tile whose track runs far off its edge isn't painted" {
+  tab = open_tab("/")
+  draw(tab, clean_line)
+  saved = tab.stored(:local, "wall") else panic("the wall is saved")
+  tab.store(:local, "wall", saved.replace(`"y":620`, `"y":62000000000000`))
+  tab.reload()
+  expect title(tab) == "The First Corner" and tab.count(css(".wall canvas")) == 0
+}
