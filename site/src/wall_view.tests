@@ -13,7 +13,7 @@ test "a tile goes on the wall, and after a reload the story goes on from the nex
   expect title(tab) == "Swing Wide" and scores(tab) == ["0 of 4", "Clean", "0.0 m"]
   expect tab.is_disabled("Undo")
   tab.reload()
-  expect title(tab) == "Swing Wide" and tab.is_visible("1 of 4 tiles")
+  expect title(tab) == "Swing Wide" and tab.is_visible("1 of 11 tiles")
   tab.click("Yard 1: The First Corner")
   tab.click("See tile")
   expect tab.texts(css("dialog b")) == ["Clean", "9.9 m"]

@@ -80,3 +80,26 @@ test "a second finger is ignored, and a touch that's interrupted can be taken up
   draw(tab, [(352.0, 620.0), (467.0, 620.0)])
   expect distance(tab) == "3.0 m"
 }
+
+test "each wheel has its own tally, and a trailer's lump counts only in the trailer's" {
+  tab = open_tab("/")
+  tab.click("Yard 7: The Hanger-On")
+  draw(tab, [
+    (246.0, 390.0), (301.0, 375.0), (341.0, 335.0), (356.0, 260.0), (400.0, 154.0), (470.0, 114.0),
+  ])
+  expect tab.texts(css(".scorecard li"))[..2]
+    == ["Lumps for the front wheel 0 of 1", "Lumps for the trailer 1 of 3"]
+}
+
+test "pushing the front wheel backward reverses, but only in a yard that allows it" {
+  tab = open_tab("/")
+  draw(tab, [(156.0, 620.0), (367.0, 620.0), (237.0, 620.0)])
+  expect tab.texts(css(".notice b")) == ["There’s no reversing in this yard."]
+  tab.click("Yard 9: After Me")
+  draw(tab, [(156.0, 510.0), (367.0, 510.0), (237.0, 510.0)])
+  tab.press("down")
+  expect notice(tab) == "" and distance(tab) == "3.1 m"
+
+  // The front wheel is back at x = 242, so this is its mudguard.
+  expect is_blue(color_at(tab, 254.0, 510.0))
+}
