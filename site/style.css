@@ -146,6 +146,12 @@ dialog.kiln {
 .verdict h3 { font-size: 2rem; font-weight: 500; line-height: 1.15; color: var(--gold) }
 .verdict .scorecard { margin: 0.4rem 0 0.7rem }
 
+dialog.help { width: min(34rem, 100vw - 1rem); color: var(--cream); background: #2b1f19 }
+.help header { display: flex; align-items: center; justify-content: space-between }
+.help h3 { font-size: 1.6rem; font-weight: 500 }
+.help ul { display: grid; gap: 0.5rem; padding: 0 0 1rem; border-bottom: 1px solid var(--rule); list-style: none }
+.help b { color: var(--gold) }
+
 @container (max-width: 38rem) {
   .toolbar { gap: 0; margin-top: 0.4rem }
   .toolbar button { flex: 1; flex-direction: column; gap: 0.15rem; height: auto; margin: 0; padding: 0.4rem 0; font-size: 0.7rem; white-space: nowrap }

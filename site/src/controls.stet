@@ -2,13 +2,23 @@
 import icons { Icon }
 import widgets/shortcuts { Command }
 import ./game
+import ./help { Help }
 
-pub type Order = pedal | reverse | steer_left | steer_right | rub_out | undo | redo | start_over
+pub type Order =
+  | pedal
+  | reverse
+  | steer_left
+  | steer_right
+  | rub_out
+  | undo
+  | redo
+  | start_over
+  | hint
 
 // Only the commands that apply now are listed, so that the rest leave their keys to the browser.
-pub live commands = every_command.filter(command => applies(command.id))
+live commands = every_command.filter(command => applies(command.id))
 
-pub const every_command: List<Command<Order>> = [
+const every_command: List<Command<Order>> = [
   Command { id: :pedal, label: "Pedal", keys: "up" },
   Command { id: :steer_left, label: "Steer left", keys: "left" },
   Command { id: :steer_right, label: "Steer right", keys: "right" },
@@ -17,6 +27,7 @@ pub const every_command: List<Command<Order>> = [
   Command { id: :undo, label: "Undo", keys: "mod+z" },
   Command { id: :redo, label: "Redo", keys: "mod+shift+z" },
   Command { id: :start_over, label: "Start over", keys: "r" },
+  Command { id: :hint, label: "Show or hide the hint", keys: "h" },
 ]
 
 var listener = shortcuts.Listener()
@@ -24,7 +35,7 @@ var listener = shortcuts.Listener()
 fn applies(order: Order) -> Bool {
   is_riding = game.ride.status is not :finished
   match order {
-    :undo | :redo | :start_over => true
+    :undo | :redo | :start_over | :hint => true
     :reverse => is_riding and game.ride.yard.allows_reversing
     else => is_riding
   }
@@ -40,10 +51,13 @@ pub fn press_key(event: KeyEvent) {
     :undo => game.undo()
     :redo => game.redo()
     :start_over => game.start_over()
+    :hint => game.toggle_hint()
   }
 }
 
 pub view Toolbar() {
+  var shows_help = false
+
   <div class="toolbar">
     <button class="ghost" disabled={not game.can_undo} on.click={game.undo()}>
       <Icon name={icons.undo_2}/>"Undo"
@@ -54,5 +68,14 @@ pub view Toolbar() {
     <button class="ghost" disabled={not game.has_begun} on.click={game.start_over()}>
       <Icon name={icons.rotate_ccw}/>"Start over"
     </button>
+    <button class="ghost" aria-pressed={game.shows_hint} on.click={game.toggle_hint()}>
+      <Icon name={icons.route}/>"Hint"
+    </button>
+    <button class="ghost end" on.click={@shows_help = true}>
+      <Icon name={icons.book_open}/>"Help"
+    </button>
   </div>
+  if @shows_help {
+    <Help on.close={@shows_help = false}><shortcuts.Sheet commands={every_command}/></Help>
+  }
 }

@@ -1,5 +1,5 @@
-import test_tabs { css, open_tab, wait }
-import ./page_helpers { distance, draw, notice, point_at, scores }
+import test_tabs { BrowserTab, css, open_tab, wait }
+import ./page_helpers { distance, draw, notice, pixels_per_centimeter, point_at, scores }
 
 with test_tabs
 
@@ -60,4 +60,33 @@ test "a stopped ride can't be pedaled until some of it is rubbed out" {
   expect distance(tab) == "2.5 m" and tab.is_visible(css(".notice b"))
   tab.press("backspace")
   expect distance(tab) == "2.4 m" and notice(tab) == ""
+}
+
+// Whether there's chalk on the ground just to the right of this place.
+fn is_chalked(tab: BrowserTab, x: F64, y: F64) -> Bool {
+  scale = pixels_per_centimeter(tab)
+  [0.0, 6.0, 12.0].any(
+    along => tab.color_at(css("#ground"), (x + along) * scale, y * scale).b > 210
+  )
+}
+
+test "the hint is chalked on the first yard, and on others when it's asked for" {
+  tab = open_tab("/")
+  expect is_chalked(tab, 600.0, 140.0)
+  tab.click("Yard 2: Swing Wide")
+  expect not is_chalked(tab, 500.0, 658.0)
+  tab.click("Hint")
+  expect is_chalked(tab, 500.0, 658.0)
+  tab.press("h")
+  expect not is_chalked(tab, 500.0, 658.0)
+}
+
+test "the keys don't ride while the help is open" {
+  tab = open_tab("/")
+  tab.click("Help")
+  expect tab.is_visible("Steer left")
+  tab.press("up")
+  tab.press("escape")
+  tab.press("up")
+  expect distance(tab) == "0.1 m"
 }

@@ -27,6 +27,9 @@ pub var bars = 0.0
 // Whether the last press was on neither the front wheel nor its track.
 pub var has_missed = false
 
+// A newcomer is shown the way through the first yard.
+pub var shows_hint = @wall.tiles.is_empty()
+
 // The tile that's being looked at close up.
 pub var shown_tile: Tile? = none
 
@@ -130,10 +133,12 @@ pub fn enter(chosen: Level) {
   if chosen == @level { return }
   @level = chosen
   @ride = Ride(chosen.yard)
+  @shows_hint = false
   @history.clear()
   settle()
 }
 
+pub fn toggle_hint() { @shows_hint = not @shows_hint }
 pub fn show_hung_tile() { @shown_tile = @wall.tiles.get(@level.id) }
 pub fn put_tile_away() { @shown_tile = none }
 

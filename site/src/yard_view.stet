@@ -3,7 +3,7 @@ import browser
 import ./game
 import ./paint/brush { fresh_pen }
 import ./paint/ground { paint_ground }
-import ./paint/scene { paint_scene }
+import ./paint/scene { paint_hint, paint_scene }
 import ./vector { Vector }
 import ./words { reason_for }
 import ./yard { yard_size }
@@ -20,10 +20,12 @@ pub view YardView() {
   }
 
   task repaint_ground {
-    restart on game.level.yard, @width
+    restart on game.level, game.shows_hint, @width
 
     await next_draw()
-    paint_ground(fresh_pen(document.element("canvas#ground"), yard_size), game.level.yard)
+    pen = fresh_pen(document.element("canvas#ground"), yard_size)
+    paint_ground(pen, game.level.yard)
+    if game.shows_hint { paint_hint(pen, game.level) }
   }
 
   task repaint_scene {
