@@ -1,5 +1,5 @@
 // A game in which the player draws a bicycle's front track, to roll its back wheel over clay.
-import ./controls { Toolbar }
+import ./controls { RigChoice, Toolbar }
 import ./game
 import ./scorecard { Scorecard }
 import ./tile_view { TileDialog }
@@ -18,7 +18,7 @@ view Page() {
     <div class="stage"><YardView/><Toolbar/></div>
     <div class="panel">
       <p>{level.tip}</p>
-      <Scorecard level={level} ride={game.ride}/>
+      if level.is_open_yard() { <RigChoice/> } else { <Scorecard level={level} ride={game.ride}/> }
       <WallView/>
     </div>
     if game.shown_tile is some(tile) { <TileDialog tile={tile} level={level}/> }

@@ -3,6 +3,8 @@ import icons { Icon }
 import widgets/shortcuts { Command }
 import ./game
 import ./help { Help }
+import ./rig { Rig }
+import ./words { rig_name }
 
 pub type Order =
   | pedal
@@ -78,4 +80,14 @@ pub view Toolbar() {
   if @shows_help {
     <Help on.close={@shows_help = false}><shortcuts.Sheet commands={every_command}/></Help>
   }
+}
+
+pub view RigChoice() {
+  <div class="segmented" role="group" aria-label="What to ride">
+    for rig in Rig.all {
+      <button aria-pressed={rig == game.ride.yard.rig} on.click={game.choose_rig(rig)}>
+        {rig_name(rig)}
+      </button>
+    }
+  </div>
 }

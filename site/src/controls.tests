@@ -39,7 +39,7 @@ test "the keys steer left onto the first lump" {
   for _ in 0..6 { tab.press("up") }
   for _ in 0..3 { tab.press("right") }
   for _ in 0..29 { tab.press("up") }
-  expect scores(tab) == ["1 of 2", "1 smudged", "3.5 m"]
+  expect scores(tab) == ["1 of 2", "Smudged", "3.5 m"]
 }
 
 test "the keys can't steer beyond the limit, and a held key is one move" {

@@ -5,10 +5,11 @@ import ./level { Level }
 import ./levels
 import ./line { Line, steps_kept }
 import ./ride { Ride }
-import ./rig { Gear, steering_limit }
+import ./rig { Gear, Rig, steering_limit }
 import ./tile { Tile, pressed_from }
 import ./vector { Vector }
 import ./wall { Wall }
+import ./yard { Yard }
 
 // What one press of a key does.
 const steps_per_key = 5
@@ -118,6 +119,13 @@ pub fn start_over() {
   note_change()
 }
 
+pub fn choose_rig(rig: Rig) {
+  if rig == @ride.yard.rig { return }
+  begin_move()
+  @ride = Ride(Yard { ..@ride.yard, rig })
+  note_change()
+}
+
 pub fn undo() {
   @history.undo(edit @ride)
   settle()
@@ -158,10 +166,15 @@ fn note_change() {
   @bars = @ride.last_steering()
   if pressed_from(@ride, @level) is some(tile) {
     end_move()
-    id = @level.id
-    @saved_wall.change(it => it.hang(id, tile))
+    hang(tile)
     @shown_tile = tile
   }
+}
+
+// No ride in the open yard is better than another, so there the newest tile is kept.
+fn hang(tile: Tile) {
+  (id, is_open_yard) = (@level.id, @level.is_open_yard())
+  @saved_wall.change(it => if is_open_yard { it.tiles[id] = tile } else { it.hang(id, tile) })
 }
 
 // Ends whatever move was under way, after the ride has been swapped for another.

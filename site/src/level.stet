@@ -13,10 +13,13 @@ pub data Level {
   story: Text,
   tip: Text,
   glaze_hue: Int,
-  par_meters: Int,
+  // The open yard has no par, and no stars to earn.
+  par_meters: Int?,
   yard: Yard,
   route: List<Leg>,
 }
+
+pub fn Level.is_open_yard(self) -> Bool { @par_meters is none }
 
 // A ride is clean if no wheel touched another's lump, and short if it's no longer than par.
 pub data Marks { is_clean: Bool, is_short: Bool }
@@ -27,7 +30,7 @@ pub fn Marks.stars(self) -> Int { Int(@is_clean) + Int(@is_short) }
 pub fn Level.marks_for(self, ride: Ride) -> Marks {
   Marks {
     is_clean: not @yard.lumps.any(lump => ride.has_smudged(lump)),
-    is_short: ride.centimeters() <= @par_meters * 100,
+    is_short: not (@par_meters is some(par) and ride.centimeters() > par * 100),
   }
 }
 

@@ -1,24 +1,25 @@
 // What the ride has to do, and how it's going.
 import icons { Icon }
-import ./level { Level }
+import ./level { Level, Marks }
 import ./paint/brush
 import ./ride { Ride }
 import ./rig { Wheel }
 import ./words { meters, wheel_name }
 
 pub view Scorecard(level: Level, ride: Ride) {
-  live marks = level.marks_for(ride)
-  live smudges = ride.yard.lumps.count(lump => ride.has_smudged(lump))
-
   <ul class="scorecard" aria-label="This ride">
     for wheel in Wheel.all { <Lumps ride={ride} wheel={wheel}/> }
-    <Mark is_kept={@marks.is_clean} goal="No wheel on another’s lump">
-      if @smudges == 0 { "Clean" } else { "{@smudges} smudged" }
-    </Mark>
-    <Mark is_kept={@marks.is_short} goal="No longer than {level.par_meters} m">
-      {meters(ride.centimeters())}
-    </Mark>
+    <Stars level={level} marks={level.marks_for(ride)} centimeters={ride.centimeters()}/>
   </ul>
+}
+
+pub view Stars(level: Level, marks: Marks, centimeters: Int) {
+  par = level.par_meters else return
+
+  <Star is_kept={marks.is_clean} goal="No wheel on another’s lump">
+    if marks.is_clean { "Clean" } else { "Smudged" }
+  </Star>
+  <Star is_kept={marks.is_short} goal="No longer than {par} m">{meters(centimeters)}</Star>
 }
 
 view Lumps(ride: Ride, wheel: Wheel) {
@@ -34,7 +35,7 @@ view Lumps(ride: Ride, wheel: Wheel) {
   }
 }
 
-pub view Mark(is_kept: Bool, goal: Str, children: view()) {
+view Star(is_kept: Bool, goal: Str, children: view()) {
   <li class="mark" class.lost={not is_kept}>
     <Icon name={icons.star}/>
     <span>"{goal} "</span>

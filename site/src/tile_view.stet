@@ -7,7 +7,7 @@ import ./level { Level }
 import ./levels
 import ./paint/brush { fresh_pen, pen_at_size }
 import ./paint/ceramic { paint_tile }
-import ./scorecard { Mark }
+import ./scorecard { Stars }
 import ./tile { Tile }
 import ./words { advice_for, meters }
 import ./yard { yard_size }
@@ -48,15 +48,14 @@ pub view TileDialog(tile: Tile, level: Level) {
     <TilePicture tile={tile} level={level}/>
     <div class="verdict">
       <h3>"{tile.finish().title} tile"</h3>
-      <p>{advice_for(tile.finish())}</p>
-      <ul class="scorecard" aria-label="Stars">
-        <Mark is_kept={tile.marks.is_clean} goal="No wheel on another’s lump">
-          if tile.marks.is_clean { "Clean" } else { "Smudged" }
-        </Mark>
-        <Mark is_kept={tile.marks.is_short} goal="No longer than {level.par_meters} m">
-          {meters(tile.centimeters)}
-        </Mark>
-      </ul>
+      if level.is_open_yard() {
+        <p>"There’s no other like it. It hangs on your wall until you fire the next one here."</p>
+      } else {
+        <p>{advice_for(tile.finish())}</p>
+        <ul class="scorecard" aria-label="Stars">
+          <Stars level={level} marks={tile.marks} centimeters={tile.centimeters}/>
+        </ul>
+      }
       if game.wall.tiles.get(level.id) is some(hung) and hung != tile {
         <p>"Your better tile stays on the wall."</p>
       }

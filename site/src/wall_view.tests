@@ -13,7 +13,7 @@ test "a tile goes on the wall, and after a reload the story goes on from the nex
   expect title(tab) == "Swing Wide" and scores(tab) == ["0 of 4", "Clean", "0.0 m"]
   expect tab.is_disabled("Undo")
   tab.reload()
-  expect title(tab) == "Swing Wide" and tab.is_visible("1 of 11 tiles")
+  expect title(tab) == "Swing Wide" and tab.is_visible("1 of 12 tiles")
   tab.click("Yard 1: The First Corner")
   tab.click("See tile")
   expect tab.texts(css("dialog b")) == ["Clean", "9.9 m"]
@@ -51,4 +51,20 @@ test "a saved tile whose track runs far off its edge isn't painted" {
   tab.store(:local, "wall", saved.replace(`"y":620`, `"y":62000000000000`))
   tab.reload()
   expect title(tab) == "The First Corner" and tab.count(css(".wall canvas")) == 0
+}
+
+test "in the open yard, a change of rig can be undone, and the newest tile is kept" {
+  tab = open_tab("/")
+  tab.click("Yard 12: The Open Yard")
+  draw(tab, [(156.0, 140.0), (300.0, 140.0)])
+  tab.click("Tandem")
+  expect tab.is_visible("Drag from here") and tab.attribute("Tandem", "aria-pressed") == "true"
+  tab.click("Undo")
+  expect tab.attribute("Bicycle", "aria-pressed") == "true"
+  draw(tab, [(285.0, 140.0), (795.0, 640.0)])
+  shorter = tab.stored(:local, "wall")
+  tab.click("Ride it again")
+  draw(tab, [(156.0, 140.0), (400.0, 140.0), (795.0, 650.0)])
+  expect tab.is_visible("Gilded tile") and not tab.is_visible("Next yard")
+  expect tab.stored(:local, "wall") != shorter
 }

@@ -1,12 +1,18 @@
 // How the page puts a ride into words.
 import ./ride { Stop, max_steps, step_length }
-import ./rig { Wheel, steering_limit }
+import ./rig { Rig, Wheel, steering_limit }
 import ./tile { Finish }
 
 pub table wheel_name(wheel: Wheel) -> Str {
   :front   => "front wheel"
   :back    => "back wheel"
   :trailer => "trailer"
+}
+
+pub table rig_name(rig: Rig) -> Str {
+  :bicycle             => "Bicycle"
+  :tandem              => "Tandem"
+  :bicycle_and_trailer => "Trailer"
 }
 
 // This rounds up, so that a ride that's just over par never reads as par.

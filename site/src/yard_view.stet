@@ -70,7 +70,7 @@ view Notice() {
       <p>"Start your line at the blue front wheel, or on its track."</p>
     } else if game.ride.status is :finished {
       <p>"This ride is finished. Start over to make another tile."</p>
-    } else if game.ride.is_gate_open() {
+    } else if game.ride.is_gate_open() and not game.level.is_open_yard() {
       <p>"The gate is open. Ride out to make your tile."</p>
     }
   </div>

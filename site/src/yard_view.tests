@@ -30,9 +30,9 @@ test "the back wheel cuts the corner through a lump that the front wheel went ar
 test "the front wheel smudges the back wheel's lump, which still counts when that gets there" {
   tab = open_tab("/")
   draw(tab, [(156.0, 620.0), (380.0, 536.0)])
-  expect scores(tab)[..2] == ["0 of 2", "1 smudged"]
+  expect scores(tab)[..2] == ["0 of 2", "Smudged"]
   draw(tab, [(366.0, 541.0), (516.0, 485.0)])
-  expect scores(tab)[..2] == ["1 of 2", "1 smudged"]
+  expect scores(tab)[..2] == ["1 of 2", "Smudged"]
 }
 
 test "a square corner stops the ride, and a press on the track goes on from there" {
