@@ -94,6 +94,7 @@ h2 { font-size: 2rem; font-weight: 500; line-height: 1.15 }
 .mark.lost, .mark.lost svg { color: #a08d79; fill: none }
 
 .toolbar { display: flex; gap: 0.25rem; margin-top: 0.75rem }
+[aria-pressed="true"] { color: var(--gold); background: #f6ead514 }
 
 .tile { display: block; width: 100%; aspect-ratio: 1 }
 
@@ -143,6 +144,8 @@ dialog.kiln {
 @keyframes fire { from { filter: drop-shadow(0 0 2.5rem #ff7a1a) sepia(1) saturate(6) brightness(1.5) hue-rotate(-25deg) } }
 
 .verdict { display: grid; gap: 0.5rem; width: min(20rem, 100%) }
+.verdict button:not([class]) { background: #f6ead518 }
+.verdict button:not([class]):hover { background: #f6ead528 }
 .verdict h3 { font-size: 2rem; font-weight: 500; line-height: 1.15; color: var(--gold) }
 .verdict .scorecard { margin: 0.4rem 0 0.7rem }
 
@@ -150,6 +153,7 @@ dialog.help { width: min(34rem, 100vw - 1rem); color: var(--cream); background: 
 .help header { display: flex; align-items: center; justify-content: space-between }
 .help h3 { font-size: 1.6rem; font-weight: 500 }
 .help ul { display: grid; gap: 0.5rem; padding: 0 0 1rem; border-bottom: 1px solid var(--rule); list-style: none }
+.help .shortcuts { display: grid; grid-template-columns: repeat(auto-fit, minmax(14rem, 1fr)); column-gap: 1.5rem }
 .help b { color: var(--gold) }
 
 @container (max-width: 38rem) {
@@ -158,12 +162,20 @@ dialog.help { width: min(34rem, 100vw - 1rem); color: var(--cream); background: 
   .toolbar svg { width: 1.2rem; height: 1.2rem }
 }
 
+/* On a laptop's short screen, the wall has two rows of smaller tiles. */
+@media (max-height: 46rem) and (orientation: landscape) {
+  .wall { margin-bottom: 0 }
+  .wall > div { grid-template-columns: repeat(6, minmax(0, 1fr)) }
+  .wall .plain small { display: none }
+}
+
 @media (max-width: 44rem), (orientation: portrait) {
   main {
     grid-template: "header" "stage" "panel" / minmax(0, 44rem);
     padding: 0.9rem 0.6rem 1.5rem;
   }
 
+  .wall { margin-bottom: 0 }
   h1 { font-size: 0.8rem }
   h2 { font-size: 1.6rem }
   .story { font-size: 1rem }

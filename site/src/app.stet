@@ -9,7 +9,7 @@ import ./yard_view { YardView }
 view Page() {
   level = game.level
 
-  <main class="dark" on.keydown={controls.press_key(event)}>
+  <main id="top" class="dark" on.keydown={controls.press_key(event)}>
     <header>
       <h1>"The Back Wheel’s Story"</h1>
       <h2>{level.title}</h2>

@@ -1,5 +1,8 @@
 import test_tabs { css, open_tab }
-import ./page_helpers { color_at, is_red, is_white }
+import ./level { Level }
+import ./levels
+import ./page_helpers { color_at, draw, is_red, is_white }
+import ./route { points_along }
 
 with test_tabs
 
@@ -10,4 +13,40 @@ test "the first yard shows its lumps and its bowls where they are" {
 
   // The bowl at (255, 465) has a radius of 42.
   expect is_white(color_at(tab, 216.0, 465.0)) and not is_white(color_at(tab, 210.0, 465.0))
+}
+
+// The places that a pointer reports as it traces the hint, which include each place it turns back.
+fn tracing(level: Level) -> List<(F64, F64)> {
+  points = points_along(level.route, level.yard)
+  var places = List<(F64, F64)>()
+  for i, point in points {
+    if (i % 6 == 0 and point.x < 760.0) or i == points.size - 1 or point == points[i - 1] {
+      places.push((point.x, point.y))
+    }
+  }
+
+  places
+}
+
+test "tracing the hint backs the trailer into its bay, and earns a gilded tile" {
+  set_time_limit(4m)
+  tab = open_tab("/")
+  tab.resize(390, 800)
+  tab.click("Yard 11: The Last Delivery")
+  draw(tab, tracing(levels.all[10]))
+  expect tab.is_visible("Gilded tile")
+}
+
+test "the page fits a phone, where choosing a yard brings it into view" {
+  tab = open_tab("/")
+  tab.resize(320, 560)
+  tab.click("Yard 12: The Open Yard")
+  yard = tab.bounding_box(css(".yard"))
+  expect yard.y >= 0.0 and yard.y + yard.height <= 560.0
+  expect not tab.overflows_horizontally(css("html"))
+}
+
+test "no run of clicks and keys breaks the page" {
+  set_time_limit(2m)
+  open_tab("/").run_random_steps(60)
 }

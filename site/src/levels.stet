@@ -11,7 +11,7 @@ const open_yard = Level {
   title: "The Open Yard",
   story: "That’s my side of it. The bowls are in the kiln now, so go where you like. I’ll be right behind you.",
   tip: "There’s nothing to press or to break. Ride a pattern that you like, and leave by the gate to fire it.",
-  glaze_hue: 235,
+  glaze_hue: 205,
   par_meters: none,
   yard: Yard { allows_reversing: true, entrance: 140.0, gate: 620.0 },
   route: [

@@ -60,7 +60,13 @@ pub view TileDialog(tile: Tile, level: Level) {
         <p>"Your better tile stays on the wall."</p>
       }
       if levels.after(level) is some(next) {
-        <button class="primary" on.click={game.enter(next)}>
+        <button
+          class="primary"
+          on.click={
+            game.enter(next)
+            Window.scroll_to("top")
+          }
+        >
           "Next yard"<Icon name={icons.arrow_right}/>
         </button>
       }

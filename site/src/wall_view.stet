@@ -31,7 +31,10 @@ view Place(number: Int, level: Level) {
     aria-label="Yard {number}: {level.title}"
     aria-description={@tile?.finish().title}
     aria-current={level.id == game.level.id}
-    on.click={game.enter(level)}
+    on.click={
+      game.enter(level)
+      Window.scroll_to("top")
+    }
   >
     if @tile is some(tile) {
       <TilePicture tile={tile} level={level}/>

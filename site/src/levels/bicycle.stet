@@ -8,7 +8,7 @@ pub const levels: List<Level> = [
     title: "The First Corner",
     story: "I have followed the front wheel all my life, and not once have I gone where it went.",
     tip: "Lead the front wheel around the outside of each red lump, and the back wheel will cut across it.",
-    glaze_hue: 195,
+    glaze_hue: 225,
     par_meters: 11,
     yard: Yard {
       entrance: 620.0,
@@ -26,7 +26,7 @@ pub const levels: List<Level> = [
     title: "Swing Wide",
     story: "The front wheel clears a bowl and thinks no more about it. I’m the one who hears the crunch.",
     tip: "Give the end of each row more room than the front wheel needs.",
-    glaze_hue: 150,
+    glaze_hue: 165,
     par_meters: 21,
     yard: Yard {
       entrance: 140.0,
@@ -48,7 +48,7 @@ pub const levels: List<Level> = [
     title: "Yours and Mine",
     story: "It wanted some clay of its own, so we came to an arrangement.",
     tip: "Blue lumps are for the front wheel, and red ones are for the back.",
-    glaze_hue: 222,
+    glaze_hue: 260,
     par_meters: 15,
     yard: Yard {
       entrance: 660.0,
@@ -73,7 +73,7 @@ pub const levels: List<Level> = [
     title: "The Inner Circle",
     story: "When we go round in circles, mine are smaller. I like to think that it’s wisdom.",
     tip: "Loop the loop. The tighter the turn, the further inside the back wheel runs.",
-    glaze_hue: 350,
+    glaze_hue: 25,
     par_meters: 18,
     yard: Yard {
       entrance: 540.0,

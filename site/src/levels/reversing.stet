@@ -8,7 +8,7 @@ pub const levels: List<Level> = [
     title: "After Me",
     story: "For once in my life I went first. It turns out that I have no sense of direction.",
     tip: "Ride past the bay and let go. Then push the front wheel backward, and the back one swings the other way.",
-    glaze_hue: 210,
+    glaze_hue: 10,
     par_meters: 19,
     yard: Yard {
       allows_reversing: true,
@@ -30,7 +30,7 @@ pub const levels: List<Level> = [
     title: "The Long Way Back",
     story: "Two riders, both looking over their shoulders, and both of them at me.",
     tip: "Back the tandem into the top bay. If it wanders, pull forward and have another go.",
-    glaze_hue: 130,
+    glaze_hue: 175,
     par_meters: 23,
     yard: Yard {
       rig: :tandem,
@@ -55,7 +55,7 @@ pub const levels: List<Level> = [
     title: "The Last Delivery",
     story: "The front wheel pushes me, I push the trailer, and the trailer does as it likes.",
     tip: "Line up before you reverse into the bay, and make small corrections early.",
-    glaze_hue: 5,
+    glaze_hue: 245,
     par_meters: 21,
     yard: Yard {
       rig: :bicycle_and_trailer,

@@ -8,7 +8,7 @@ pub const levels: List<Level> = [
     title: "Room for Two",
     story: "Then the potter fell in love, and the front wheel moved further away than ever.",
     tip: "A tandem’s frame is longer, so its back wheel cuts much deeper.",
-    glaze_hue: 95,
+    glaze_hue: 130,
     par_meters: 11,
     yard: Yard {
       rig: :tandem,
@@ -33,7 +33,7 @@ pub const levels: List<Level> = [
     title: "Either Side",
     story: "Things began to come between us. Teacups, mostly.",
     tip: "Only a wheel can break a bowl. A small one can pass under the frame, between the two tracks.",
-    glaze_hue: 265,
+    glaze_hue: 320,
     par_meters: 22,
     yard: Yard {
       rig: :tandem,

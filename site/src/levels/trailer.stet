@@ -8,7 +8,7 @@ pub const levels: List<Level> = [
     title: "The Hanger-On",
     story: "One morning somebody was following me, and cutting my corners. The cheek of it.",
     tip: "Green lumps are for the trailer, which runs inside even the back wheel.",
-    glaze_hue: 175,
+    glaze_hue: 195,
     par_meters: 12,
     yard: Yard {
       rig: :bicycle_and_trailer,
@@ -33,7 +33,7 @@ pub const levels: List<Level> = [
     title: "Three-Part Harmony",
     story: "It’s one tune, really. Each of us just comes in a little later.",
     tip: "There’s clay for all three wheels. Hold a steady curve to keep their tracks apart.",
-    glaze_hue: 320,
+    glaze_hue: 270,
     par_meters: 19,
     yard: Yard {
       rig: :bicycle_and_trailer,

@@ -100,3 +100,12 @@ pub fn add_polyline(path: Path2D, points: [Vector]) {
     if i == 0 { path.move_to(point.x, point.y) } else { path.line_to(point.x, point.y) }
   }
 }
+
+// A lumpy circle, whose shape depends on where it lies.
+pub fn blob(center: Vector, radius: F64, roughness: F64) -> Path2D {
+  polyline(List.filled_by(49, i => {
+    angle = tau * F64(i) / 48.0
+    bumps = (angle * 3.0 + center.x).sin() + (angle * 5.0 + center.y).sin()
+    center + Vector.at_angle(angle) * (radius * (1.0 + roughness * bumps))
+  }))
+}

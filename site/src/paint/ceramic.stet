@@ -22,14 +22,14 @@ fn glaze_for(finish: Finish, hue: Int) -> Glaze {
   match finish {
     :terracotta => Glaze { face: "#c06c42", groove: "#86401f", accent: "#f0b98c", tread: "#d98d5f" }
     :glazed => Glaze {
-      face: "hsl({hue} 32% 60%)",
-      groove: "hsl({hue} 48% 27%)",
+      face: "oklch(0.72 0.06 {hue})",
+      groove: "oklch(0.4 0.07 {hue})",
       accent: "#fffaf0",
-      tread: "hsl({hue} 45% 78%)",
+      tread: "oklch(0.84 0.06 {hue})",
     }
     :gilded => Glaze {
-      face: "hsl({hue} 52% 27%)",
-      groove: "hsl({hue} 60% 12%)",
+      face: "oklch(0.41 0.075 {hue})",
+      groove: "oklch(0.24 0.04 {hue})",
       accent: "#f5c451",
       tread: "#f6f0e0",
     }
@@ -50,7 +50,12 @@ pub fn paint_tile(pen: Pen, tile: Tile, level: Level) {
     impress(pen, circle(lump.center, 24.0), 3.0, glaze.accent)
   }
 
-  paint_tracks(pen, tile, glaze)
+  // All the grooves come first, so that none hides another's tread.
+  for wheel in Wheel.all {
+    impress(pen, polyline(tile.track(wheel)), 22.0, glaze.groove)
+  }
+
+  for wheel in Wheel.all { paint_tread(pen, tile.track(wheel), wheel, glaze) }
   paint_light(pen, if tile.finish() == :terracotta { 0.06 } else { 0.2 })
 }
 
@@ -129,22 +134,20 @@ fn paint_rosette(pen: Pen, bowl: Bowl, glaze: Glaze) {
   impress(pen, circle(bowl.center, bowl.radius * 0.16), 3.5, glaze.accent)
 }
 
-// The treads are pressed larger than life, so that they show on a small tile. All the grooves come
-// first, so that none hides another's tread.
-fn paint_tracks(pen: Pen, tile: Tile, glaze: Glaze) {
-  enlargement = 1.5
-  for wheel in Wheel.all {
-    impress(pen, polyline(tile.track(wheel)), 22.0, glaze.groove)
+// A tread is pressed larger than life. On a thumbnail it would still blur, so there it's a line.
+fn paint_tread(pen: Pen, track: [Vector], wheel: Wheel, glaze: Glaze) {
+  color = if wheel == :back { glaze.accent } else { glaze.tread }
+  if pen.canvas.width < 160 {
+    stroke(pen, polyline(track), 11.0, color)
+    return
   }
 
+  enlargement = 1.5
+  tread = tread_along(track.map(place => place / enlargement), wheel)
   pen.save()
   pen.scale(enlargement, enlargement)
-  for wheel in Wheel.all {
-    tread = tread_along(tile.track(wheel).map(place => place / enlargement), wheel)
-    stroke(pen, tread, 3.8, glaze.groove)
-    stroke(pen, tread, 2.2, if wheel == :back { glaze.accent } else { glaze.tread })
-  }
-
+  stroke(pen, tread, 3.8, glaze.groove)
+  stroke(pen, tread, 2.2, color)
   pen.restore()
 }
 

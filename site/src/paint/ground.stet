@@ -2,7 +2,7 @@
 import browser
 import math { pi, tau }
 import random { Rng }
-import ./brush { Pen, disc, glow, placed, rounded_box, slab, stroke }
+import ./brush { Pen, blob, disc, glow, placed, rounded_box, shadow_fall, slab, stroke }
 import ../vector { Vector }
 import ../yard { Yard, gate_width, yard_size }
 
@@ -14,8 +14,9 @@ pub fn paint_ground(pen: Pen, yard: Yard) {
   pen.fill_style = "#c3ad90"
   pen.fill_rect(0, 0, yard_size, yard_size)
   paint_damp(pen, edit rng)
-  for _ in 0..34 { paint_broom_marks(pen, edit rng) }
+  for _ in 0..24 { paint_broom_marks(pen, edit rng) }
   paint_grit(pen, edit rng)
+  for _ in 0..6 { paint_puddle(pen, edit rng) }
   paint_walls(pen, yard, edit rng)
 }
 
@@ -46,6 +47,22 @@ fn paint_grit(pen: Pen, edit rng: Rng) {
     disc(pen, anywhere(edit rng), 0.5 + rng.float(), "rgb(70 48 30 / 0.2)")
     disc(pen, anywhere(edit rng), 0.4 + rng.float() * 0.7, "rgb(255 255 250 / 0.35)")
   }
+}
+
+// A puddle is a film of sky with a glint. It's faint, so that nobody tries to steer around it.
+fn paint_puddle(pen: Pen, edit rng: Rng) {
+  center = anywhere(edit rng)
+  radius = 35.0 + rng.float() * 35.0
+  shore = blob(center, radius, 0.09)
+  pen.save()
+  pen.translate(0, center.y * 0.45)
+  pen.scale(1, 0.55)
+  stroke(pen, shore, 16.0, "rgb(95 70 48 / 0.09)")
+  pen.fill_style = "rgb(200 216 222 / 0.36)"
+  pen.fill(shore)
+  pen.clip(shore)
+  placed(pen, shadow_fall * -2.0, 0.0, () => stroke(pen, shore, 2.5, "rgb(255 255 255 / 0.35)"))
+  pen.restore()
 }
 
 fn paint_walls(pen: Pen, yard: Yard, edit rng: Rng) {

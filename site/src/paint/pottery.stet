@@ -1,8 +1,7 @@
 // The bowls and the lumps of clay.
 import browser
-import math { tau }
 import ./brush {
-  Pen, chalk, circle, dashed, disc, glow, placed, polyline, shade, shadow_fall, stroke, wheel_color,
+  Pen, blob, chalk, circle, dashed, disc, glow, placed, shade, shadow_fall, stroke, wheel_color,
 }
 import ./tread { tread_along }
 import ../vector { Vector }
@@ -46,7 +45,7 @@ pub fn paint_cracks(pen: Pen, bowl: Bowl, wheel: Vector) {
 pub fn paint_splat(pen: Pen, lump: Lump) {
   pen.global_alpha = 0.4
   pen.fill_style = wheel_color(lump.wheel)
-  pen.fill(blob(lump, lump_radius * 1.3, 0.07))
+  pen.fill(blob(lump.center, lump_radius * 1.3, 0.07))
   for drop in 0..9 {
     way = Vector.at_angle(F64(drop) * 2.4 + lump.center.x) * F64(33 + drop % 3 * 3)
     disc(pen, lump.center + way, F64(4 - drop % 3), wheel_color(lump.wheel))
@@ -61,7 +60,7 @@ pub fn paint_smudge(pen: Pen, lump: Lump) {
 }
 
 pub fn paint_lump(pen: Pen, lump: Lump) {
-  outline = blob(lump, lump_radius, 0.04)
+  outline = blob(lump.center, lump_radius, 0.04)
   pen.fill_style = shade
   placed(pen, shadow_fall * 5.0, 0.0, () => pen.fill(outline))
   pen.fill_style = wheel_color(lump.wheel)
@@ -70,13 +69,4 @@ pub fn paint_lump(pen: Pen, lump: Lump) {
 
   half = Vector(13.5, 0.0)
   stroke(pen, tread_along([lump.center - half, lump.center + half], lump.wheel), 2.2, chalk)
-}
-
-// A lumpy circle, whose shape depends on where the lump lies.
-fn blob(lump: Lump, radius: F64, roughness: F64) -> Path2D {
-  polyline(List.filled_by(49, i => {
-    angle = tau * F64(i) / 48.0
-    bumps = (angle * 3.0 + lump.center.x).sin() + (angle * 5.0 + lump.center.y).sin()
-    lump.center + Vector.at_angle(angle) * (radius * (1.0 + roughness * bumps))
-  }))
 }
