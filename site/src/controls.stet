@@ -37,7 +37,8 @@ var listener = shortcuts.Listener()
 fn applies(order: Order) -> Bool {
   is_riding = game.ride.status is not :finished
   match order {
-    :undo | :redo | :start_over | :hint => true
+    :undo | :redo | :start_over => true
+    :hint => game.has_hint
     :reverse => is_riding and game.ride.yard.allows_reversing
     else => is_riding
   }
@@ -70,7 +71,12 @@ pub view Toolbar() {
     <button class="ghost" disabled={not game.has_begun} on.click={game.start_over()}>
       <Icon name={icons.rotate_ccw}/>"Start over"
     </button>
-    <button class="ghost" aria-pressed={game.shows_hint} on.click={game.toggle_hint()}>
+    <button
+      class="ghost"
+      disabled={not game.has_hint}
+      aria-pressed={game.shows_hint}
+      on.click={game.toggle_hint()}
+    >
       <Icon name={icons.route}/>"Hint"
     </button>
     <button class="ghost end" on.click={@shows_help = true}>

@@ -90,3 +90,12 @@ test "the keys don't ride while the help is open" {
   tab.press("up")
   expect distance(tab) == "0.1 m"
 }
+
+test "the open yard's hint isn't offered for a tandem, which couldn't turn that tightly" {
+  tab = open_tab("/")
+  tab.click("Yard 12: The Open Yard")
+  tab.click("Hint")
+  expect is_chalked(tab, 330.0, 140.0)
+  tab.click("Tandem")
+  expect not is_chalked(tab, 330.0, 140.0) and tab.is_disabled("Hint")
+}

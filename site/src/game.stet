@@ -29,7 +29,11 @@ pub var bars = 0.0
 pub var has_missed = false
 
 // A newcomer is shown the way through the first yard.
-pub var shows_hint = @wall.tiles.is_empty()
+var wants_hint = @wall.tiles.is_empty()
+
+// A route is only known to work for the rig that it was made for.
+pub live has_hint = @ride.yard.rig == @level.yard.rig
+pub live shows_hint = @wants_hint and @has_hint
 
 // The tile that's being looked at close up.
 pub var shown_tile: Tile? = none
@@ -141,12 +145,12 @@ pub fn enter(chosen: Level) {
   if chosen == @level { return }
   @level = chosen
   @ride = Ride(chosen.yard)
-  @shows_hint = false
+  @wants_hint = false
   @history.clear()
   settle()
 }
 
-pub fn toggle_hint() { @shows_hint = not @shows_hint }
+pub fn toggle_hint() { @wants_hint = not @wants_hint }
 pub fn show_hung_tile() { @shown_tile = @wall.tiles.get(@level.id) }
 pub fn put_tile_away() { @shown_tile = none }
 
