@@ -2,6 +2,7 @@
 import ./controls { RigChoice, Toolbar }
 import ./game
 import ./scorecard { Scorecard }
+import ./sounds
 import ./tile_view { TileDialog }
 import ./wall_view { WallView }
 import ./yard_view { YardView }
@@ -9,7 +10,16 @@ import ./yard_view { YardView }
 view Page() {
   level = game.level
 
-  <main id="top" class="dark" on.keydown={controls.press_key(event)}>
+  <main
+    id="top"
+    class="dark"
+    on.keydown={
+      sounds.wake()
+      controls.press_key(event)
+    }
+    on.pointerdown={sounds.wake()}
+    on.pointerup={sounds.wake()}
+  >
     <header>
       <h1>"The Back Wheel’s Story"</h1>
       <h2>{level.title}</h2>

@@ -4,6 +4,7 @@ import widgets/shortcuts { Command }
 import ./game
 import ./help { Help }
 import ./rig { Rig }
+import ./sounds
 import ./words { rig_name }
 
 pub type Order =
@@ -79,7 +80,10 @@ pub view Toolbar() {
     >
       <Icon name={icons.route}/>"Hint"
     </button>
-    <button class="ghost end" on.click={@shows_help = true}>
+    <button class="ghost end" aria-pressed={sounds.is_on} on.click={sounds.toggle()}>
+      <Icon name={if sounds.is_on { icons.volume_2 } else { icons.volume_x }}/>"Sound"
+    </button>
+    <button class="ghost" on.click={@shows_help = true}>
       <Icon name={icons.book_open}/>"Help"
     </button>
   </div>

@@ -99,3 +99,11 @@ test "the open yard's hint isn't offered for a tandem, which couldn't turn that 
   tab.click("Tandem")
   expect not is_chalked(tab, 330.0, 140.0) and tab.is_disabled("Hint")
 }
+
+test "sound stays off after a reload" {
+  tab = open_tab("/")
+  expect tab.attribute("Sound", "aria-pressed") == "true"
+  tab.click("Sound")
+  tab.reload()
+  expect tab.attribute("Sound", "aria-pressed") == "false"
+}

@@ -1,0 +1,65 @@
+// The squelch of a lump, the clink of a bowl and the ring of a fired tile.
+import browser
+import storage
+import ./game
+
+live saved_choice = storage.slot("sound", true)
+pub live is_on = @saved_choice.value
+
+var audio: AudioContext? = none
+var lumps_heard = 0
+
+pub fn toggle() { @saved_choice.set(not @is_on) }
+
+// A browser only lets sound begin during a press or a key, so each of those calls this.
+pub action wake() {
+  restart if running
+
+  if @audio is none and @is_on and window.supports("AudioContext") { @audio = AudioContext() }
+  if @audio is some(audio) and audio.state != :running {
+    // The game is just as playable in silence.
+    await audio.resume() catch _ {}
+  }
+}
+
+// Each lump squelches a little higher than the last.
+task hear_lumps {
+  restart on game.ride.pressed_count()
+
+  pressed = game.ride.pressed_count()
+  if pressed > @lumps_heard { play(150.0 + 35.0 * F64(pressed), 0.22, bend: 2.6) }
+  @lumps_heard = pressed
+}
+
+task hear_ending {
+  restart on game.ride.status
+
+  match game.ride.status {
+    :rolling => return
+    :stopped(:hit_bowl(_, _)) => play_run([2350.0, 3120.0, 1870.0], 0.04, 0.12)
+    :stopped(_) => play(160.0, 0.2, bend: 0.4)
+    :finished => play_run([523.3, 659.3, 784.0, 1046.5], 0.11, 1.2)
+  }
+}
+
+fn play_run(pitches: [F64], gap: F64, seconds: F64) {
+  for i, hertz in pitches { play(hertz, seconds, delay: gap * F64(i)) }
+}
+
+// Plays a note that dies away, while its pitch slides to `bend` times what it was.
+fn play(hertz: F64, seconds: F64, bend: F64 = 1.0, delay: F64 = 0.0) {
+  context = @audio else return
+  if not @is_on or context.state != :running { return }
+
+  start = context.current_time + delay
+  tone = OscillatorNode(context, type: :triangle)
+  tone.frequency.set_value_at_time(hertz, start)
+  tone.frequency.exponential_ramp_to_value_at_time(hertz * bend, start + seconds)
+  volume = GainNode(context)
+  volume.gain.set_value_at_time(0.15, start)
+  volume.gain.exponential_ramp_to_value_at_time(0.001, start + seconds)
+  tone.connect(volume)
+  volume.connect(context.destination)
+  tone.start(start)
+  tone.stop(start + seconds)
+}
