@@ -31,7 +31,7 @@ pub type Ride {
   claim every pose in @poses { @yard.rig.holds_together(pose) }
   claim every i in 1..@poses.size { never_slides(@poses[i - 1], @poses[i]) }
   claim every i in 1..@poses.size { can_steer(@yard, @poses[i - 1], @poses[i].front) }
-  claim every i in 1..@poses.size { misses_bowls(@yard, @poses[i]) }
+  claim every i in 1..@poses.size { misses_bowls(@yard, @poses[i]) and misses_walls(@poses[i]) }
   claim if @status is :finished {
     every lump in @yard.lumps { was_rolled_over(lump, @poses) }
   }
@@ -45,6 +45,19 @@ spec fn misses_bowls(yard: Yard, pose: Pose) -> Bool {
   every bowl in yard.bowls {
     every wheel: Wheel { not bowl.is_hit_by(wheel, pose) }
   }
+}
+
+spec fn misses_walls(pose: Pose) -> Bool {
+  is_inside_walls(pose.front)
+    and is_inside_walls(pose.back)
+    and is_inside_walls(pose.trailer else pose.back)
+}
+
+spec fn is_clear(yard: Yard, pose: Pose, next: Pose) -> Bool {
+  can_steer(yard, pose, next.front)
+    and misses_bowls(yard, next)
+    and misses_walls(next)
+    and not next.is_jackknifed()
 }
 
 spec fn was_rolled_over(lump: Lump, poses: [Pose]) -> Bool {
@@ -108,6 +121,11 @@ pub fn Ride.roll(edit self, heading: F64) {
     (@status is :stopped(:too_sharp)) == ((old @pose()).gear_toward(target) is none)
   }
 
+  // A ride that has nothing in its way is never stopped.
+  claim if old @status is :rolling and old @steps() < max_steps {
+    (@status is :rolling) == is_clear(@yard, old @pose(), @yard.rig.moved(old @pose(), target))
+  }
+
   if @status is not :rolling { return }
   next = @yard.rig.moved(@pose(), step_from(@pose(), heading))
   status = @status_at(next)
@@ -129,7 +147,7 @@ fn Ride.status_at(self, next: Pose) -> Status {
 }
 
 fn collision(yard: Yard, pose: Pose) -> Stop? {
-  claim if result is none { misses_bowls(yard, pose) }
+  claim (result is none) == (misses_bowls(yard, pose) and misses_walls(pose))
 
   for wheel in Wheel.all {
     place = pose.place_of(wheel) else continue
