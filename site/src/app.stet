@@ -17,7 +17,7 @@ view Page() {
       sounds.wake()
       controls.press_key(event)
     }
-    on.pointerdown={sounds.wake()}
+    on.pointerdown={if not event.touch { sounds.wake() }}
     on.pointerup={sounds.wake()}
   >
     <header>

@@ -11,7 +11,7 @@ var lumps_heard = 0
 
 pub fn toggle() { @saved_choice.set(not @is_on) }
 
-// A browser only lets sound begin during a press or a key, so each of those calls this.
+// A browser only lets sound begin at a key, a mouse's press or a finger's lift, so those call this.
 pub action wake() {
   restart if running
 
