@@ -3,6 +3,7 @@ import ./level { Level }
 import ./levels
 import ./page_helpers { color_at, draw, is_red, is_white }
 import ./route { points_along }
+import ./vector { Vector }
 
 with test_tabs
 
@@ -49,4 +50,16 @@ test "the page fits a phone, where choosing a yard brings it into view" {
 test "no run of clicks and keys breaks the page" {
   set_time_limit(2m)
   open_tab("/").run_random_steps(60)
+}
+
+test "a lump carries its own wheel's tread" {
+  tab = open_tab("/")
+  tab.resize(1280, 800, pixel_ratio: 2.0)
+  tab.click("Yard 3: Yours and Mine")
+
+  // A bar passes just below a lump's middle, where a chevron's arm has already swept back.
+  for lump in levels.all[2].yard.lumps {
+    Vector { x, y } = lump.center
+    expect is_white(color_at(tab, x + 0.5, y + 4.6)) == (lump.wheel == :back)
+  }
 }

@@ -103,3 +103,23 @@ test "pushing the front wheel backward reverses, but only in a yard that allows 
   // The front wheel is back at x = 242, so this is its mudguard.
   expect is_blue(color_at(tab, 254.0, 510.0))
 }
+
+test "a lump is flattened as it's pressed, and the gate opens after the last" {
+  tab = open_tab("/")
+  draw(tab, page_helpers.clean_line[..5])
+  expect color_at(tab, 352.0, 532.0).a < 200 and color_at(tab, 500.0, 204.0).a == 255
+  expect notice(tab) == "" and color_at(tab, 788.0, 110.0).r < 100
+
+  draw(tab, [(416.0, 240.0), (447.0, 170.0), (502.0, 140.0), (700.0, 140.0)])
+  expect color_at(tab, 500.0, 204.0).a < 200
+  expect notice(tab) == "The gate is open. Ride out to make your tile."
+  expect color_at(tab, 788.0, 110.0).r > 200
+}
+
+test "steering turns the front wheel, and leaves the frame where it is" {
+  tab = open_tab("/")
+  frame = color_at(tab, 120.0, 620.0)
+  expect frame.a == 255 and not is_blue(color_at(tab, 166.0, 610.0))
+  for _ in 0..9 { tab.press("left") }
+  expect color_at(tab, 120.0, 620.0) == frame and is_blue(color_at(tab, 166.0, 610.0))
+}
