@@ -21,7 +21,8 @@ pub view Help(on.close, children: view()) {
       </li>
       <li>
         <b>"Keep your line inside the pale fan. "</b>
-        "A turn of more than {steering_limit}° stops the ride, and so does a bowl or the wall."
+        "A turn of more than {steering_limit}° stops the ride, and so does a bowl or the wall. "
+        "Puddles do no harm."
       </li>
       <li><b>"Change your mind "</b>"by dragging from anywhere on the blue track."</li>
       <li>

@@ -9,6 +9,7 @@ import ./paint/brush { fresh_pen, pen_at_size }
 import ./paint/ceramic { paint_tile }
 import ./scorecard { Stars }
 import ./tile { Tile }
+import ./wall { is_better }
 import ./words { advice_for, meters }
 import ./yard { yard_size }
 
@@ -55,9 +56,9 @@ pub view TileDialog(tile: Tile, level: Level) {
         <ul class="scorecard" aria-label="Stars">
           <Stars level={level} marks={tile.marks} centimeters={tile.centimeters}/>
         </ul>
-      }
-      if game.wall.tiles.get(level.id) is some(hung) and hung != tile {
-        <p>"Your better tile stays on the wall."</p>
+        if game.wall.tiles.get(level.id) is some(hung) and is_better(hung, tile) {
+          <p>"Your better tile stays on the wall."</p>
+        }
       }
       if levels.after(level) is some(next) {
         <button

@@ -23,6 +23,6 @@ pub fn Wall.hang(edit self, id: Str, tile: Tile) {
 }
 
 // More stars are better, and after that a shorter ride is.
-fn is_better(tile: Tile, other: Tile) -> Bool {
+pub fn is_better(tile: Tile, other: Tile) -> Bool {
   (tile.marks.stars(), -tile.centimeters) > (other.marks.stars(), -other.centimeters)
 }

@@ -46,6 +46,8 @@ pub view YardView() {
       on.pointermove={game.drag(event.id, place_of(event))}
       on.pointerup={game.release(event.id)}
       on.pointercancel={game.release(event.id)}
+      // A menu would swallow the pointer's release, and leave the wheel following it.
+      on.contextmenu={if game.is_drawing { event.prevent_default() }}
     ></canvas>
     if not game.is_drawing and game.ride.status is not :finished { <Handle/> }
     <Notice/>
