@@ -3,7 +3,7 @@
 @palette { color: #e8b04a; gray: warm }
 
 :root {
-  --font-heading: "Iowan Old Style", "Palatino Linotype", Palatino, Georgia, "Liberation Serif", serif;
+  --font-heading: "Iowan Old Style", Palatino, Georgia, "Liberation Serif", serif;
   --radius: 8px;
   --gold: #edc067;
   --cream: #f6ead5;
@@ -53,7 +53,13 @@ h2 { font-size: 2rem; font-weight: 500; line-height: 1.15 }
 
 #scene { touch-action: none; cursor: crosshair }
 
-.handle { position: absolute; width: 10%; aspect-ratio: 1; translate: -50% -50%; pointer-events: none }
+.handle {
+  position: absolute;
+  width: 10%;
+  aspect-ratio: 1;
+  translate: -50% -50%;
+  pointer-events: none;
+}
 
 .handle::before {
   content: "";
@@ -78,15 +84,38 @@ h2 { font-size: 2rem; font-weight: 500; line-height: 1.15 }
   background: #24508f;
 }
 
-.notice { position: absolute; inset: 1% 2% auto; display: grid; justify-items: center; pointer-events: none }
+.notice {
+  position: absolute;
+  inset: 1% 2% auto;
+  display: grid;
+  justify-items: center;
+  pointer-events: none;
+}
+
 .notice.low { inset: auto 2% 1% }
-.notice p { padding: 0.4rem 1rem; border-radius: var(--radius); text-align: center; background: #241914e6 }
+
+.notice p {
+  padding: 0.4rem 1rem;
+  border-radius: var(--radius);
+  text-align: center;
+  background: #241914e6;
+}
+
 .notice b { display: block; color: #ffb59c }
 
 .panel { grid-area: panel; display: flex; flex-direction: column; gap: 0.9rem }
 
 .scorecard { margin: 0; padding: 0; border-top: 1px solid var(--rule) }
-.scorecard li { display: flex; align-items: center; gap: 0.6rem; margin: 0; padding: 0.3rem 0; border-bottom: 1px solid var(--rule) }
+
+.scorecard li {
+  display: flex;
+  align-items: center;
+  gap: 0.6rem;
+  margin: 0;
+  padding: 0.3rem 0;
+  border-bottom: 1px solid var(--rule);
+}
+
 .scorecard b { margin-inline-start: auto; font-variant-numeric: tabular-nums; white-space: nowrap }
 .scorecard .done { color: var(--gold) }
 .swatch { width: 1rem; height: 1rem; border: 1.5px solid var(--cream); border-radius: 50% }
@@ -99,7 +128,14 @@ h2 { font-size: 2rem; font-weight: 500; line-height: 1.15 }
 .tile { display: block; width: 100%; aspect-ratio: 1 }
 
 .wall { margin: auto 0 3rem }
-.wall header { display: flex; align-items: center; justify-content: space-between; min-height: 2.4rem }
+
+.wall header {
+  display: flex;
+  align-items: center;
+  justify-content: space-between;
+  min-height: 2.4rem;
+}
+
 .wall h3 { font-size: 1.25rem; font-weight: 500 }
 .wall h3 small { margin-inline-start: 0.3rem; font: 0.85rem var(--font-sans); color: var(--faded) }
 .wall > div { display: grid; grid-template-columns: repeat(4, minmax(0, 1fr)); gap: 3px }
@@ -119,7 +155,15 @@ h2 { font-size: 2rem; font-weight: 500; line-height: 1.15 }
 
 .wall .plain:hover { filter: brightness(1.2); background: #f6ead520 }
 .wall .plain b { font: 1.6rem/1.2 var(--font-heading) }
-.wall .plain small { min-height: 2.4em; padding: 0 0.3rem; font-size: 0.72rem; line-height: 1.2; color: inherit }
+
+.wall .plain small {
+  min-height: 2.4em;
+  padding: 0 0.3rem;
+  font-size: 0.72rem;
+  line-height: 1.2;
+  color: inherit;
+}
+
 .wall .plain[aria-current="true"] { color: var(--gold); box-shadow: 0 0 0 2px var(--gold) }
 
 dialog::backdrop { background: #120c09d9 }
@@ -138,10 +182,17 @@ dialog.kiln {
   background: #2b1f19;
 }
 
-.kiln .tile { width: min(36rem, 76vmin); filter: drop-shadow(0 0.6rem 0.9rem #000a); animation: fire 1.6s ease-out }
+.kiln .tile {
+  width: min(36rem, 76vmin);
+  filter: drop-shadow(0 0.6rem 0.9rem #000a);
+  animation: fire 1.6s ease-out;
+}
 
 /* A tile comes out of the kiln glowing, and cools to its own colors. */
-@keyframes fire { from { filter: drop-shadow(0 0 2.5rem #ff7a1a) sepia(1) saturate(6) brightness(1.5) hue-rotate(-25deg) } }
+
+@keyframes fire {
+  from { filter: drop-shadow(0 0 2.5rem #ff7a1a) sepia(1) saturate(6) brightness(1.5) hue-rotate(-25deg) };
+}
 
 .verdict { display: grid; gap: 0.5rem; width: min(20rem, 100%) }
 .verdict button:not([class]) { background: #f6ead518 }
@@ -152,13 +203,37 @@ dialog.kiln {
 dialog.help { width: min(34rem, 100vw - 1rem); color: var(--cream); background: #2b1f19 }
 .help header { display: flex; align-items: center; justify-content: space-between }
 .help h3 { font-size: 1.6rem; font-weight: 500 }
-.help ul { display: grid; gap: 0.5rem; padding: 0 0 1rem; border-bottom: 1px solid var(--rule); list-style: none }
-.help .shortcuts { display: grid; grid-template-columns: repeat(auto-fit, minmax(14rem, 1fr)); column-gap: 1.5rem }
+
+.help ul {
+  display: grid;
+  gap: 0.5rem;
+  padding: 0 0 1rem;
+  border-bottom: 1px solid var(--rule);
+  list-style: none;
+}
+
+.help .shortcuts {
+  display: grid;
+  grid-template-columns: repeat(auto-fit, minmax(14rem, 1fr));
+  column-gap: 1.5rem;
+}
+
 .help b { color: var(--gold) }
 
 @container (max-width: 38rem) {
   .toolbar { gap: 0; margin-top: 0.4rem }
-  .toolbar button { flex: 1; flex-direction: column; gap: 0.15rem; height: auto; margin: 0; padding: 0.4rem 0; font-size: 0.7rem; white-space: nowrap }
+
+  .toolbar button {
+    flex: 1;
+    flex-direction: column;
+    gap: 0.15rem;
+    height: auto;
+    margin: 0;
+    padding: 0.4rem 0;
+    font-size: 0.7rem;
+    white-space: nowrap;
+  }
+
   .toolbar svg { width: 1.2rem; height: 1.2rem }
 }
 
