@@ -221,7 +221,7 @@ dialog.help { width: min(34rem, 100vw - 1rem); color: var(--cream); background: 
 .help b { color: var(--gold) }
 
 @container (max-width: 38rem) {
-  .toolbar { gap: 0; margin-top: 0.4rem }
+  .toolbar { gap: 2px; margin-top: 0.4rem }
 
   .toolbar button {
     flex: 1;

@@ -23,12 +23,12 @@ live commands = every_command.filter(command => applies(command.id))
 
 const every_command: List<Command<Order>> = [
   Command { id: :pedal, label: "Pedal", keys: "up" },
+  Command { id: :reverse, label: "Reverse, where that’s allowed", keys: "down" },
   Command { id: :steer_left, label: "Steer left", keys: "left" },
   Command { id: :steer_right, label: "Steer right", keys: "right" },
-  Command { id: :reverse, label: "Reverse, where that’s allowed", keys: "down" },
-  Command { id: :rub_out, label: "Rub out a little track", keys: "backspace" },
   Command { id: :undo, label: "Undo", keys: "mod+z" },
   Command { id: :redo, label: "Redo", keys: "mod+shift+z" },
+  Command { id: :rub_out, label: "Rub out a little track", keys: "backspace" },
   Command { id: :start_over, label: "Start over", keys: "r" },
   Command { id: :hint, label: "Show or hide the hint", keys: "h" },
 ]
