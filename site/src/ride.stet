@@ -1,5 +1,6 @@
 // A ride across a yard, which the front wheel leads one short step at a time.
 import ./rig { Pose, Wheel, never_slides }
+import ./rules { misses_bowls, misses_walls, was_pressed, was_smudged }
 import ./vector { Vector }
 import ./yard { Bowl, Lump, Yard, is_inside_walls }
 
@@ -33,7 +34,7 @@ pub type Ride {
   claim every i in 1..@poses.size { can_steer(@yard, @poses[i - 1], @poses[i].front) }
   claim every i in 1..@poses.size { misses_bowls(@yard, @poses[i]) and misses_walls(@poses[i]) }
   claim if @status is :finished {
-    every lump in @yard.lumps { was_rolled_over(lump, @poses) }
+    every lump in @yard.lumps { was_pressed(lump, @poses) }
   }
 
 spec fn can_steer(yard: Yard, pose: Pose, front: Vector) -> Bool {
@@ -41,27 +42,11 @@ spec fn can_steer(yard: Yard, pose: Pose, front: Vector) -> Bool {
   gear == :forward or yard.allows_reversing
 }
 
-spec fn misses_bowls(yard: Yard, pose: Pose) -> Bool {
-  every bowl in yard.bowls {
-    every wheel: Wheel { not bowl.is_hit_by(wheel, pose) }
-  }
-}
-
-spec fn misses_walls(pose: Pose) -> Bool {
-  is_inside_walls(pose.front)
-    and is_inside_walls(pose.back)
-    and is_inside_walls(pose.trailer else pose.back)
-}
-
 spec fn is_clear(yard: Yard, pose: Pose, next: Pose) -> Bool {
   can_steer(yard, pose, next.front)
     and misses_bowls(yard, next)
     and misses_walls(next)
     and not next.is_jackknifed()
-}
-
-spec fn was_rolled_over(lump: Lump, poses: [Pose]) -> Bool {
-  any pose in poses { lump.is_under(lump.wheel, pose) }
 }
 
 pub fn Ride.new(yard: Yard) -> Ride { Ride { yard, poses: [yard.start()] } }
@@ -83,13 +68,13 @@ pub fn Ride.last_steering(self) -> F64 {
 }
 
 pub fn Ride.has_pressed(self, lump: Lump) -> Bool {
-  claim result == was_rolled_over(lump, @poses)
+  claim result == was_pressed(lump, @poses)
 
   @poses.any(pose => lump.is_under(lump.wheel, pose))
 }
 
 pub fn Ride.pressed_count(self) -> Int {
-  claim result == @yard.lumps.count(lump => was_rolled_over(lump, @poses))
+  claim result == @yard.lumps.count(lump => was_pressed(lump, @poses))
   claim result <= @yard.lumps.size
 
   @yard.lumps.count(lump => @has_pressed(lump))
@@ -99,6 +84,8 @@ pub fn Ride.is_gate_open(self) -> Bool { @yard.lumps.all(lump => @has_pressed(lu
 
 // Whether a wheel has been over a lump that's marked for another. It can still be pressed.
 pub fn Ride.has_smudged(self, lump: Lump) -> Bool {
+  claim result == was_smudged(lump, @poses)
+
   Wheel.all.any(wheel => wheel != lump.wheel and @poses.any(pose => lump.is_under(wheel, pose)))
 }
 

@@ -68,6 +68,30 @@ test "the back wheel can cut the corner into a bowl that the front wheel missed"
   expect ride.status == :stopped(:hit_bowl(:back, bowl))
 }
 
+test "a trailer can cut the corner into a bowl that both other wheels missed" {
+  bowl = Bowl { center: Vector(190.0, 480.0), radius: 20.0 }
+  var ride = Ride(Yard { ..bare_yard, rig: :bicycle_and_trailer, bowls: [bowl] })
+  pedal(edit ride, 300, degrees: 45.0)
+  expect ride.status == :stopped(:hit_bowl(:trailer, bowl))
+}
+
+test "a trailer smudges a lump that no other wheel has been over" {
+  // The trailer starts at x = 46, and the back wheel at x = 136.
+  lump = lump_at(90.0, each(Wheel.front, Wheel.back))
+  var ride = Ride(Yard { ..bare_yard, rig: :bicycle_and_trailer, lumps: [lump] })
+  pedal(edit ride, 11)
+  expect not ride.has_smudged(lump)
+  pedal(edit ride, 2)
+  expect ride.has_smudged(lump) and not ride.has_pressed(lump)
+}
+
+test "the top and bottom walls stop a wheel 36 cm from the edge" {
+  (entrance, degrees, y) = each((100.5, -30.0, 36.5), (699.5, 30.0, 763.5))
+  var ride = Ride(Yard { ..bare_yard, entrance })
+  for _ in 0..200 { ride.roll(degrees.to_radians()) }
+  expect ride.status == :stopped(:hit_wall(:front)) and ride.pose().front.y.is_near(y, 1e-6)
+}
+
 test "reversing is refused unless the yard allows it" {
   (allows_reversing, stop) = each((false, Stop.no_reversing), (true, Stop.hit_wall(:back)))
   var ride = Ride(Yard { ..bare_yard, allows_reversing })

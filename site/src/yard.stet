@@ -1,5 +1,6 @@
 // A potter's yard: a square of wet ground, with bowls to miss and lumps of clay to roll over.
 import ./rig { Pose, Rig, Wheel }
+import ./rules
 import ./vector { Vector }
 
 pub const yard_size = 800.0
@@ -30,17 +31,23 @@ pub fn Yard.is_through_gate(self, place: Vector) -> Bool {
 }
 
 pub fn is_inside_walls(place: Vector) -> Bool {
+  claim result == rules.is_in_yard(place)
+
   far_side = yard_size - wall_margin
   wall_margin <= place.x <= far_side and wall_margin <= place.y <= far_side
 }
 
 // Only a wheel can hit a bowl, since the frame passes over it.
 pub fn Bowl.is_hit_by(self, wheel: Wheel, pose: Pose) -> Bool {
+  claim result == rules.touches_bowl(wheel, pose, self)
+
   place = pose.place_of(wheel) else return false
   place.distance_to(@center) < @radius + half_tire_width
 }
 
 pub fn Lump.is_under(self, wheel: Wheel, pose: Pose) -> Bool {
+  claim result == rules.touches_lump(wheel, pose, self)
+
   place = pose.place_of(wheel) else return false
   place.distance_to(@center) <= lump_radius
 }
