@@ -1,6 +1,9 @@
 // A ride across a yard, which the front wheel leads one short step at a time.
 import ./rig { Pose, Wheel, never_slides }
-import ./rules { misses_bowls, misses_walls, was_pressed, was_smudged }
+import ./rules {
+  are_all_pressed, can_steer, is_right_outcome, misses_bowls, misses_walls, was_pressed,
+  was_smudged,
+}
 import ./vector { Vector }
 import ./yard { Bowl, Lump, Yard, is_inside_walls }
 
@@ -33,21 +36,7 @@ pub type Ride {
   claim every i in 1..@poses.size { never_slides(@poses[i - 1], @poses[i]) }
   claim every i in 1..@poses.size { can_steer(@yard, @poses[i - 1], @poses[i].front) }
   claim every i in 1..@poses.size { misses_bowls(@yard, @poses[i]) and misses_walls(@poses[i]) }
-  claim if @status is :finished {
-    every lump in @yard.lumps { was_pressed(lump, @poses) }
-  }
-
-spec fn can_steer(yard: Yard, pose: Pose, front: Vector) -> Bool {
-  gear = pose.gear_toward(front) else return false
-  gear == :forward or yard.allows_reversing
-}
-
-spec fn is_clear(yard: Yard, pose: Pose, next: Pose) -> Bool {
-  can_steer(yard, pose, next.front)
-    and misses_bowls(yard, next)
-    and misses_walls(next)
-    and not next.is_jackknifed()
-}
+  claim if @status is :finished { are_all_pressed(@yard, @poses) }
 
 pub fn Ride.new(yard: Yard) -> Ride { Ride { yard, poses: [yard.start()] } }
 
@@ -80,7 +69,11 @@ pub fn Ride.pressed_count(self) -> Int {
   @yard.lumps.count(lump => @has_pressed(lump))
 }
 
-pub fn Ride.is_gate_open(self) -> Bool { @yard.lumps.all(lump => @has_pressed(lump)) }
+pub fn Ride.is_gate_open(self) -> Bool {
+  claim result == are_all_pressed(@yard, @poses)
+
+  @yard.lumps.all(lump => @has_pressed(lump))
+}
 
 // Whether a wheel has been over a lump that's marked for another. It can still be pressed.
 pub fn Ride.has_smudged(self, lump: Lump) -> Bool {
@@ -96,21 +89,14 @@ fn step_from(pose: Pose, heading: F64) -> Vector {
 
 // Takes one step, or else ends the ride where it stands.
 pub fn Ride.roll(edit self, heading: F64) {
-  spec target = step_from(old @pose(), heading)
+  spec tried = (old @yard).rig.moved(old @pose(), step_from(old @pose(), heading))
   claim identical(@yard, old @yard)
   claim if old @status is not :rolling { identical(self, old self) }
+  claim if old @status is :rolling { is_right_outcome(@status, @yard, old @poses, tried) }
   claim if @status is not :rolling { identical(@poses, old @poses) }
   claim if @status is :rolling {
-    identical(@poses, old @poses + [@pose()]) and identical(@pose().front, target)
-  }
-
-  claim if old @status is :rolling {
-    (@status is :stopped(:too_sharp)) == ((old @pose()).gear_toward(target) is none)
-  }
-
-  // A ride that has nothing in its way is never stopped.
-  claim if old @status is :rolling and old @steps() < max_steps {
-    (@status is :rolling) == is_clear(@yard, old @pose(), @yard.rig.moved(old @pose(), target))
+    identical(@poses, old @poses + [tried])
+      and identical(tried.front, step_from(old @pose(), heading))
   }
 
   if @status is not :rolling { return }
@@ -122,6 +108,8 @@ pub fn Ride.roll(edit self, heading: F64) {
 
 // What would become of the ride if it went on to `next`.
 fn Ride.status_at(self, next: Pose) -> Status {
+  claim is_right_outcome(result, @yard, @poses, next)
+
   gear = @pose().gear_toward(next.front) else return :stopped(:too_sharp)
   if gear == :backward and not @yard.allows_reversing { return :stopped(:no_reversing) }
   if @yard.is_through_gate(next.front) {

@@ -61,6 +61,31 @@ test "the wall beside the gate stops the ride" {
   expect ride.status == :stopped(:hit_wall(:front))
 }
 
+test "with every lump pressed, a bowl or the wall still stops the ride" {
+  bowl = Bowl { center: Vector(600.0, 400.0), radius: 30.0 }
+  (yard, stop) = each(
+    (Yard { ..bare_yard, bowls: [bowl] }, Stop.hit_bowl(:front, bowl)),
+    (Yard { ..bare_yard, gate: 339.0 }, Stop.hit_wall(:front)),
+  )
+
+  var ride = Ride(Yard { ..yard, lumps: [lump_at(300.0, :back)] })
+  pedal(edit ride, 400)
+  expect ride.is_gate_open() and ride.status == :stopped(stop)
+}
+
+test "an open gate lets the ride out right up to each post" {
+  var ride = Ride(Yard { ..bare_yard, gate: each(340.0, 460.0) })
+  pedal(edit ride, 400)
+  expect ride.status == :finished and ride.pose().front == Vector(764.0, 400.0)
+}
+
+test "a turn beyond the limit stops the ride even in an open gate" {
+  var ride = Ride(bare_yard)
+  pedal(edit ride, 304)
+  pedal(edit ride, 1, degrees: 61.0)
+  expect ride.status == :stopped(:too_sharp)
+}
+
 test "the back wheel can cut the corner into a bowl that the front wheel missed" {
   bowl = Bowl { center: Vector(140.0, 480.0), radius: 20.0 }
   var ride = Ride(Yard { ..bare_yard, bowls: [bowl] })

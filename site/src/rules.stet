@@ -1,11 +1,41 @@
 // The rules of a ride, as README.md gives them, for the claims to use. They have their own numbers,
 // and call none of the code that they judge, so that one slip can't change both.
+import ./ride { Status, Stop }
 import ./rig { Pose, Wheel }
 import ./vector { Vector }
 import ./yard { Bowl, Lump, Yard }
 
 pub spec fn distance(from: Vector, to: Vector) -> F64 {
   ((to.x - from.x) * (to.x - from.x) + (to.y - from.y) * (to.y - from.y)).sqrt()
+}
+
+// For a path through three places, this is the cosine of its bend times the lengths of both legs.
+spec fn straightness(from: Vector, corner: Vector, to: Vector) -> F64 {
+  (to.x - corner.x) * (corner.x - from.x) + (to.y - corner.y) * (corner.y - from.y)
+}
+
+// The front wheel can reach `place` with the handlebars turned by at most 60°, whose cosine is 0.5.
+pub spec fn is_ahead(pose: Pose, place: Vector) -> Bool {
+  straightness(pose.back, pose.front, place)
+    >= 0.5 * distance(pose.front, place) * distance(pose.back, pose.front)
+}
+
+// The same, but by rolling backward.
+pub spec fn is_behind(pose: Pose, place: Vector) -> Bool {
+  straightness(pose.back, pose.front, place)
+    <= -(0.5 * distance(pose.front, place) * distance(pose.back, pose.front))
+}
+
+spec fn is_too_sharp(pose: Pose, place: Vector) -> Bool {
+  not is_ahead(pose, place) and not is_behind(pose, place)
+}
+
+pub spec fn can_steer(yard: Yard, pose: Pose, place: Vector) -> Bool {
+  is_ahead(pose, place) or (yard.allows_reversing and is_behind(pose, place))
+}
+
+pub spec fn is_folded(pose: Pose) -> Bool {
+  pose.trailer is some(trailer) and straightness(trailer, pose.back, pose.front) < 0.0
 }
 
 // Where a wheel meets the ground. It's none for a trailer that isn't there.
@@ -21,7 +51,11 @@ pub spec fn is_in_yard(place: Vector) -> Bool {
   36.0 <= place.x <= 764.0 and 36.0 <= place.y <= 764.0
 }
 
-pub spec fn touches_wall(wheel: Wheel, pose: Pose) -> Bool {
+pub spec fn is_in_gateway(yard: Yard, place: Vector) -> Bool {
+  place.x > 764.0 and (place.y - yard.gate).abs() <= 60.0
+}
+
+spec fn touches_wall(wheel: Wheel, pose: Pose) -> Bool {
   contact(wheel, pose) is some(place) and not is_in_yard(place)
 }
 
@@ -50,5 +84,43 @@ pub spec fn was_pressed(lump: Lump, poses: [Pose]) -> Bool {
 pub spec fn was_smudged(lump: Lump, poses: [Pose]) -> Bool {
   any wheel: Wheel {
     wheel != lump.wheel and any pose in poses { touches_lump(wheel, pose, lump) }
+  }
+}
+
+pub spec fn are_all_pressed(yard: Yard, poses: [Pose]) -> Bool {
+  every lump in yard.lumps { was_pressed(lump, poses) }
+}
+
+// 150 m is 7,500 steps, and the first pose isn't a step.
+spec fn has_dried(poses: [Pose]) -> Bool { poses.size > 7500 }
+
+// Nothing forbids a step from `pose` to `next`.
+spec fn is_clear(yard: Yard, pose: Pose, next: Pose) -> Bool {
+  can_steer(yard, pose, next.front) and misses_bowls(yard, next) and misses_walls(next) and not is_folded(next)
+}
+
+// What has to become of a rolling ride that has been through `poses`, and tries a step to `next`.
+pub spec fn is_right_outcome(status: Status, yard: Yard, poses: [Pose], next: Pose) -> Bool {
+  pose = poses.last() else return false
+  goes_on = is_clear(yard, pose, next) and not has_dried(poses)
+  leaves = can_steer(yard, pose, next.front) and is_in_gateway(yard, next.front) and are_all_pressed(yard, poses)
+
+  (status is :rolling) == goes_on
+    and (status is :finished) == leaves
+    and (status is :stopped(:too_sharp)) == is_too_sharp(pose, next.front)
+    and if status is :stopped(stop) { is_true_reason(stop, yard, poses, next) }
+}
+
+// What the player is told is true of the step to `next`, which the ride didn't take.
+spec fn is_true_reason(stop: Stop, yard: Yard, poses: [Pose], next: Pose) -> Bool {
+  pose = poses.last() else return false
+  match stop {
+    :too_sharp => is_too_sharp(pose, next.front)
+    :no_reversing => is_behind(pose, next.front) and not yard.allows_reversing
+    :jackknifed => is_folded(next)
+    :hit_bowl(wheel, bowl) => touches_bowl(wheel, next, bowl) and any other in yard.bowls { identical(other, bowl) }
+    :hit_wall(wheel) => touches_wall(wheel, next) and not is_in_gateway(yard, next.front)
+    :gate_shut => is_in_gateway(yard, next.front) and not are_all_pressed(yard, poses)
+    :clay_dried => has_dried(poses)
   }
 }
