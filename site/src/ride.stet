@@ -1,8 +1,8 @@
 // A ride across a yard, which the front wheel leads one short step at a time.
-import ./rig { Pose, Wheel, never_slides }
+import ./rig { Pose, Wheel }
 import ./rules {
-  are_all_pressed, can_steer, is_right_outcome, misses_bowls, misses_walls, was_pressed,
-  was_smudged,
+  are_all_pressed, can_steer, holds_together, is_right_outcome, misses_bowls, misses_walls,
+  never_slides, was_pressed, was_smudged,
 }
 import ./vector { Vector }
 import ./yard { Bowl, Lump, Yard, is_inside_walls }
@@ -32,7 +32,7 @@ pub type Ride {
   pub readonly status: Status = :rolling,
 }
   claim 1 <= @poses.size <= max_steps + 1
-  claim every pose in @poses { @yard.rig.holds_together(pose) }
+  claim every pose in @poses { holds_together(@yard.rig, pose) }
   claim every i in 1..@poses.size { never_slides(@poses[i - 1], @poses[i]) }
   claim every i in 1..@poses.size { can_steer(@yard, @poses[i - 1], @poses[i].front) }
   claim every i in 1..@poses.size { misses_bowls(@yard, @poses[i]) and misses_walls(@poses[i]) }

@@ -1,5 +1,6 @@
 // The things that can be ridden, where their wheels are, and how far they can be steered.
-import ./trailing { are_apart, rolled_straight, trail }
+import ./rules { holds_together, never_slides }
+import ./trailing { trail }
 import ./vector { Vector }
 
 // The handlebars turn this many degrees each way.
@@ -52,7 +53,7 @@ pub fn Pose.is_jackknifed(self) -> Bool {
 // The rig standing straight and facing right, with its last wheel at `tail`.
 pub fn Rig.parked(self, tail: Vector) -> Pose {
   require trailing.is_in_range(tail)
-  claim @holds_together(result)
+  claim holds_together(self, result)
 
   back = if @has_trailer { Vector(tail.x + tow_bar_length, tail.y) } else { tail }
   front = Vector(back.x + @frame_length, back.y)
@@ -62,27 +63,10 @@ pub fn Rig.parked(self, tail: Vector) -> Pose {
 // Where the wheels are once the front one has made a short move to `front`.
 pub fn Rig.moved(self, pose: Pose, front: Vector) -> Pose {
   claim identical(result.front, front)
-  claim if @holds_together(pose) { @holds_together(result) }
+  claim if holds_together(self, pose) { holds_together(self, result) }
   claim never_slides(pose, result)
 
   back = trail(pose.back, front, @frame_length)
   trailer = pose.trailer else return Pose { front, back }
   Pose { front, back, trailer: trail(trailer, back, tow_bar_length) }
-}
-
-// The wheels are one frame length apart, and a trailer's is one tow bar behind the back one.
-pub fn Rig.holds_together(self, pose: Pose) -> Bool {
-  are_apart(pose.back, pose.front, @frame_length) and match pose.trailer {
-    some(trailer) => @has_trailer and are_apart(trailer, pose.back, tow_bar_length)
-    none => not @has_trailer
-  }
-}
-
-// From one pose to the next, each trailing wheel moved only the way that it then points.
-pub fn never_slides(before: Pose, after: Pose) -> Bool {
-  rolled_straight(before.back, after.back, after.front) and match (before.trailer, after.trailer) {
-    (some(from), some(to)) => rolled_straight(from, to, after.back)
-    (none, none) => true
-    else => false
-  }
 }

@@ -1,12 +1,43 @@
 // The rules of a ride, as README.md gives them, for the claims to use. They have their own numbers,
 // and call none of the code that they judge, so that one slip can't change both.
 import ./ride { Status, Stop }
-import ./rig { Pose, Wheel }
+import ./rig { Pose, Rig, Wheel }
 import ./vector { Vector }
 import ./yard { Bowl, Lump, Yard }
 
+// What the rules allow for rounding, in centimeters.
+const rounding = 1e-6
+
 pub spec fn distance(from: Vector, to: Vector) -> F64 {
   ((to.x - from.x) * (to.x - from.x) + (to.y - from.y) * (to.y - from.y)).sqrt()
+}
+
+pub spec fn are_apart(from: Vector, to: Vector, length: F64) -> Bool {
+  (distance(from, to) - length).abs() <= rounding
+}
+
+// The wheels are one frame length apart, and a trailer's is one tow bar behind the back one.
+pub spec fn holds_together(rig: Rig, pose: Pose) -> Bool {
+  frame_length = if rig == :tandem { 170.0 } else { 110.0 }
+  are_apart(pose.back, pose.front, frame_length) and match pose.trailer {
+    some(trailer) => rig == :bicycle_and_trailer and are_apart(trailer, pose.back, 90.0)
+    none => rig != :bicycle_and_trailer
+  }
+}
+
+// Whether a wheel went from one place to another with no part of that move across the bar that
+// then joins it to `leader`.
+pub spec fn rolled_straight(from: Vector, to: Vector, leader: Vector) -> Bool {
+  ((to.x - from.x) * (leader.y - to.y) - (to.y - from.y) * (leader.x - to.x)).abs() <= rounding
+}
+
+// From one pose to the next, each trailing wheel moved only the way that it then points.
+pub spec fn never_slides(before: Pose, after: Pose) -> Bool {
+  rolled_straight(before.back, after.back, after.front) and match (before.trailer, after.trailer) {
+    (some(from), some(to)) => rolled_straight(from, to, after.back)
+    (none, none) => true
+    else => false
+  }
 }
 
 // For a path through three places, this is the cosine of its bend times the lengths of both legs.
@@ -96,14 +127,19 @@ spec fn has_dried(poses: [Pose]) -> Bool { poses.size > 7500 }
 
 // Nothing forbids a step from `pose` to `next`.
 spec fn is_clear(yard: Yard, pose: Pose, next: Pose) -> Bool {
-  can_steer(yard, pose, next.front) and misses_bowls(yard, next) and misses_walls(next) and not is_folded(next)
+  can_steer(yard, pose, next.front)
+    and misses_bowls(yard, next)
+    and misses_walls(next)
+    and not is_folded(next)
 }
 
 // What has to become of a rolling ride that has been through `poses`, and tries a step to `next`.
 pub spec fn is_right_outcome(status: Status, yard: Yard, poses: [Pose], next: Pose) -> Bool {
   pose = poses.last() else return false
   goes_on = is_clear(yard, pose, next) and not has_dried(poses)
-  leaves = can_steer(yard, pose, next.front) and is_in_gateway(yard, next.front) and are_all_pressed(yard, poses)
+  leaves = can_steer(yard, pose, next.front)
+    and is_in_gateway(yard, next.front)
+    and are_all_pressed(yard, poses)
 
   (status is :rolling) == goes_on
     and (status is :finished) == leaves
@@ -118,7 +154,8 @@ spec fn is_true_reason(stop: Stop, yard: Yard, poses: [Pose], next: Pose) -> Boo
     :too_sharp => is_too_sharp(pose, next.front)
     :no_reversing => is_behind(pose, next.front) and not yard.allows_reversing
     :jackknifed => is_folded(next)
-    :hit_bowl(wheel, bowl) => touches_bowl(wheel, next, bowl) and any other in yard.bowls { identical(other, bowl) }
+    :hit_bowl(wheel, bowl) => touches_bowl(wheel, next, bowl)
+      and any other in yard.bowls { identical(other, bowl) }
     :hit_wall(wheel) => touches_wall(wheel, next) and not is_in_gateway(yard, next.front)
     :gate_shut => is_in_gateway(yard, next.front) and not are_all_pressed(yard, poses)
     :clay_dried => has_dried(poses)
