@@ -1,4 +1,5 @@
 import ./level { Marks }
+import ./rig { Wheel }
 import ./route { ride_along }
 
 test "the potter's route finishes each yard, and earns both marks" {
@@ -6,6 +7,14 @@ test "the potter's route finishes each yard, and earns both marks" {
   ride = ride_along(level.route, level.yard)
   expect ride.status == :finished
   expect level.marks_for(ride) == Marks { is_clean: true, is_short: true }
+}
+
+test "no wheel starts in a bowl or on a lump" {
+  yard = all[each(0..all.size)].yard
+  for wheel in Wheel.all {
+    expect not yard.bowls.any(bowl => bowl.is_hit_by(wheel, yard.start()))
+    expect not yard.lumps.any(lump => lump.is_under(wheel, yard.start()))
+  }
 }
 
 test "each yard is entered where the one before was left" {

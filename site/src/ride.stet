@@ -1,8 +1,8 @@
 // A ride across a yard, which the front wheel leads one short step at a time.
 import ./rig { Pose, Wheel }
 import ./rules {
-  are_all_pressed, can_steer, holds_together, is_right_outcome, misses_bowls, misses_walls,
-  never_slides, was_pressed, was_smudged,
+  are_all_pressed, are_apart, never_jumps, can_steer, holds_together, is_in_yard, is_right_outcome,
+  misses_bowls, misses_walls, never_slides, was_pressed, was_smudged,
 }
 import ./vector { Vector }
 import ./yard { Bowl, Lump, Yard, is_inside_walls }
@@ -34,11 +34,20 @@ pub type Ride {
   claim 1 <= @poses.size <= max_steps + 1
   claim every pose in @poses { holds_together(@yard.rig, pose) }
   claim every i in 1..@poses.size { never_slides(@poses[i - 1], @poses[i]) }
+  claim every i in 1..@poses.size { are_apart(@poses[i - 1].front, @poses[i].front, 2.0) }
+  claim every i in 1..@poses.size { never_jumps(@poses[i - 1], @poses[i]) }
   claim every i in 1..@poses.size { can_steer(@yard, @poses[i - 1], @poses[i].front) }
-  claim every i in 1..@poses.size { misses_bowls(@yard, @poses[i]) and misses_walls(@poses[i]) }
+  claim every i in 1..@poses.size { misses_bowls(@yard, @poses[i]) }
+  claim every pose in @poses { misses_walls(pose) }
   claim if @status is :finished { are_all_pressed(@yard, @poses) }
+  claim every method { identical(@yard, old @yard) }
 
-pub fn Ride.new(yard: Yard) -> Ride { Ride { yard, poses: [yard.start()] } }
+pub fn Ride.new(yard: Yard) -> Ride {
+  claim never panics
+  claim identical(result.yard, yard) and result.steps() == 0 and result.status is :rolling
+
+  Ride { yard, poses: [yard.start()] }
+}
 
 pub fn Ride.steps(self) -> Int { @poses.size - 1 }
 pub fn Ride.pose(self) -> Pose { @poses[@steps()] }
@@ -82,25 +91,36 @@ pub fn Ride.has_smudged(self, lump: Lump) -> Bool {
   Wheel.all.any(wheel => wheel != lump.wheel and @poses.any(pose => lump.is_under(wheel, pose)))
 }
 
-// Where a step takes the front wheel. `heading` is in radians, clockwise from the right.
-fn step_from(pose: Pose, heading: F64) -> Vector {
-  pose.front + Vector.at_angle(heading) * F64(step_length)
+// A vector of length 1.
+type Direction = Vector
+  where it.x.abs() <= 1.0 and it.y.abs() <= 1.0 and (it.x * it.x + it.y * it.y - 1.0).abs() <= 1e-9
+
+// The prover can't follow a sine, so the result's length is checked on every call.
+fn direction_of(heading: F64) -> Direction { Vector.at_angle(heading) }
+
+// Where a step takes the front wheel.
+fn step_from(front: Vector, direction: Direction) -> Vector {
+  proved require is_in_yard(front)
+  claim are_apart(front, result, 2.0)
+
+  front + direction * F64(step_length)
 }
 
-// Takes one step, or else ends the ride where it stands.
+// Takes one step, or else ends the ride where it stands. `heading` is in radians, clockwise from
+// the right.
 pub fn Ride.roll(edit self, heading: F64) {
-  spec tried = (old @yard).rig.moved(old @pose(), step_from(old @pose(), heading))
-  claim identical(@yard, old @yard)
+  spec target = step_from((old @pose()).front, direction_of(heading))
+  spec tried = (old @yard).rig.moved(old @pose(), target)
+  claim never panics except [direction_of]
   claim if old @status is not :rolling { identical(self, old self) }
   claim if old @status is :rolling { is_right_outcome(@status, @yard, old @poses, tried) }
   claim if @status is not :rolling { identical(@poses, old @poses) }
   claim if @status is :rolling {
-    identical(@poses, old @poses + [tried])
-      and identical(tried.front, step_from(old @pose(), heading))
+    identical(@poses, old @poses + [tried]) and identical(tried.front, target)
   }
 
   if @status is not :rolling { return }
-  next = @yard.rig.moved(@pose(), step_from(@pose(), heading))
+  next = @yard.rig.moved(@pose(), step_from(@pose().front, direction_of(heading)))
   status = @status_at(next)
   if status is :rolling { @poses.push(next) }
   @status = status
@@ -138,6 +158,7 @@ fn collision(yard: Yard, pose: Pose) -> Stop? {
 // Rubs out all but the first `steps` steps, so that the ride can go on from there.
 pub fn Ride.wind_back(edit self, steps: Int) {
   require 0 <= steps <= @steps()
+  claim never panics
   claim identical(@poses, (old @poses)[..steps + 1]) and @status is :rolling
 
   @poses.truncate(steps + 1)

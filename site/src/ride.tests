@@ -159,3 +159,13 @@ test "however it's steered, the frame keeps its length and the back wheel rolls 
     expect ((after.front - before.front).angle() - before.frame().angle()).cos().abs() > 0.4999
   }
 }
+
+type Microradians = Int where -7_000_000 <= it <= 7_000_000
+
+// The proofs take a heading's direction as given.
+test "a step goes the way that it's headed" (microradians: Microradians) {
+  heading = F64(microradians) / 1e6
+  expect (direction_of(heading).angle() - heading).cos().is_near(1.0, 1e-12)
+}
+
+expect direction_of(30.0.to_radians()).distance_to(Vector(0.866025, 0.5)) < 1e-6

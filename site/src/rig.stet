@@ -1,6 +1,6 @@
 // The things that can be ridden, where their wheels are, and how far they can be steered.
-import ./rules { holds_together, never_slides }
-import ./trailing { trail }
+import ./rules { distance, holds_together, never_jumps, never_slides }
+import ./trailing { follows_closely, is_well_in_range, stays_in_range, trail }
 import ./vector { Vector }
 
 // The handlebars turn this many degrees each way.
@@ -62,11 +62,21 @@ pub fn Rig.parked(self, tail: Vector) -> Pose {
 
 // Where the wheels are once the front one has made a short move to `front`.
 pub fn Rig.moved(self, pose: Pose, front: Vector) -> Pose {
+  proved require holds_together(self, pose), distance(pose.front, front) <= 2.001
+  proved require is_well_in_range(pose.front),
+    is_well_in_range(pose.back),
+    is_well_in_range(pose.trailer else pose.back)
+  claim never panics
   claim identical(result.front, front)
-  claim if holds_together(self, pose) { holds_together(self, result) }
+  claim holds_together(self, result)
   claim never_slides(pose, result)
+  claim never_jumps(pose, result)
 
+  proof stays_in_range(pose.front, front)
+  proof follows_closely(pose.back, pose.front, front, @frame_length)
   back = trail(pose.back, front, @frame_length)
   trailer = pose.trailer else return Pose { front, back }
+  proof stays_in_range(pose.back, back)
+  proof follows_closely(trailer, pose.back, back, tow_bar_length)
   Pose { front, back, trailer: trail(trailer, back, tow_bar_length) }
 }

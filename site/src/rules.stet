@@ -40,6 +40,12 @@ pub spec fn never_slides(before: Pose, after: Pose) -> Bool {
   }
 }
 
+// No trailing wheel moves noticeably further than the front wheel's 2 cm.
+pub spec fn never_jumps(before: Pose, after: Pose) -> Bool {
+  distance(before.back, after.back) <= 2.01
+    and if (before.trailer, after.trailer) is (some(from), some(to)) { distance(from, to) <= 2.01 }
+}
+
 // For a path through three places, this is the cosine of its bend times the lengths of both legs.
 spec fn straightness(from: Vector, corner: Vector, to: Vector) -> F64 {
   (to.x - corner.x) * (corner.x - from.x) + (to.y - corner.y) * (corner.y - from.y)

@@ -14,12 +14,14 @@ const half_tire_width = 4.0
 pub data Bowl { center: Vector, radius: F64 }
 pub data Lump { center: Vector, wheel: Wheel }
 
+type Opening = F64 where wall_margin <= it <= yard_size - wall_margin
+
 pub data Yard {
   rig: Rig = :bicycle,
   allows_reversing: Bool = false,
   // How far down the left wall the way in is, and how far down the right wall the gate is.
-  entrance: F64,
-  gate: F64,
+  entrance: Opening,
+  gate: Opening,
   bowls: List<Bowl> = [],
   lumps: List<Lump> = [],
 }
