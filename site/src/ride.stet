@@ -78,6 +78,27 @@ pub fn Ride.pressed_count(self) -> Int {
   @yard.lumps.count(lump => @has_pressed(lump))
 }
 
+// How many lumps are marked for one wheel, and how many of those it has pressed.
+pub data Tally { pressed: Int, marked: Int }
+
+pub fn Tally.is_done(self) -> Bool { @pressed == @marked }
+
+pub fn Ride.tally(self, wheel: Wheel) -> Tally {
+  claim result.marked == @yard.lumps.count(lump => lump.wheel == wheel)
+  claim result.pressed
+    == @yard.lumps.count(lump => lump.wheel == wheel and was_pressed(lump, @poses))
+  claim result.pressed <= result.marked
+
+  // The scorecard never shows a wheel as done while one of its lumps keeps the gate shut.
+  claim result.is_done()
+    == every lump in @yard.lumps { lump.wheel != wheel or was_pressed(lump, @poses) }
+
+  Tally {
+    pressed: @yard.lumps.count(lump => lump.wheel == wheel and @has_pressed(lump)),
+    marked: @yard.lumps.count(lump => lump.wheel == wheel),
+  }
+}
+
 pub fn Ride.is_gate_open(self) -> Bool {
   claim result == are_all_pressed(@yard, @poses)
 

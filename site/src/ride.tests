@@ -39,6 +39,15 @@ test "a lump that's rolled over three times counts once" {
   expect not ride.has_smudged(lumps[0])
 }
 
+test "each wheel's tally has just its own lumps" {
+  lumps = [lump_at(200.0, :front), lump_at(120.0, :back), lump_at(260.0, :back)]
+  var ride = Ride(Yard { ..bare_yard, lumps })
+  pedal(edit ride, 60)
+  expect ride.tally(:front) == Tally { pressed: 1, marked: 1 }
+  expect ride.tally(:back) == Tally { pressed: 1, marked: 2 }
+  expect ride.tally(:trailer) == Tally { pressed: 0, marked: 0 }
+}
+
 test "winding back gives up the lumps that were pressed later, and frees a stopped ride" {
   var ride = Ride(Yard { ..bare_yard, lumps: [lump_at(200.0, :front), lump_at(300.0, :front)] })
   pedal(edit ride, 100)

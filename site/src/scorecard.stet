@@ -23,14 +23,13 @@ pub view Stars(level: Level, marks: Marks, centimeters: Int) {
 }
 
 view Lumps(ride: Ride, wheel: Wheel) {
-  live lumps = ride.yard.lumps.filter(lump => lump.wheel == wheel)
-  live pressed = @lumps.count(lump => ride.has_pressed(lump))
+  live tally = ride.tally(wheel)
 
-  if not @lumps.is_empty() {
+  if @tally.marked > 0 {
     <li>
       <span class="swatch" style.background-color={brush.wheel_color(wheel)}></span>
       <span>"Lumps for the {wheel_name(wheel)} "</span>
-      <b class.done={@pressed == @lumps.size}>"{@pressed} of {@lumps.size}"</b>
+      <b class.done={@tally.is_done()}>"{@tally.pressed} of {@tally.marked}"</b>
     </li>
   }
 }

@@ -109,11 +109,13 @@ test "a lump is flattened as it's pressed, and the gate opens after the last" {
   draw(tab, page_helpers.clean_line[..5])
   expect color_at(tab, 352.0, 532.0).a < 200 and color_at(tab, 500.0, 204.0).a == 255
   expect notice(tab) == "" and color_at(tab, 788.0, 110.0).r < 100
+  expect tab.count(css(".scorecard .done")) == 0
 
   draw(tab, [(416.0, 240.0), (447.0, 170.0), (502.0, 140.0), (700.0, 140.0)])
   expect color_at(tab, 500.0, 204.0).a < 200
   expect notice(tab) == "The gate is open. Ride out to make your tile."
   expect color_at(tab, 788.0, 110.0).r > 200
+  expect tab.texts(css(".scorecard .done")) == ["2 of 2"]
 }
 
 test "steering turns the front wheel, and leaves the frame where it is" {
