@@ -3,6 +3,7 @@ import json { Json }
 import ./rig { Wheel }
 import ./ride { Ride }
 import ./route { Leg }
+import ./rules { was_smudged }
 import ./vector { Vector }
 import ./yard { Bowl, Lump, Yard }
 
@@ -14,7 +15,7 @@ pub data Level {
   tip: Text,
   glaze_hue: Int,
   // The open yard has no par, and no stars to earn.
-  par_meters: Int?,
+  par_meters: Size?,
   yard: Yard,
   route: List<Leg>,
 }
@@ -28,8 +29,11 @@ pub Marks is Json
 pub fn Marks.stars(self) -> Int { Int(@is_clean) + Int(@is_short) }
 
 pub fn Level.marks_for(self, ride: Ride) -> Marks {
+  claim result.is_clean == every lump in ride.yard.lumps { not was_smudged(lump, ride.poses) }
+  claim result.is_short == if @par_meters is some(par) { (ride.poses.size - 1) * 2 <= par * 100 }
+
   Marks {
-    is_clean: not @yard.lumps.any(lump => ride.has_smudged(lump)),
+    is_clean: not ride.yard.lumps.any(lump => ride.has_smudged(lump)),
     is_short: not (@par_meters is some(par) and ride.centimeters() > par * 100),
   }
 }

@@ -1,8 +1,8 @@
 // A ride across a yard, which the front wheel leads one short step at a time.
 import ./rig { Pose, Wheel }
 import ./rules {
-  are_all_pressed, are_apart, never_jumps, can_steer, holds_together, is_in_yard, is_right_outcome,
-  misses_bowls, misses_walls, never_slides, was_pressed, was_smudged,
+  are_all_pressed, contact, has_wheel, are_apart, never_jumps, can_steer, holds_together,
+  is_in_yard, is_right_outcome, misses_bowls, misses_walls, never_slides, was_pressed, was_smudged,
 }
 import ./vector { Vector }
 import ./yard { Bowl, Lump, Yard, is_inside_walls }
@@ -54,6 +54,9 @@ pub fn Ride.pose(self) -> Pose { @poses[@steps()] }
 pub fn Ride.centimeters(self) -> Int { @steps() * step_length }
 
 pub fn Ride.track(self, wheel: Wheel) -> List<Vector> {
+  claim result.size == if has_wheel(@yard.rig, wheel) { @poses.size } else { 0 }
+  claim every i, place in result { identical(some(place), contact(wheel, @poses[i])) }
+
   @poses.filter_map(pose => pose.place_of(wheel))
 }
 

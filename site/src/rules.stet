@@ -75,6 +75,10 @@ pub spec fn is_folded(pose: Pose) -> Bool {
   pose.trailer is some(trailer) and straightness(trailer, pose.back, pose.front) < 0.0
 }
 
+pub spec fn has_wheel(rig: Rig, wheel: Wheel) -> Bool {
+  wheel != :trailer or rig == :bicycle_and_trailer
+}
+
 // Where a wheel meets the ground. It's none for a trailer that isn't there.
 pub spec fn contact(wheel: Wheel, pose: Pose) -> Vector? {
   match wheel {
