@@ -15,7 +15,7 @@ import ./yard { Yard }
 const steps_per_key = 5
 const degrees_per_key = 5
 
-live saved_wall = storage.slot("wall", Wall {})
+live saved_wall = storage.slot("wall", Wall())
 pub live wall = @saved_wall.value
 
 pub var level = levels.all.first_where(other => not @wall.tiles.has(other.id)) else levels.all[0]
@@ -175,10 +175,9 @@ fn note_change() {
   }
 }
 
-// No ride in the open yard is better than another, so there the newest tile is kept.
 fn hang(tile: Tile) {
-  (id, is_open_yard) = (@level.id, @level.is_open_yard())
-  @saved_wall.change(it => if is_open_yard { it.tiles[id] = tile } else { it.hang(id, tile) })
+  ridden = @level
+  @saved_wall.change(it => it.hang(ridden, tile))
 }
 
 // Ends whatever move was under way, after the ride has been swapped for another.

@@ -22,3 +22,6 @@ test "each yard is entered where the one before was left" {
 }
 
 expect Set.of(all.map(level => level.id)).size == all.size
+
+// With no par and nothing to smudge, the open yard's tile is always gilded.
+expect all.filter(level => level.is_open_yard()).map(level => level.yard.lumps.size) == [0]

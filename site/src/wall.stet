@@ -1,28 +1,64 @@
 // The wall that has the best tile from each yard.
 import json { Json }
+import ./level { Level }
 import ./tile { Tile }
 
 // The keys are the levels' ids.
-pub data Wall { tiles: Map<Text, Tile> = Map() }
+pub type Wall { pub readonly tiles: Map<Text, Tile> = Map() }
+  // Once a yard has a tile, its place is never left bare.
+  claim every method {
+    every id, _ in old @tiles { @tiles.has(id) }
+  }
+
 pub Wall is Json
 
-// A tile takes the place of the one that's there, unless that one is better.
-pub fn Wall.hang(edit self, id: Str, tile: Tile) {
-  claim identical(@tiles.get(id), match (old @tiles).get(id) {
-    some(earlier) if is_better(earlier, tile) => some(earlier)
+pub fn Wall.new() -> Wall { Wall {} }
+
+// A tile takes the place of the one that's there, unless that one is better. No ride in the open
+// yard is better than another, so there the newest tile is kept.
+pub fn Wall.hang(edit self, level: Level, tile: Tile) {
+  spec is_puzzle = level.par_meters is not none
+  claim identical(@tiles.get(level.id), match (old @tiles).get(level.id) {
+    some(earlier) if is_puzzle and is_better(earlier, tile) => some(earlier)
     else => some(tile)
   })
 
-  // Nobody loses a tile or a star, in any yard, by riding again.
-  claim every other, earlier in old @tiles {
-    @tiles.get(other) is some(now) and now.marks.stars() >= earlier.marks.stars()
+  claim every id: Text {
+    id == level.id or identical(@tiles.get(id), (old @tiles).get(id))
   }
 
-  if @tiles.get(id) is some(earlier) and is_better(earlier, tile) { return }
-  @tiles[id] = tile
+  // Nobody loses a tile or a star, in any yard, by riding a puzzle again.
+  claim if is_puzzle {
+    every id, earlier in old @tiles {
+      @tiles.get(id) is some(now) and stars_of(now) >= stars_of(earlier)
+    }
+  }
+
+  if not level.is_open_yard()
+      and @tiles.get(level.id) is some(earlier)
+      and is_better(earlier, tile) {
+    return
+  }
+
+  @tiles[level.id] = tile
 }
 
 // More stars are better, and after that a shorter ride is.
 pub fn is_better(tile: Tile, other: Tile) -> Bool {
+  claim result
+    == if stars_of(tile) == stars_of(other) {
+      tile.centimeters < other.centimeters
+    } else {
+      stars_of(tile) > stars_of(other)
+    }
+
   (tile.marks.stars(), -tile.centimeters) > (other.marks.stars(), -other.centimeters)
+}
+
+spec fn stars_of(tile: Tile) -> Int {
+  match (tile.marks.is_clean, tile.marks.is_short) {
+    (true, true) => 2
+    (false, false) => 0
+    else => 1
+  }
 }

@@ -30,6 +30,22 @@ test "a worse ride's tile is shown, but the better one stays on the wall" {
   expect tab.name_of(css(".wall canvas")) == "Gilded tile of The First Corner"
 }
 
+test "two tabs share one wall, and a ride that was under way doesn't replace a better tile" {
+  (first, second) = (open_tab("/"), open_tab("/"))
+  draw(second, smudging_line[..8])
+  draw(first, clean_line)
+  first.click("Close")
+  first.click("Yard 12: The Open Yard")
+  draw(first, [(156.0, 140.0), (795.0, 640.0)])
+  draw(second, [(490.0, 147.0), (530.0, 140.0), (795.0, 140.0)])
+  expect second.is_visible("Glazed tile")
+  for tab in [first, second] {
+    tab.click("Close")
+    expect tab.is_visible("2 of 12 tiles")
+    expect tab.attribute("Yard 1: The First Corner", "aria-description") == "Gilded"
+  }
+}
+
 test "choosing the yard that's open doesn't wipe its ride" {
   tab = open_tab("/")
   draw(tab, [(156.0, 620.0), (267.0, 620.0)])
