@@ -22,6 +22,11 @@ pub var level = levels.all.first_where(other => not @wall.tiles.has(other.id)) e
 pub var ride = Ride(@level.yard)
 pub var line: Line? = none
 
+// A tile takes its par and its place on the wall from the level, so the ride has to be in that
+// yard.
+tested claim Yard { ..@ride.yard, rig: @level.yard.rig } == @level.yard
+tested claim @ride.yard.rig == @level.yard.rig or @level.is_open_yard()
+
 // How far the handlebars are turned, in degrees clockwise.
 pub var bars = 0.0
 

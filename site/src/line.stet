@@ -1,5 +1,5 @@
 // The line that the player draws, and how the front wheel follows it.
-import ./ride { Ride }
+import ./ride { Ride, max_steps }
 import ./vector { Vector }
 
 // The front wheel aims at the part of the line that's this far ahead of it, so that a shaky hand
@@ -39,8 +39,19 @@ pub fn Line.draw_to(edit self, pointer: Vector) {
 
 // Has the ride follow the next `count` points. If it ends, the rest of the line is left unridden.
 pub fn Line.lead(edit self, edit ride: Ride, count: Int = Int.max_value()) {
+  claim never panics except [ride.direction_of]
+  claim terminates
+  claim identical(ride.yard, old ride.yard)
+  claim ride.poses.size >= old ride.poses.size
+    and identical(ride.poses[..old ride.poses.size], old ride.poses)
+
   var passed = 0
   while passed < min(count, @ahead.size) and ride.status is :rolling {
+    decreases (
+      @ahead.size - passed,
+      if ride.status is :rolling { max_steps + 2 - ride.poses.size } else { 0 },
+    )
+
     way = @ahead[passed] - ride.pose().front
     if way.length() > look_ahead { ride.roll(way.angle()) } else { passed += 1 }
   }
@@ -51,6 +62,7 @@ pub fn Line.lead(edit self, edit ride: Ride, count: Int = Int.max_value()) {
 // How many of the ride's steps are kept by a line that begins with a press here. It's none if the
 // press is on neither the front wheel nor its track.
 pub fn steps_kept(ride: Ride, press: Vector) -> Int? {
+  claim never panics
   claim if result is some(steps) { 0 <= steps <= ride.steps() }
 
   most = if ride.status is :rolling { ride.steps() } else { max(ride.steps() - run_up_steps, 0) }

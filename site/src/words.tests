@@ -1,0 +1,11 @@
+import ./level { bowl }
+
+test reason_for {
+  :too_sharp                              => "Too sharp! The handlebars only turn 60°."
+  :no_reversing                           => "There’s no reversing in this yard."
+  :jackknifed                             => "The trailer jackknifed."
+  :hit_bowl(:trailer, bowl(400, 400, 30)) => "Crunch! The trailer hit a bowl."
+  :hit_wall(:back)                        => "The back wheel reached the edge of the yard."
+  :gate_shut                              => "The gate stays shut until every lump is pressed."
+  :clay_dried                             => "After 150 m, the clay has dried."
+}
