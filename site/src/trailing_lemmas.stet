@@ -40,8 +40,6 @@ proof fn moves_by_its_share(wheel: Vector, leader: Vector, share: F64) {
 
   claim moved <= slack.abs() + 1e-3
 
-  prove (leader.x - wheel.x).abs() <= 301.0 and (leader.y - wheel.y).abs() <= 301.0
-  prove (moved * moved - slack * slack).abs() <= 5e-8
   smaller_square(moved, slack.abs())
 }
 
@@ -79,13 +77,6 @@ proof fn law_of_cosines(long: F64, short: F64, third: F64, along: F64) {
 proof fn smaller_square(x: F64, most: F64) {
   require 0.0 <= x <= 2000.0, 0.0 <= most <= 2000.0, x * x <= most * most + 1e-7
   claim x <= most + 1e-3
-
-  prove (x - most) * (x + most) <= 2e-7
-
-  if x - most >= 9e-4 {
-    prove x + most >= 8e-4
-    prove (x - most) * (x + most) >= 5e-7
-  }
 }
 
 // A short move from a place that's well within range stays in range.
