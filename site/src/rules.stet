@@ -96,6 +96,11 @@ pub spec fn is_in_gateway(yard: Yard, place: Vector) -> Bool {
   place.x > 764.0 and (place.y - yard.gate).abs() <= 60.0
 }
 
+// A ride doesn't keep the step that ends it, so it finishes up to a step short of the gateway.
+pub spec fn is_at_gate(yard: Yard, place: Vector) -> Bool {
+  place.x >= 761.9 and (place.y - yard.gate).abs() <= 62.1
+}
+
 spec fn touches_wall(wheel: Wheel, pose: Pose) -> Bool {
   contact(wheel, pose) is some(place) and not is_in_yard(place)
 }
