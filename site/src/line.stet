@@ -64,6 +64,9 @@ pub fn Line.lead(edit self, edit ride: Ride, count: Int = Int.max_value()) {
 pub fn steps_kept(ride: Ride, press: Vector) -> Int? {
   claim never panics
   claim if result is some(steps) { 0 <= steps <= ride.steps() }
+  claim if result is some(steps) and ride.status is :stopped(_) {
+    steps == 0 or ride.steps() - steps >= run_up_steps
+  }
 
   most = if ride.status is :rolling { ride.steps() } else { max(ride.steps() - run_up_steps, 0) }
   if ride.pose().front.distance_to(press) <= wheel_reach { return most }

@@ -43,6 +43,11 @@ test "a press goes on from the wheel, winds back to the track, or misses" {
   expect steps_kept(ride, Vector(440.0, 420.0)) == 150
   expect steps_kept(ride, Vector(256.0, 415.0)) == 50
   expect steps_kept(ride, Vector(256.0, 430.0)) is none
+
+  // The wheel is at x = 456. Its reach is 48 cm, and the track's is 22 cm.
+  expect steps_kept(ride, Vector(504.0, 400.0)) == 150
+  expect steps_kept(ride, Vector(505.0, 400.0)) is none
+  expect steps_kept(ride, Vector(256.0, 422.0)) == 50
 }
 
 test "a press on a stopped wheel backs it off" {

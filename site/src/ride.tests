@@ -140,6 +140,13 @@ test "a trailer jackknifes in a long, tight turn" {
   expect ride.status == :stopped(:jackknifed)
 }
 
+test "the handlebars stay as they were for the last step, going forward or backward" {
+  (bars, gear) = (each(-35.0, 20.0), each(0.0, 180.0))
+  var ride = Ride(Yard { ..bare_yard, allows_reversing: true })
+  pedal(edit ride, 2, degrees: bars + gear)
+  expect ride.last_steering().is_near(bars, 1e-6)
+}
+
 test "the clay dries after 150 meters" {
   var ride = Ride(bare_yard)
   pedal(edit ride, 150)

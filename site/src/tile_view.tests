@@ -1,5 +1,5 @@
 import test_tabs { BrowserTab, TestColor, css, open_tab, role, wait }
-import ./page_helpers { clean_line, distance, draw, notice, point_at, smudging_line }
+import ./page_helpers { clean_line, color_at, distance, draw, notice, point_at, smudging_line }
 
 with test_tabs
 
@@ -10,6 +10,7 @@ fn colors_from(tab: BrowserTab, x: F64, y: F64) -> List<TestColor> {
 }
 
 fn is_gold(color: TestColor) -> Bool { color.r > 200 and color.b < 130 }
+fn is_green(color: TestColor) -> Bool { color.g > color.r + 40 }
 fn is_ivory(color: TestColor) -> Bool { color.r > 200 and color.b > 200 }
 
 test "a clean, short ride is pressed into a gilded tile that shows both treads" {
@@ -22,6 +23,20 @@ test "a clean, short ride is pressed into a gilded tile that shows both treads" 
   expect back.any(is_gold) and not back.all(is_gold) and not back.any(is_ivory)
   expect front.any(is_ivory) and not front.all(is_ivory) and not front.any(is_gold)
   expect not bare.any(is_gold) and not bare.any(is_ivory)
+}
+
+test "a trailer leaves its tread in the yard, and on the tile" {
+  tab = open_tab("/")
+  tab.click("Yard 12: The Open Yard")
+  tab.click("Trailer")
+
+  // Only the trailer has been left of x = 136.
+  draw(tab, [(246.0, 140.0), (400.0, 140.0)])
+  expect List.filled_by(10, i => color_at(tab, 80.0 + F64(i), 140.0)).any(is_green)
+  draw(tab, [(385.0, 140.0), (795.0, 650.0)])
+  wait(2s)
+  tread = colors_from(tab, 80.0, 140.0)
+  expect tread.any(is_ivory) and not tread.all(is_ivory) and not tread.any(is_gold)
 }
 
 test "a smudged ride loses that star" {
@@ -52,6 +67,19 @@ test "a finished ride can't be drawn on" {
   draw(tab, [(250.0, 620.0), (300.0, 620.0)])
   expect distance(tab) == length and not tab.is_visible(role(:dialog))
   expect notice(tab) == "This ride is finished. Start over to make another tile."
+}
+
+test "the keys neither ride a finished ride nor rub it out" {
+  tab = open_tab("/")
+  draw(tab, clean_line)
+  tab.click("Close")
+  for key in ["up", "backspace"] {
+    tab.press(key)
+    expect distance(tab) == "9.9 m" and not tab.is_visible(role(:dialog))
+  }
+
+  tab.press("r")
+  expect distance(tab) == "0.0 m"
 }
 
 test "a tile is saved as a PNG of 1600 pixels" {

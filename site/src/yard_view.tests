@@ -1,4 +1,4 @@
-import test_tabs { css, open_tab, wait }
+import test_tabs { BrowserTab, css, open_tab, wait }
 import ./page_helpers {
   color_at, distance, draw, is_blue, is_red, notice, pixels_per_centimeter, point_at, scene, scores,
 }
@@ -27,12 +27,29 @@ test "the back wheel cuts the corner through a lump that the front wheel went ar
   expect corner.any(is_blue) and not corner.any(is_red)
 }
 
+// Whether a dark ring passes over the top of the lump that's here.
+fn is_ringed(tab: BrowserTab, x: F64, y: F64) -> Bool {
+  colors = [-6.0, -2.0, 2.0, 6.0].map(along => color_at(tab, x + along, y - 26.6))
+  colors.any(color => color.a > 150 and color.r < 90)
+}
+
 test "the front wheel smudges the back wheel's lump, which still counts when that gets there" {
   tab = open_tab("/")
+  expect not is_ringed(tab, 364.0, 542.0)
   draw(tab, [(156.0, 620.0), (380.0, 536.0)])
   expect scores(tab)[..2] == ["0 of 2", "Smudged"]
   draw(tab, [(366.0, 541.0), (516.0, 485.0)])
   expect scores(tab)[..2] == ["1 of 2", "Smudged"]
+  expect is_ringed(tab, 364.0, 542.0) and not is_ringed(tab, 496.0, 191.0)
+}
+
+test "a ride that goes over par loses that star" {
+  tab = open_tab("/")
+  tab.click("Yard 9: After Me")
+  draw(tab, [156.0, 591.0, 181.0, 591.0, 181.0].map(x => (x, 510.0)))
+  expect distance(tab) == "15.6 m" and tab.count(css(".lost")) == 0
+  draw(tab, [(196.0, 510.0), (591.0, 510.0)])
+  expect tab.texts(css(".lost")) == ["No longer than 19 m 19.4 m"]
 }
 
 test "a square corner stops the ride, and a press on the track goes on from there" {
