@@ -1,8 +1,9 @@
 // A ride across a yard, which the front wheel leads one short step at a time.
 import ./rig { Pose, Wheel }
 import ./rules {
-  are_all_pressed, are_apart, can_steer, contact, has_wheel, holds_together, is_at_gate, is_in_yard,
-  is_right_outcome, misses_bowls, misses_walls, never_jumps, never_slides, was_pressed, was_smudged,
+  are_all_pressed, are_apart, can_steer, contact, has_wheel, holds_together, is_at_gate, is_folded,
+  is_in_yard, is_right_outcome, misses_bowls, misses_walls, never_jumps, never_slides, was_pressed,
+  was_smudged,
 }
 import ./vector { Vector }
 import ./yard { Bowl, Lump, Yard, is_inside_walls }
@@ -39,6 +40,7 @@ pub type Ride {
   claim every i in 1..@poses.size { can_steer(@yard, @poses[i - 1], @poses[i].front) }
   claim every i in 1..@poses.size { misses_bowls(@yard, @poses[i]) }
   claim every pose in @poses { misses_walls(pose) }
+  claim every i in 1..@poses.size { not is_folded(@poses[i]) }
   claim if @status is :finished { are_all_pressed(@yard, @poses) }
   claim if @status is :finished { is_at_gate(@yard, @poses[@poses.size - 1].front) }
   claim if @status is :stopped(:hit_bowl(wheel, _)) { has_wheel(@yard.rig, wheel) }
