@@ -31,7 +31,11 @@ The spec left these open.
 
 - A ride also stops at a bowl, the wall or a shut gate, if it reverses where that isn't allowed, if
   its trailer folds past a right angle, or after 150 m. It can then be wound back and tried again.
-- A wheel touches things only where it meets the ground. The frame passes over bowls.
+- A wheel touches things only where it meets the ground. The frame passes over bowls. A wheel is
+  over a lump within 20 cm of its middle, and hits a bowl under 4 cm from its rim.
+- A yard is 8 m square, and the wall keeps each wheel 36 cm from its edge. The gate is 120 cm wide,
+  and opens once every lump is pressed.
+- The step that ends a ride isn't taken. So the one into the gateway presses and hits nothing.
 - The wrong wheel smudges a lump, but the right one can still press it.
 - A ride earns one star for no smudges, and one for being no longer than par. No stars make a
   terracotta tile, one a glazed tile, and two a gilded one. The open yard's is always gilded.
@@ -41,32 +45,50 @@ The spec left these open.
 
 ## What's proved
 
-A ride is a list of 2 cm steps. These hold for every step of every ride (site/src/ride.stet).
+A ride is a list of steps. These hold for every ride, in any yard. The claims measure distances,
+angles and contact by site/src/rules.stet, which has its own numbers and calls none of the game's
+code.
 
 - The wheels are a frame length apart, and a trailer is a tow bar behind, to a millionth of a
   centimeter.
 - The back wheel and the trailer move only along the way that they point at the end of the step, to
   within a millionth of a centimeter. That includes reversing.
+- A step moves the front wheel 2 cm, and no other wheel more than 2.01 cm.
 - No step is beyond the steering limit. Asking for one stops the ride where it stands, and a ride
-  that has ended rolls no further. Measuring the angle is only tested.
-- The count of pressed lumps is the number of the yard's lumps that their own wheel has been over,
-  and a ride only finishes with all of them pressed. Whether a wheel is over a lump is only tested.
-- No step puts a wheel in a bowl or the wall, and until the clay dries, a step that nothing forbids
-  is taken. Whether a place is in a bowl or the wall is only tested.
+  that has ended rolls no further.
+- No step puts a wheel in a bowl or the wall, folds the trailer past a right angle, or reverses
+  where that isn't allowed. Until the clay dries, a step that nothing forbids is taken.
+- A ride finishes when, and only when, its front wheel is steered into the gateway with every lump
+  pressed.
+- The reason for a stop is true of the step that was refused, down to which wheel and which bowl.
+  If several are true, it's one of them.
+- Each count that the scorecard is given is the number of a wheel's own lumps that it has been over.
+  A lump is smudged just if another wheel has been over it.
+- Following a line always comes to an end, and changes none of the track that's already there.
 
-It's also proved that only a finished ride makes a tile, and that hanging a puzzle's tile never
-costs the wall a tile or a star.
+These hold for the tiles.
 
-The proofs say nothing about a call that panics. They need the wheels to be within 20 m of the
-yard's corner and not on top of each other, which is checked on every call.
+- Only a finished ride makes a tile. It has that ride's length, and each wheel's place at the start,
+  at every third step and at the end, to the millimeter.
+- It has one star just if nothing was smudged, and the other just if it's within its level's par.
+  Those decide whether it's terracotta, glazed or gilded.
+- Hanging a puzzle's tile keeps the one with more stars, and then the shorter, so it never costs the
+  wall a tile or a star. The open yard's newest is kept. Neither touches another yard's tile.
+
+Starting a ride, following a line, taking a step, winding back to one of its steps and pressing a
+tile can't panic, with one exception. The prover can't follow a sine or a cosine, so it's checked on
+every step that a heading gives a direction of length 1. The proofs say nothing about a call that
+fails that check, or about panics in the rest of the page.
 
 ## What's only tested
 
 - The tracks agree with the exact tractrix, and with the circles that Pythagoras gives.
-- Each yard's hint finishes it with both stars.
-- How a drawn line becomes steps, and how stars are awarded.
-- The page: drawing, touch, the keys, Undo, saving, the scorecard, and sample pixels of the yard and
-  the tile.
+- Where a ride starts, and that no wheel starts in a bowl or on a lump.
+- Each yard's hint finishes it with both stars, and the open yard has no lumps to smudge.
+- Which way a drawn line or a key sends the front wheel, and how far back a press winds the ride.
+- That the page keeps a ride with its own level, and hangs its tile when it finishes.
+- The rest of the page: drawing, touch, the keys, Undo, saving, two tabs, what the scorecard and the
+  notices show, and sample pixels of the yard and the tile.
 
 The sounds run during the tests, but nothing checks how they sound.
 
@@ -77,6 +99,7 @@ Everything is in site/src.
 | Part | Files |
 |-|-|
 | The rules | vector, trailing, rig, yard, ride, line, level, tile, wall |
+| What the claims measure by, and lemmas | rules, trailing_lemmas |
 | The yards and their hints | levels, levels/, route |
 | The state | game, sounds |
 | The views | app, yard_view, tile_view, wall_view, scorecard, controls, help, words |
