@@ -1,7 +1,7 @@
 import test_tabs { css, open_tab }
 import ./level { Level }
 import ./levels
-import ./page_helpers { color_at, draw, is_red, is_white }
+import ./page_helpers { clean_line, color_at, draw, is_red, is_white }
 import ./route { points_along }
 import ./vector { Vector }
 
@@ -45,6 +45,22 @@ test "the page fits a phone, where choosing a yard brings it into view" {
   yard = tab.bounding_box(css(".yard"))
   expect yard.y >= 0.0 and yard.y + yard.height <= 560.0
   expect not tab.overflows_horizontally(css("html"))
+}
+
+test "a small phone that's held sideways shows the tile that a ride has made" {
+  tab = open_tab("/")
+  draw(tab, clean_line)
+  tab.click("Close")
+  tab.resize(640, 360)
+  tab.click("See tile")
+  expect tab.bounding_box(css("dialog canvas")).y >= 0.0
+}
+
+test "a small phone that's held sideways shows the wheel to drag" {
+  tab = open_tab("/")
+  tab.resize(667, 375)
+  handle = tab.bounding_box(css(".handle"))
+  expect handle.y + handle.height <= 375.0
 }
 
 test "no run of clicks and keys breaks the page" {
