@@ -1,4 +1,4 @@
-import test_tabs { css, open_tab }
+import test_tabs { BrowserTab, css, open_tab }
 import ./level { Level }
 import ./levels
 import ./page_helpers { clean_line, color_at, draw, is_red, is_white }
@@ -61,6 +61,55 @@ test "a small phone that's held sideways shows the wheel to drag" {
   tab.resize(667, 375)
   handle = tab.bounding_box(css(".handle"))
   expect handle.y + handle.height <= 375.0
+}
+
+// Windows of every shape, from the smallest phone up, and on each side of the style sheet's limits.
+fn window_sizes() -> List<(Int, Int)> {
+  var sizes = List<(Int, Int)>()
+  for width in [320, 390, 560, 568, 667, 704, 720, 844, 1400] {
+    for height in [280, 320, 375, 480, 570, 730, 1000] {
+      if max(width, height) >= 568 or height >= 480 { sizes.push((width, height)) }
+    }
+  }
+
+  sizes
+}
+
+// Whether all of it is in the window, and it's large enough to use.
+fn is_in_view(tab: BrowserTab, target: Str, width: Int, height: Int) -> Bool {
+  box = tab.bounding_box(target)
+  box.width >= 200.0
+    and 0.0 <= box.x <= F64(width) - box.width
+    and 0.0 <= box.y <= F64(height) - box.height
+}
+
+test "the whole yard is in view in a window of any shape" {
+  set_time_limit(4m)
+  tab = open_tab("/")
+
+  // This yard has the longest story above it, and the widest controls beside it.
+  tab.click("Yard 12: The Open Yard")
+  misfits = window_sizes().filter(((width, height)) => {
+    tab.resize(width, height)
+    not is_in_view(tab, css(".yard"), width, height) or tab.overflows_horizontally(css("html"))
+  })
+
+  expect misfits == []
+}
+
+test "the whole tile is in view when its dialog opens, in a window of any shape" {
+  set_time_limit(6m)
+  tab = open_tab("/")
+  tab.set_reduced_motion(true)
+  draw(tab, clean_line)
+  misfits = window_sizes().filter(((width, height)) => {
+    tab.press("escape")
+    tab.resize(width, height)
+    tab.click("See tile")
+    not is_in_view(tab, css("dialog canvas"), width, height)
+  })
+
+  expect misfits == []
 }
 
 test "no run of clicks and keys breaks the page" {
