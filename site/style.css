@@ -19,9 +19,11 @@ html {
 
 /* The yard is as large as the window allows, with everything else in a column beside it. */
 main {
-  --yard-size: min(max(100dvh - 6.5rem, 17rem), 100vw - 27rem, 62rem);
+  --panel-width: min(22.5rem, 44vw);
+  --yard-height: min(max(100dvh - 6.5rem, 17rem), 100dvh - 1.75rem);
+  --yard-size: min(var(--yard-height), 100vw - var(--panel-width) - 4.5rem, 62rem);
   display: grid;
-  grid-template: "stage header" auto "stage panel" 1fr / var(--yard-size) 22.5rem;
+  grid-template: "stage header" auto "stage panel" 1fr / var(--yard-size) var(--panel-width);
   gap: 0.9rem 2rem;
   justify-content: center;
   max-width: none;
@@ -244,11 +246,20 @@ dialog.help { width: min(34rem, 100vw - 1rem); color: var(--cream); background: 
   .wall .plain small { display: none }
 }
 
-@media (max-width: 44rem), (orientation: portrait) {
+/* On a phone that's held sideways, the verdict narrows so as to stay beside the tile. */
+@media (max-height: 27rem) and (orientation: landscape) {
+  .verdict { width: clamp(14rem, 100vw - 76vmin - 7rem, 20rem) }
+  .kiln .tile { align-self: start }
+}
+
+@media (max-width: 35rem), (orientation: portrait) {
   main {
     grid-template: "header" "stage" "panel" / minmax(0, 44rem);
     padding: 0.9rem 0.6rem 1.5rem;
   }
+
+  /* A finger on the yard can't scroll, so all of it has to fit below the story. */
+  .yard { max-width: max(100dvh - 10rem, min(17rem, 100dvh - 1rem)); margin-inline: auto }
 
   .wall { margin-bottom: 0 }
   h1 { font-size: 0.8rem }

@@ -45,7 +45,13 @@ action save_picture(tile: Tile, level: Level) {
 }
 
 pub view TileDialog(tile: Tile, level: Level) {
-  <dialog.Dialog class="kiln" aria-label="Your tile" on.close={game.put_tile_away()}>
+  // The browser scrolls to the first button, which in a short window is below the tile.
+  task show_top {
+    await next_draw()
+    Window.scroll("kiln", 0, 0)
+  }
+
+  <dialog.Dialog id="kiln" class="kiln" aria-label="Your tile" on.close={game.put_tile_away()}>
     <TilePicture tile={tile} level={level}/>
     <div class="verdict">
       <h3>"{tile.finish().title} tile"</h3>
