@@ -91,3 +91,12 @@ test "a tile is saved as a PNG of 1600 pixels" {
   expect file.name == "first-corner-tile.png"
   expect file.body[1..].starts_with("PNG") and file.body.be32(16) == 1600
 }
+
+test "a tile is painted again when its window grows" {
+  tab = open_tab("/")
+  tab.resize(844, 390)
+  draw(tab, clean_line)
+  tab.resize(1280, 800)
+  wait(100ms)
+  expect tab.attribute(css("dialog canvas"), "width") == "576"
+}
