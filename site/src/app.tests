@@ -1,4 +1,4 @@
-import test_tabs { BrowserTab, css, open_tab }
+import test_tabs { BrowserTab, css, open_tab, wait }
 import ./level { Level }
 import ./levels
 import ./page_helpers { clean_line, color_at, draw, is_red, is_white }
@@ -127,4 +127,28 @@ test "a lump carries its own wheel's tread" {
     Vector { x, y } = lump.center
     expect is_white(color_at(tab, x + 0.5, y + 4.6)) == (lump.wheel == :back)
   }
+}
+
+test "every canvas has a pixel for each of the screen's, after any resize or zoom" {
+  set_time_limit(2m)
+  tab = open_tab("/")
+  tab.set_reduced_motion(true)
+  tab.resize(844, 390)
+  draw(tab, clean_line)
+
+  var stale = List<Text>()
+  for (width, height, ratio) in [
+    (844, 390, 2.0), (390, 844, 2.0), (390, 844, 3.0), (1280, 800, 1.0), (1280, 800, 1.5),
+  ] {
+    tab.resize(width, height, pixel_ratio: ratio)
+    wait(100ms)
+    for canvas in ["#ground", "#scene", ".wall canvas", "dialog canvas"] {
+      pixels = tab.attribute(css(canvas), "width")?.to_float() else panic("it has been painted")
+      if not (pixels / ratio).is_near(tab.bounding_box(css(canvas)).width, 1.0) {
+        stale.push("{canvas} at {width} by {height}, times {ratio}")
+      }
+    }
+  }
+
+  expect stale == []
 }
