@@ -103,7 +103,7 @@ Everything is in site/src.
 | The yards and their hints | levels, levels/, route |
 | The state | game, sounds |
 | The views | app, yard_view, tile_view, wall_view, scorecard, controls, help, words |
-| Painting on the canvas | paint/ |
+| Painting on the canvas | paint/, sharpness |
 
 It uses Stet's look, icons, dialog, shortcuts and extra/undo. It leaves these parts out.
 

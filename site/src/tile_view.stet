@@ -8,6 +8,7 @@ import ./levels
 import ./paint/brush { fresh_pen, pen_at_size }
 import ./paint/ceramic { paint_tile }
 import ./scorecard { Stars }
+import ./sharpness
 import ./tile { Tile }
 import ./wall { is_better }
 import ./words { advice_for, meters }
@@ -17,9 +18,10 @@ const picture_pixels = 1600.0
 
 pub view TilePicture(tile: Tile, level: Level) {
   var canvas: HTMLCanvasElement? = none
+  live watcher = sharpness.width_watcher()
 
   task repaint {
-    restart on tile, level, @canvas is none
+    restart on tile, level, @watcher.width, sharpness.pixel_ratio
 
     await next_draw()
     paint_tile(fresh_pen(@canvas else return, yard_size), tile, level)
@@ -29,7 +31,10 @@ pub view TilePicture(tile: Tile, level: Level) {
     class="tile"
     role="img"
     aria-label="{tile.finish().title} tile of {level.title}"
-    on.mount={@canvas = element}
+    on.mount={
+      @canvas = element
+      @watcher.watch(element)
+    }
   ></canvas>
 }
 

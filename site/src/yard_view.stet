@@ -4,6 +4,7 @@ import ./game
 import ./paint/brush { fresh_pen }
 import ./paint/ground { paint_ground }
 import ./paint/scene { paint_hint, paint_scene }
+import ./sharpness
 import ./vector { Vector }
 import ./words { reason_for }
 import ./yard { yard_size }
@@ -13,14 +14,10 @@ fn place_of(event: PointerEvent) -> Vector { Vector(event.x, event.y) * (yard_si
 fn percent(centimeters: F64) -> F64 { centimeters / yard_size * 100.0 }
 
 pub view YardView() {
-  var width = 0
-
-  fn watch_width(element: HTMLElement) {
-    ResizeObserver(_ => @width = element.client_width).observe(element)
-  }
+  live watcher = sharpness.width_watcher()
 
   task repaint_ground {
-    restart on game.level, game.shows_hint, @width
+    restart on game.level, game.shows_hint, @watcher.width, sharpness.pixel_ratio
 
     await next_draw()
     pen = fresh_pen(document.element("canvas#ground"), yard_size)
@@ -29,14 +26,14 @@ pub view YardView() {
   }
 
   task repaint_scene {
-    restart on game.ride, game.bars, game.line, @width
+    restart on game.ride, game.bars, game.line, @watcher.width, sharpness.pixel_ratio
 
     await next_draw()
     pen = fresh_pen(document.element("canvas#scene"), yard_size)
     paint_scene(pen, game.ride, game.bars, game.line?.ahead else [])
   }
 
-  <div class="yard" on.mount={watch_width(element)}>
+  <div class="yard" on.mount={@watcher.watch(element)}>
     <canvas id="ground" aria-hidden="true"></canvas>
     <canvas
       id="scene"
