@@ -107,3 +107,20 @@ test "sound stays off after a reload" {
   tab.reload()
   expect tab.attribute("Sound", "aria-pressed") == "false"
 }
+
+// Draws 3 m of line in one move, and doesn't wait for the wheel to catch up.
+fn flick(tab: BrowserTab) {
+  point_at(tab, 156.0, 620.0)
+  tab.pointer_down()
+  point_at(tab, 467.0, 620.0)
+  tab.pointer_up()
+  expect distance(tab) != "3.0 m"
+}
+
+test "pedaling just after a quick line goes on from that line's end" {
+  tab = open_tab("/")
+  flick(tab)
+  tab.press("up")
+  wait(400ms)
+  expect distance(tab) == "3.1 m"
+}
