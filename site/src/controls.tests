@@ -124,3 +124,28 @@ test "pedaling just after a quick line goes on from that line's end" {
   wait(400ms)
   expect distance(tab) == "3.1 m"
 }
+
+// The ride's length after a quick line and then `act`, and after each of an Undo and two Redos.
+fn lengths_after(tab: BrowserTab, pause: Duration?, act: fn()) -> List<Text> {
+  flick(tab)
+  if pause is some(time) { wait(time) }
+  act()
+  wait(400ms)
+  [distance(tab)] + ["ctrl+z", "ctrl+shift+z", "ctrl+shift+z"].map(keys => {
+    tab.press(keys)
+    distance(tab)
+  })
+}
+
+test "every key does the same whether or not the wheel has caught up with the line" {
+  set_time_limit(6m)
+  hasty = every_command.map(command => command.keys.replace("mod", "ctrl")).filter(keys => {
+    (at_once, later) = (open_tab("/", browser: "{keys} 1"), open_tab("/", browser: "{keys} 2"))
+    differs = lengths_after(at_once, none, () => at_once.press(keys))
+      != lengths_after(later, 400ms, () => later.press(keys))
+    for tab in [at_once, later] { tab.close() }
+    differs
+  })
+
+  expect hasty == []
+}
