@@ -15,9 +15,13 @@ view Page() {
     class="dark"
     on.keydown={
       sounds.wake()
-      controls.press_key(event)
+      game.catch_up()
+      if game.shown_tile is none { controls.press_key(event) }
     }
-    on.pointerdown={if not event.touch { sounds.wake() }}
+    on.pointerdown={
+      if not event.touch { sounds.wake() }
+      game.catch_up()
+    }
     on.pointerup={sounds.wake()}
   >
     <header>

@@ -61,7 +61,7 @@ live has_line_to_ride = @ride.status is :rolling and (@line?.ahead.size else 0) 
 
 pub fn press(pointer: Int, place: Vector) {
   if @is_drawing and @drawing_pointer != pointer { return }
-  follow_line()
+  catch_up()
   if @ride.status is :finished { return }
 
   kept = steps_kept(@ride, place) else {
@@ -91,11 +91,15 @@ task chase_line {
 
   loop {
     _ = await Window.next_frame()
-    follow_line(count: 6 + (@line?.ahead.size else 0) / 4)
+    follow_line(6 + (@line?.ahead.size else 0) / 4)
   }
 }
 
-fn follow_line(count: Int = Int.max_value()) {
+// Every key and press begins with this, so that what it does can't cut a line short. It may finish
+// the ride.
+pub fn catch_up() { follow_line(Int.max_value()) }
+
+fn follow_line(count: Int) {
   if not @has_line_to_ride { return }
   if edit @line is some(line) { line.lead(edit @ride, count: count) }
   note_change()
