@@ -100,3 +100,13 @@ test "a tile is painted again when its window grows" {
   wait(100ms)
   expect tab.attribute(css("dialog canvas"), "width") == "576"
 }
+
+test "a finished ride's tile can be seen again, even if a better one hangs on the wall" {
+  tab = open_tab("/")
+  draw(tab, clean_line)
+  tab.click("Ride it again")
+  draw(tab, smudging_line)
+  tab.press("escape")
+  tab.click("See this ride’s tile")
+  expect tab.texts(css("dialog h3")) == ["Glazed tile"]
+}
