@@ -110,3 +110,34 @@ test "a finished ride's tile can be seen again, even if a better one hangs on th
   tab.click("See this ride’s tile")
   expect tab.texts(css("dialog h3")) == ["Glazed tile"]
 }
+
+// Saves the picture of the tile that's being shown, and puts the tile away.
+fn saved_picture(tab: BrowserTab) -> List<u8> {
+  before = tab.downloads().size
+  tab.click("Save picture")
+  expect test_tabs.becomes_true(10s, () => tab.downloads().size > before)
+  tab.click("Close")
+  tab.downloads()[before].body
+}
+
+test "whichever finished ride Undo or Redo brings back, it has the picture that it first had" {
+  set_time_limit(4m)
+  tab = open_tab("/")
+  tab.resize(390, 800)
+  tab.set_reduced_motion(true)
+  tab.click("Yard 12: The Open Yard")
+  pictures = [("Tandem", 216.0), ("Trailer", 246.0)].map(((rig, x)) => {
+    tab.click(rig)
+    draw(tab, [(x, 140.0), (795.0, 640.0)])
+    saved_picture(tab)
+  })
+
+  expect pictures[0] != pictures[1]
+  for i, button in ["Undo", "Redo"] {
+    tab.click(button)
+    expect not tab.is_visible("See this ride’s tile")
+    tab.click(button)
+    tab.click("See this ride’s tile")
+    expect saved_picture(tab) == pictures[i]
+  }
+}
