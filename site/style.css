@@ -104,6 +104,7 @@ h2 { font-size: 2rem; font-weight: 500; line-height: 1.15 }
 }
 
 .notice b { display: block; color: #ffb59c }
+.notice button { margin-top: 0.25rem; pointer-events: auto }
 
 .panel { grid-area: panel; display: flex; flex-direction: column; gap: 0.9rem }
 

@@ -161,6 +161,7 @@ pub fn enter(chosen: Level) {
 
 pub fn toggle_hint() { @wants_hint = not @wants_hint }
 pub fn show_hung_tile() { @shown_tile = @wall.tiles.get(@level.id) }
+pub fn show_ridden_tile() { @shown_tile = pressed_from(@ride, @level) }
 pub fn put_tile_away() { @shown_tile = none }
 
 fn begin_move() {

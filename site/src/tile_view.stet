@@ -60,7 +60,9 @@ pub view TileDialog(tile: Tile, level: Level) {
     <TilePicture tile={tile} level={level}/>
     <div class="verdict">
       <h3>"{tile.finish().title} tile"</h3>
-      if level.is_open_yard() {
+      if level.is_open_yard() and game.wall.tiles.get(level.id) != tile {
+        <p>"A newer tile has its place on the wall, but you can still save its picture."</p>
+      } else if level.is_open_yard() {
         <p>"There’s no other like it. It hangs on your wall until you fire the next one here."</p>
       } else {
         <p>{advice_for(tile.finish())}</p>
