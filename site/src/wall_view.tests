@@ -84,3 +84,13 @@ test "in the open yard, a change of rig can be undone, and the newest tile is ke
   expect tab.is_visible("Gilded tile") and not tab.is_visible("Next yard")
   expect tab.stored(:local, "wall") != shorter
 }
+
+test "an unfinished ride is still there after a look at another yard, and after a reload" {
+  tab = open_tab("/")
+  draw(tab, [(156.0, 620.0), (467.0, 620.0)])
+  tab.click("Yard 2: Swing Wide")
+  tab.click("Yard 1: The First Corner")
+  after_a_look = distance(tab)
+  tab.reload()
+  expect (after_a_look, distance(tab)) == ("3.0 m", "3.0 m")
+}
