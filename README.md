@@ -39,8 +39,10 @@ The spec left these open.
 - The wrong wheel smudges a lump, but the right one can still press it.
 - A ride earns one star for no smudges, and one for being no longer than par. No stars make a
   terracotta tile, one a glazed tile, and two a gilded one. The open yard's is always gilded.
-- The wall keeps each yard's best tile, and the open yard's newest. It's saved in the browser, but
-  an unfinished ride isn't, and is lost on leaving its yard. No yard is locked.
+- The wall keeps each yard's best tile, and the open yard's newest. It's saved in the browser. A
+  finished ride can show its own tile, hung or not, until its yard is left. No yard is locked.
+- Each yard's unfinished ride is saved after every move, and is there again on coming back. Its Undo
+  steps, of which there are up to 100, aren't saved. If two tabs ride one yard, the last move is kept.
 - The front wheel aims at the line 16 cm ahead of it, so that a shaky hand isn't a sharp turn.
 
 ## What's proved
@@ -98,7 +100,7 @@ Everything is in site/src.
 
 | Part | Files |
 |-|-|
-| The rules | vector, trailing, rig, yard, ride, line, level, tile, wall |
+| The rules | vector, trailing, rig, yard, ride, line, level, tile, wall, draft |
 | What the claims measure by, and lemmas | rules, trailing_lemmas |
 | The yards and their hints | levels, levels/, route |
 | The state | game, sounds |

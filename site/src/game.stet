@@ -1,6 +1,7 @@
 // The ride that's under way, and everything that a player can do to it.
 import storage
 import extra/undo { History }
+import ./draft { Draft, draft_of }
 import ./level { Level }
 import ./levels
 import ./line { Line, steps_kept }
@@ -18,9 +19,16 @@ const degrees_per_key = 5
 live saved_wall = storage.slot("wall", Wall())
 pub live wall = @saved_wall.value
 
+// Each yard's unfinished ride, by its level's id.
+live saved_drafts = storage.slot("drafts", Map<Text, Draft>())
+
 pub var level = levels.all.first_where(other => not @wall.tiles.has(other.id)) else levels.all[0]
-pub var ride = Ride(@level.yard)
+pub var ride = ride_left_in(@level)
 pub var line: Line? = none
+
+// The ride as this tab last loaded or saved it. Only a change is saved, so that a tab that's idle
+// never replaces another's work.
+var kept_draft = draft_of(@ride)
 
 // A tile takes its par and its place on the wall from the level, so the ride has to be in that
 // yard.
@@ -152,8 +160,10 @@ pub fn redo() {
 pub fn enter(chosen: Level) {
   put_tile_away()
   if chosen == @level { return }
+  save_draft()
   @level = chosen
-  @ride = Ride(chosen.yard)
+  @ride = ride_left_in(chosen)
+  @kept_draft = draft_of(@ride)
   @wants_hint = false
   @history.clear()
   settle()
@@ -188,6 +198,24 @@ fn note_change() {
 fn hang(tile: Tile) {
   ridden = @level
   @saved_wall.change(it => it.hang(ridden, tile))
+}
+
+fn ride_left_in(chosen: Level) -> Ride {
+  @saved_drafts.value.get(chosen.id)?.resumed_in(chosen) else Ride(chosen.yard)
+}
+
+task save_between_moves {
+  run while not @is_drawing and not @has_line_to_ride
+  restart on @ride
+
+  save_draft()
+}
+
+fn save_draft() {
+  (id, latest) = (@level.id, draft_of(@ride))
+  if latest == @kept_draft { return }
+  @saved_drafts.change(it => it[id] = latest)
+  @kept_draft = latest
 }
 
 // Ends whatever move was under way, after the ride has been swapped for another.

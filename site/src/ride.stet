@@ -30,9 +30,13 @@ pub type Status = rolling | stopped(Stop) | finished
 pub type Ride {
   pub readonly yard: Yard,
   pub readonly poses: List<Pose>,
+  // Where each step was headed, including one that ended the ride. Rolling these repeats it
+  // exactly.
+  pub readonly headings: List<F64> = [],
   pub readonly status: Status = :rolling,
 }
   claim 1 <= @poses.size <= max_steps + 1
+  claim @headings.size == if @status is :rolling { @poses.size - 1 } else { @poses.size }
   claim every pose in @poses { holds_together(@yard.rig, pose) }
   claim every i in 1..@poses.size { never_slides(@poses[i - 1], @poses[i]) }
   claim every i in 1..@poses.size { are_apart(@poses[i - 1].front, @poses[i].front, 2.0) }
@@ -134,6 +138,15 @@ fn step_from(front: Vector, direction: Direction) -> Vector {
   front + direction * F64(step_length)
 }
 
+proof fn is_a_step_from_gateway(yard: Yard, from: Vector, to: Vector) {
+  require is_in_yard(from), are_apart(from, to, 2.0)
+  claim if rules.is_in_gateway(yard, to) { is_at_gate(yard, from) }
+
+  (across, down) = (to.x - from.x, to.y - from.y)
+  prove across * across + down * down <= 4.1
+  prove across.abs() <= 2.05 and down.abs() <= 2.05
+}
+
 // Takes one step, or else ends the ride where it stands. `heading` is in radians, clockwise from
 // the right.
 pub fn Ride.roll(edit self, heading: F64) {
@@ -142,6 +155,7 @@ pub fn Ride.roll(edit self, heading: F64) {
   claim never panics except [direction_of]
   claim if old @status is not :rolling { identical(self, old self) }
   claim if old @status is :rolling { is_right_outcome(@status, @yard, old @poses, tried) }
+  claim if old @status is :rolling { identical(@headings, old @headings + [heading]) }
   claim if @status is not :rolling { identical(@poses, old @poses) }
   claim if @status is :rolling {
     identical(@poses, old @poses + [tried]) and identical(tried.front, target)
@@ -149,8 +163,10 @@ pub fn Ride.roll(edit self, heading: F64) {
 
   if @status is not :rolling { return }
   next = @yard.rig.moved(@pose(), step_from(@pose().front, direction_of(heading)))
+  proof is_a_step_from_gateway(@yard, @pose().front, next.front)
   status = @status_at(next)
   if status is :rolling { @poses.push(next) }
+  @headings.push(heading)
   @status = status
 }
 
@@ -188,7 +204,9 @@ pub fn Ride.wind_back(edit self, steps: Int) {
   require 0 <= steps <= @steps()
   claim never panics
   claim identical(@poses, (old @poses)[..steps + 1]) and @status is :rolling
+  claim identical(@headings, (old @headings)[..steps])
 
   @poses.truncate(steps + 1)
+  @headings.truncate(steps)
   @status = :rolling
 }

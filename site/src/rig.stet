@@ -1,4 +1,5 @@
 // The things that can be ridden, where their wheels are, and how far they can be steered.
+import json { Json }
 import ./rules { distance, holds_together, never_jumps, never_slides }
 import ./trailing { follows_closely, is_well_in_range, stays_in_range, trail }
 import ./vector { Vector }
@@ -18,6 +19,8 @@ pub table Rig         | frame_length: F64 | has_trailer: Bool {
   tandem              | 170.0             | false
   bicycle_and_trailer | 110.0             | true
 }
+
+pub Rig is Json
 
 // Where each wheel touches the ground.
 pub data Pose { front: Vector, back: Vector, trailer: Vector? = none }

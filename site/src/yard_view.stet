@@ -69,7 +69,9 @@ view Notice() {
       <p>"Start your line at the blue front wheel, or on its track."</p>
     } else if game.ride.status is :finished {
       <p>"This ride is finished. Start over to make another tile."</p>
-      <button class="primary small" on.click={game.show_ridden_tile()}>"See this ride’s tile"</button>
+      <button class="primary small" on.click={game.show_ridden_tile()}>
+        "See this ride’s tile"
+      </button>
     } else if game.ride.is_gate_open() and not game.level.is_open_yard() {
       <p>"The gate is open. Ride out to make your tile."</p>
     }
