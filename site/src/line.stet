@@ -1,5 +1,6 @@
 // The line that the player draws, and how the front wheel follows it.
 import ./ride { Ride, max_steps }
+import ./rules
 import ./vector { Vector }
 
 // The front wheel aims at the part of the line that's this far ahead of it, so that a shaky hand
@@ -45,12 +46,23 @@ pub fn Line.lead(edit self, edit ride: Ride, count: Int = Int.max_value()) {
   claim ride.poses.size >= old ride.poses.size
     and identical(ride.poses[..old ride.poses.size], old ride.poses)
 
+  // A ride that's still rolling has come within 16 cm of the last of those points.
+  spec due = min(max(count, 0), old @ahead.size)
+  claim if ride.status is :rolling { identical(@ahead, (old @ahead)[due..]) }
+  claim if ride.status is :rolling and due > 0 {
+    not (rules.distance(ride.pose().front, (old @ahead)[due - 1]) > 16.0)
+  }
+
   var passed = 0
   while passed < min(count, @ahead.size) and ride.status is :rolling {
     decreases (
       @ahead.size - passed,
       if ride.status is :rolling { max_steps + 2 - ride.poses.size } else { 0 },
     )
+    invariant passed <= max(count, 0)
+    invariant if passed > 0 and passed == min(count, @ahead.size) {
+      not (rules.distance(ride.pose().front, @ahead[passed - 1]) > 16.0)
+    }
 
     way = @ahead[passed] - ride.pose().front
     if way.length() > look_ahead { ride.roll(way.angle()) } else { passed += 1 }
@@ -68,11 +80,25 @@ pub fn steps_kept(ride: Ride, press: Vector) -> Int? {
     steps == 0 or ride.steps() - steps >= run_up_steps
   }
 
+  // Taking hold of a rolling wheel costs none of its track, and any other press goes back only to
+  // a place that it's beside.
+  spec is_on_wheel = rules.distance(ride.pose().front, press) <= 48.0
+  claim if is_on_wheel { result is not none }
+  claim if is_on_wheel and ride.status is :rolling { result == ride.steps() }
+  claim if not is_on_wheel and result is some(steps) {
+    rules.distance(ride.poses[steps].front, press) <= 22.0
+  }
+
   most = if ride.status is :rolling { ride.steps() } else { max(ride.steps() - run_up_steps, 0) }
   if ride.pose().front.distance_to(press) <= wheel_reach { return most }
 
   var nearest: Int? = none, reach = track_reach
   for steps in 0..=most {
+    invariant reach <= track_reach
+    invariant if nearest is some(kept) {
+      0 <= kept <= most and rules.distance(ride.poses[kept].front, press) <= track_reach
+    }
+
     distance = ride.poses[steps].front.distance_to(press)
     if distance <= reach { (nearest, reach) = (steps, distance) }
   }

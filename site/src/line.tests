@@ -16,6 +16,13 @@ test "a square corner stops the ride there, and the rest of the line isn't ridde
   expect line.ahead.last() == Vector(400.0, 100.0)
 }
 
+test "the wheel rounds off a drawn corner of up to 78 degrees, and stops at a sharper one" {
+  (degrees, is_stopped) = each((78.0, false), (79.0, true))
+  end = Vector(400.0, 400.0) + Vector.at_angle(degrees.to_radians()) * 150.0
+  (ride, _) = drawn_through([(156.0, 400.0), (400.0, 400.0), (end.x, end.y)])
+  expect ride.status == if is_stopped { :stopped(:too_sharp) } else { :rolling }
+}
+
 test "a shaky hand doesn't stop the ride" {
   (ride, _) = drawn_through(List.filled_by(200, i => (156.0 + F64(i), 400.0 + F64(i % 2 * 4))))
   expect ride.status == :rolling and ride.pose().front.x > 335.0

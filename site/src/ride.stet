@@ -58,7 +58,13 @@ pub fn Ride.new(yard: Yard) -> Ride {
 }
 
 pub fn Ride.steps(self) -> Int { @poses.size - 1 }
-pub fn Ride.pose(self) -> Pose { @poses[@steps()] }
+
+pub fn Ride.pose(self) -> Pose {
+  claim identical(some(result), @poses.last())
+
+  @poses[@steps()]
+}
+
 pub fn Ride.centimeters(self) -> Int { @steps() * step_length }
 
 pub fn Ride.track(self, wheel: Wheel) -> List<Vector> {
