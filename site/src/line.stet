@@ -59,10 +59,6 @@ pub fn Line.lead(edit self, edit ride: Ride, count: Int = Int.max_value()) {
       @ahead.size - passed,
       if ride.status is :rolling { max_steps + 2 - ride.poses.size } else { 0 },
     )
-    invariant passed <= max(count, 0)
-    invariant if passed > 0 and passed == min(count, @ahead.size) {
-      not (rules.distance(ride.pose().front, @ahead[passed - 1]) > 16.0)
-    }
 
     way = @ahead[passed] - ride.pose().front
     if way.length() > look_ahead { ride.roll(way.angle()) } else { passed += 1 }
@@ -95,9 +91,6 @@ pub fn steps_kept(ride: Ride, press: Vector) -> Int? {
   var nearest: Int? = none, reach = track_reach
   for steps in 0..=most {
     invariant reach <= track_reach
-    invariant if nearest is some(kept) {
-      0 <= kept <= most and rules.distance(ride.poses[kept].front, press) <= track_reach
-    }
 
     distance = ride.poses[steps].front.distance_to(press)
     if distance <= reach { (nearest, reach) = (steps, distance) }

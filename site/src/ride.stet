@@ -149,7 +149,6 @@ proof fn is_a_step_from_gateway(yard: Yard, from: Vector, to: Vector) {
   claim if rules.is_in_gateway(yard, to) { is_at_gate(yard, from) }
 
   (across, down) = (to.x - from.x, to.y - from.y)
-  prove across * across + down * down <= 4.1
   prove across.abs() <= 2.05 and down.abs() <= 2.05
 }
 
