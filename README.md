@@ -12,6 +12,21 @@ It's written in Stet, whose pages are experimental. It has only been tried in Ch
     stet test           # runs the tests, many of which need Chromium
     stet release        # writes the site to site/dist
 
+## Questions for the owner
+
+- **Should every drawn corner over 60° stop the ride?** The limit is on the handlebars, and the wheel
+  rounds off a drawn corner of up to 78°. Where reversing is allowed, a line that doubles back by
+  over 160° reverses. Judging the line itself would be stricter, and would punish a shaky hand.
+- **Should the open yard keep more than one tile?** Any ride through its gate replaces the last,
+  even by accident. Undo brings the old one back to save as a picture, but only until the yard is
+  left. It could ask first, or keep a gallery.
+- **Is The Last Delivery meant to be this hard?** Its hint works in one exact line. But a reversing
+  trailer magnifies any error, so a tracing that's 1 cm out usually fails to earn both stars, and an
+  exact one that lets go at each turn misses a lump. A shorter stretch of reversing would forgive more.
+- **Should a damaged save be salvaged?** The page never writes a bad tile, but if one is edited by
+  hand, the whole wall shows as bare, with no message. The next tile moves the old text to the key
+  "wall.unread". Unfinished rides go the same way. It could keep the good ones, or say what happened.
+
 ## How to play
 
 Drag the front wheel with a mouse or a finger, or ride with the arrow keys. To change your mind,
@@ -42,7 +57,7 @@ The spec left these open.
 - The wall keeps each yard's best tile, and the open yard's newest. It's saved in the browser. A
   finished ride can show its own tile, hung or not, until its yard is left. No yard is locked.
 - Each yard's unfinished ride is saved after every move, and is there again on coming back. Its Undo
-  steps, of which there are up to 100, aren't saved. If two tabs ride one yard, the last move is kept.
+  steps, up to 100 of them, aren't saved. If two tabs ride one yard, the one that moved last is kept.
 - The front wheel aims at the line 16 cm ahead of it, so that a shaky hand isn't a sharp turn.
 
 ## What's proved
@@ -67,6 +82,11 @@ code.
 - Each count that the scorecard is given is the number of a wheel's own lumps that it has been over.
   A lump is smudged just if another wheel has been over it.
 - Following a line always comes to an end, and changes none of the track that's already there.
+  Unless the ride ends, the wheel comes within 16 cm of the last point that it was asked to follow.
+- A press within 48 cm of a rolling front wheel keeps all of its track. If one further away winds
+  the ride back, it's to a place within 22 cm of the press.
+- A ride that's resumed from a save keeps all these rules. It's in its level's own yard, has a
+  puzzle's own rig, and isn't finished.
 
 These hold for the tiles.
 
@@ -79,15 +99,18 @@ These hold for the tiles.
 
 Starting a ride, following a line, taking a step, winding back to one of its steps and pressing a
 tile can't panic, with one exception. The prover can't follow a sine or a cosine, so it's checked on
-every step that a heading gives a direction of length 1. The proofs say nothing about a call that
-fails that check, or about panics in the rest of the page.
+every step that a heading gives a direction of length 1. Only a huge angle is known to fail that,
+and a save that has one is refused. The proofs say nothing about a call that fails the check, or
+about panics in the rest of the page.
 
 ## What's only tested
 
 - The tracks agree with the exact tractrix, and with the circles that Pythagoras gives.
 - Where a ride starts, and that no wheel starts in a bowl or on a lump.
 - Each yard's hint finishes it with both stars, and the open yard has no lumps to smudge.
-- Which way a drawn line or a key sends the front wheel, and how far back a press winds the ride.
+- Which way a drawn line or a key sends the front wheel, and that a press finds the nearest track.
+- That an unfinished ride is saved, and comes back exactly as it was.
+- That the yard and the tile are in view and sharp, in windows from 320 by 480 or 568 by 280 up.
 - That the page keeps a ride with its own level, and hangs its tile when it finishes.
 - The rest of the page: drawing, touch, the keys, Undo, saving, two tabs, what the scorecard and the
   notices show, and sample pixels of the yard and the tile.
