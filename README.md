@@ -12,21 +12,6 @@ It's written in Stet, whose pages are experimental. It has only been tried in Ch
     stet test           # runs the tests, many of which need Chromium
     stet release        # writes the site to site/dist
 
-## Questions for the owner
-
-- **Should every drawn corner over 60° stop the ride?** The limit is on the handlebars, and the wheel
-  rounds off a drawn corner of up to 78°. Where reversing is allowed, a line that doubles back by
-  over 160° reverses. Judging the line itself would be stricter, and would punish a shaky hand.
-- **Should the open yard keep more than one tile?** Any ride through its gate replaces the last,
-  even by accident. Undo brings the old one back to save as a picture, but only until the yard is
-  left. It could ask first, or keep a gallery.
-- **Is The Last Delivery meant to be this hard?** Its hint works in one exact line. But a reversing
-  trailer magnifies any error, so a tracing that's 1 cm out usually fails to earn both stars, and an
-  exact one that lets go at each turn misses a lump. A shorter stretch of reversing would forgive more.
-- **Should a damaged save be salvaged?** The page never writes a bad tile, but if one is edited by
-  hand, the whole wall shows as bare, with no message. The next tile moves the old text to the key
-  "wall.unread". Unfinished rides go the same way. It could keep the good ones, or say what happened.
-
 ## How to play
 
 Drag the front wheel with a mouse or a finger, or ride with the arrow keys. To change your mind,
@@ -59,6 +44,10 @@ The spec left these open.
 - Each yard's unfinished ride is saved after every move, and is there again on coming back. Its Undo
   steps, up to 100 of them, aren't saved. If two tabs ride one yard, the one that moved last is kept.
 - The front wheel aims at the line 16 cm ahead of it, so that a shaky hand isn't a sharp turn.
+- The 60° limit is on the handlebars, so a drawn corner of up to 78° is rounded off.
+- A save that's been damaged by hand isn't salvaged. One bad tile makes the whole wall show as bare,
+  with no message, and the next tile moves the old text to the key "wall.unread". Unfinished rides
+  go the same way.
 
 ## What's proved
 
