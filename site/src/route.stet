@@ -1,6 +1,7 @@
 // The potter's own way through a yard, written as the lines and arcs that a hand would draw.
 import ./line { Line }
 import ./ride { Ride }
+import ./rig { Gear }
 import ./vector { Vector }
 import ./yard { Yard }
 
@@ -21,22 +22,34 @@ fn Leg.shape(self) -> (F64, F64) {
   }
 }
 
-// The places that the pointer passes, starting at the front wheel.
-pub fn points_along(route: [Leg], yard: Yard) -> List<Vector> {
+// The places that the pointer passes between two turns back, including both of those.
+pub data Stretch { gear: Gear, points: List<Vector> }
+
+// The first stretch starts at the front wheel, and each of the others where the route turns back.
+pub fn stretches_of(route: [Leg], yard: Yard) -> List<Stretch> {
   var place = yard.start().front, heading = 0.0
-  var points: List<Vector> = [place]
+  var done = List<Stretch>(), stretch = Stretch { gear: :forward, points: [place] }
   for leg in route {
+    if leg is :turn_back(_) {
+      gear: Gear = if stretch.gear == :forward { :backward } else { :forward }
+      done.push(replace(edit stretch, Stretch { gear, points: [place] }))
+    }
+
     (length, turn) = leg.shape()
-    count = (length / 2.0).ceil().to_int_clamped(low: 1)
+    count = (length / 2.0).ceil().to_int_clamped()
     for i in 0..count {
       place += Vector.at_angle(heading + turn * (F64(i) + 0.5) / F64(count)) * (length / F64(count))
-      points.push(place)
+      stretch.points.push(place)
     }
 
     heading += turn
   }
 
-  points
+  done + [stretch]
+}
+
+pub fn points_along(route: [Leg], yard: Yard) -> List<Vector> {
+  stretches_of(route, yard).flat_map(stretch => stretch.points)
 }
 
 // The ride that a player would get by drawing the route.
