@@ -1,8 +1,6 @@
 import test_tabs { BrowserTab, css, open_tab, wait }
-import ./level { Level }
 import ./levels
-import ./page_helpers { clean_line, color_at, draw, is_red, is_white }
-import ./route { points_along }
+import ./page_helpers { clean_line, color_at, draw, hint_lines, is_red, is_white }
 import ./vector { Vector }
 
 with test_tabs
@@ -16,26 +14,22 @@ test "the first yard shows its lumps and its bowls where they are" {
   expect is_white(color_at(tab, 216.0, 465.0)) and not is_white(color_at(tab, 210.0, 465.0))
 }
 
-// The places that a pointer reports as it traces the hint, which include each place it turns back.
-fn tracing(level: Level) -> List<(F64, F64)> {
-  points = points_along(level.route, level.yard)
-  var places = List<(F64, F64)>()
-  for i, point in points {
-    if (i % 6 == 0 and point.x < 760.0) or i == points.size - 1 or point == points[i - 1] {
-      places.push((point.x, point.y))
-    }
-  }
-
-  places
-}
-
 test "tracing the hint backs the trailer into its bay, and earns a gilded tile" {
   set_time_limit(4m)
   tab = open_tab("/")
   tab.resize(390, 800)
   tab.click("Yard 11: The Last Delivery")
-  draw(tab, tracing(levels.all[10]))
+  draw(tab, hint_lines(levels.all[10]).flat_map(line => line))
   expect tab.is_visible("Gilded tile")
+}
+
+test "so does tracing it and letting go wherever it turns back" {
+  set_time_limit(4m)
+  tab = open_tab("/")
+  tab.resize(390, 800)
+  tab.click("Yard 11: The Last Delivery")
+  for line in hint_lines(levels.all[10]) { draw(tab, line) }
+  expect tab.texts(css(".notice b, dialog h3")) == ["Gilded tile"]
 }
 
 test "the page fits a phone, where choosing a yard brings it into view" {

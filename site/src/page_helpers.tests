@@ -1,5 +1,7 @@
 // Steps and questions for page tests, in the yard's own centimeters.
 import test_tabs { BrowserTab, TestColor, css, wait }
+import ./level { Level }
+import ./route { stretches_of }
 
 // Two ways to finish the first yard within its par.
 pub const clean_line: List<(F64, F64)> = [
@@ -23,13 +25,28 @@ pub fn point_at(tab: BrowserTab, x: F64, y: F64) {
 
 // Draws one line through these places, and waits for the wheel to catch up.
 pub fn draw(tab: BrowserTab, places: [(F64, F64)]) {
+  scale = pixels_per_centimeter(tab)
   for i, (x, y) in places {
-    point_at(tab, x, y)
+    tab.point_at(scene(), x * scale, y * scale)
     if i == 0 { tab.pointer_down() }
   }
 
   tab.pointer_up()
   wait(400ms)
+}
+
+// The places that a pointer reports as it traces each stretch of the hint.
+pub fn hint_lines(level: Level) -> List<List<(F64, F64)>> {
+  stretches_of(level.route, level.yard).map(stretch => {
+    var places = List<(F64, F64)>()
+    for i, point in stretch.points {
+      if (i % 6 == 0 and point.x < 760.0) or i == stretch.points.size - 1 {
+        places.push((point.x, point.y))
+      }
+    }
+
+    places
+  })
 }
 
 pub fn scores(tab: BrowserTab) -> List<Text> { tab.texts(css(".scorecard b")) }
