@@ -1,6 +1,11 @@
+import math { tau }
+import random { Rng }
 import ./level { Marks }
+import ./line { Line }
+import ./ride { Ride }
 import ./rig { Wheel }
-import ./route { ride_along }
+import ./route { ride_along, stretches_of }
+import ./tile { pressed_from }
 import ./vector { Vector }
 
 test "the potter's route finishes each yard, and earns both marks" {
@@ -37,3 +42,82 @@ expect Set.of(all.map(level => level.id)).size == all.size
 
 // With no par and nothing to smudge, the open yard's tile is always gilded.
 expect all.filter(level => level.is_open_yard()).map(level => level.yard.lumps.size) == [0]
+
+// What a hand does where the hint turns back.
+type Grip = keeps_hold | presses_same_spot | presses_wheel
+
+// How far a hand is off along one axis, in centimeters.
+data Wave { height: F64, length: F64, phase: F64 }
+
+fn any_wave(height: F64, edit rng: Rng) -> Wave {
+  Wave { height, length: 150.0 + 450.0 * rng.float(), phase: tau * rng.float() }
+}
+
+fn Wave.at(self, along: F64) -> F64 { @height * (tau * along / @length + @phase).sin() }
+
+// Traces the hint with a hand that's off by up to `shake` centimeters each way. Its pointer reports
+// one point in `stride`.
+fn traced(level: Level, grip: Grip, shake: F64, stride: Int, edit rng: Rng) -> Ride {
+  (across, down) = (any_wave(shake, edit rng), any_wave(shake, edit rng))
+  var ride = Ride(level.yard), along = 0.0
+  var line = Line(ride.pose().front, ride.pose().front + Vector(across.at(0.0), down.at(0.0)))
+  for turns, stretch in stretches_of(level.route, level.yard) {
+    for i, point in stretch.points {
+      if i > 0 { along += stretch.points[i - 1].distance_to(point) }
+      pointer = point + Vector(across.at(along), down.at(along))
+      if i == 0 and turns > 0 and grip != :keeps_hold {
+        wheel = ride.pose().front
+        line = Line(wheel, if grip == :presses_wheel { wheel } else { pointer })
+      }
+
+      if i % stride == 0 or i == stretch.points.size - 1 { line.draw_to(pointer) }
+    }
+
+    line.lead(edit ride)
+  }
+
+  ride
+}
+
+fn is_gilded(ride: Ride, level: Level) -> Bool { pressed_from(ride, level)?.finish() == :gilded }
+
+// In centimeters.
+fn longest_reverse(ride: Ride) -> Int {
+  var longest = 0, run = 0
+  for i in 1..ride.poses.size {
+    before = ride.poses[i - 1]
+    run = if (ride.poses[i].front - before.front).dot(before.frame()) < 0.0 { run + 2 } else { 0 }
+    longest = max(longest, run)
+  }
+
+  longest
+}
+
+test "an exact tracing of any hint earns both stars, at any speed, with or without letting go" {
+  level = all[each(0..all.size)]
+  var rng = random.new(0)
+  for grip in Grip.all {
+    for stride in 1..=10 {
+      ride = traced(level, grip, 0.0, stride, edit rng)
+      expect is_gilded(ride, level)
+      if reversing.levels.has(level) { expect longest_reverse(ride) >= 150 }
+    }
+  }
+}
+
+test "at least 90 of 100 shaky tracings of any hint earn both stars" {
+  set_time_limit(2m)
+  var rng = random.new(1), fragile = List<Text>()
+  for level in all {
+    for grip in Grip.all {
+      var gilded = 0
+      for i in 0..100 {
+        gilded += Int(is_gilded(traced(level, grip, 2.0, 1 + i % 10, edit rng), level))
+      }
+
+      if gilded < 90 { fragile.push("{level.id}, {grip.name}: {gilded}") }
+    }
+  }
+
+  expect fragile == []
+}
