@@ -44,6 +44,9 @@ The spec left these open.
 - Each yard's unfinished ride is saved after every move, and is there again on coming back. Its Undo
   steps, up to 100 of them, aren't saved. If two tabs ride one yard, the one that moved last is kept.
 - The front wheel aims at the line 16 cm ahead of it, so that a shaky hand isn't a sharp turn.
+- Tracing any yard's hint exactly earns both stars, in one line or letting go wherever it turns back.
+  So do at least 9 in 10 shaky tracings, which are off by a 2 cm sine wave along each axis.
+- Yards 9 to 11 each have a lump in a bay of bowls, and a hint that reverses for at least 1.5 m.
 - The 60° limit is on the handlebars, so a drawn corner of up to 78° is rounded off.
 - A save that's been damaged by hand isn't salvaged. One bad tile makes the whole wall show as bare,
   with no message, and the next tile moves the old text to the key "wall.unread". Unfinished rides
@@ -96,7 +99,9 @@ about panics in the rest of the page.
 
 - The tracks agree with the exact tractrix, and with the circles that Pythagoras gives.
 - Where a ride starts, and that no wheel starts in a bowl or on a lump.
-- Each yard's hint finishes it with both stars, and the open yard has no lumps to smudge.
+- That exact and shaky tracings of each hint earn both stars, and that three of the hints back into
+  a bay. No test says that a bay's lump can't be reached without reversing.
+- The open yard has no lumps to smudge.
 - Which way a drawn line or a key sends the front wheel, and that a press finds the nearest track.
 - That an unfinished ride is saved, and comes back exactly as it was.
 - That the yard and the tile are in view and sharp, in windows from 320 by 480 or 568 by 280 up.

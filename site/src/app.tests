@@ -1,6 +1,6 @@
 import test_tabs { BrowserTab, css, open_tab, wait }
 import ./levels
-import ./page_helpers { clean_line, color_at, draw, hint_lines, is_red, is_white }
+import ./page_helpers { Grip, clean_line, color_at, draw, hint_lines, is_red, is_white }
 import ./vector { Vector }
 
 with test_tabs
@@ -14,22 +14,41 @@ test "the first yard shows its lumps and its bowls where they are" {
   expect is_white(color_at(tab, 216.0, 465.0)) and not is_white(color_at(tab, 210.0, 465.0))
 }
 
-test "tracing the hint backs the trailer into its bay, and earns a gilded tile" {
-  set_time_limit(4m)
-  tab = open_tab("/")
-  tab.resize(390, 800)
-  tab.click("Yard 11: The Last Delivery")
-  draw(tab, hint_lines(levels.all[10]).flat_map(line => line))
-  expect tab.is_visible("Gilded tile")
+fn front_wheel(tab: BrowserTab) -> (F64, F64) {
+  (ring, yard) = (tab.bounding_box(css(".handle")), tab.bounding_box(css(".yard")))
+  (radius, scale) = (ring.width / 2.0, 800.0 / yard.width)
+  ((ring.x + radius - yard.x) * scale, (ring.y + radius - yard.y) * scale)
 }
 
-test "so does tracing it and letting go wherever it turns back" {
-  set_time_limit(4m)
+fn trace_hint(number: Int, grip: Grip) -> List<Text> {
+  level = levels.all[number - 1]
   tab = open_tab("/")
   tab.resize(390, 800)
-  tab.click("Yard 11: The Last Delivery")
-  for line in hint_lines(levels.all[10]) { draw(tab, line) }
-  expect tab.texts(css(".notice b, dialog h3")) == ["Gilded tile"]
+  tab.set_reduced_motion(true)
+  tab.click("Yard {number}: {level.title}")
+  lines = hint_lines(level)
+  match grip {
+    :keeps_hold => draw(tab, lines.flat_map(line => line))
+    :presses_same_spot => for line in lines { draw(tab, line) }
+    :presses_wheel => for line in lines { draw(tab, [front_wheel(tab)] + line[2..]) }
+  }
+
+  tab.texts(css(".notice b, dialog h3"))
+}
+
+test "tracing the hint backs the bicycle into its bay, and earns a gilded tile" {
+  set_time_limit(4m)
+  expect trace_hint(9, Grip.all[each(0..3)]) == ["Gilded tile"]
+}
+
+test "tracing the hint backs the tandem into its bay, and earns a gilded tile" {
+  set_time_limit(4m)
+  expect trace_hint(10, Grip.all[each(0..3)]) == ["Gilded tile"]
+}
+
+test "tracing the hint backs the trailer into its bay, and earns a gilded tile" {
+  set_time_limit(4m)
+  expect trace_hint(11, Grip.all[each(0..3)]) == ["Gilded tile"]
 }
 
 test "the page fits a phone, where choosing a yard brings it into view" {

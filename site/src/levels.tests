@@ -2,6 +2,7 @@ import math { tau }
 import random { Rng }
 import ./level { Marks }
 import ./line { Line }
+import ./page_helpers { Grip }
 import ./ride { Ride }
 import ./rig { Wheel }
 import ./route { ride_along, stretches_of }
@@ -43,9 +44,6 @@ expect Set.of(all.map(level => level.id)).size == all.size
 // With no par and nothing to smudge, the open yard's tile is always gilded.
 expect all.filter(level => level.is_open_yard()).map(level => level.yard.lumps.size) == [0]
 
-// What a hand does where the hint turns back.
-type Grip = keeps_hold | presses_same_spot | presses_wheel
-
 // How far a hand is off along one axis, in centimeters.
 data Wave { height: F64, length: F64, phase: F64 }
 
@@ -81,12 +79,16 @@ fn traced(level: Level, grip: Grip, shake: F64, stride: Int, edit rng: Rng) -> R
 
 fn is_gilded(ride: Ride, level: Level) -> Bool { pressed_from(ride, level)?.finish() == :gilded }
 
+fn is_backward(ride: Ride, step: Int) -> Bool {
+  before = ride.poses[step - 1]
+  (ride.poses[step].front - before.front).dot(before.frame()) < 0.0
+}
+
 // In centimeters.
 fn longest_reverse(ride: Ride) -> Int {
   var longest = 0, run = 0
-  for i in 1..ride.poses.size {
-    before = ride.poses[i - 1]
-    run = if (ride.poses[i].front - before.front).dot(before.frame()) < 0.0 { run + 2 } else { 0 }
+  for step in 1..=ride.steps() {
+    run = if is_backward(ride, step) { run + 2 } else { 0 }
     longest = max(longest, run)
   }
 
@@ -120,4 +122,12 @@ test "at least 90 of 100 shaky tracings of any hint earn both stars" {
   }
 
   expect fragile == []
+}
+
+test "each reversing yard's hint backs onto a lump that has bowls around it" {
+  level = reversing.levels[each(0..reversing.levels.size)]
+  (lump, ride) = (level.yard.lumps[0], ride_along(level.route, level.yard))
+  step = ride.poses.find_where(pose => lump.is_under(lump.wheel, pose)) else panic("it's pressed")
+  expect is_backward(ride, step)
+  expect level.yard.bowls.count(bowl => bowl.center.distance_to(lump.center) < 135.0) >= 4
 }

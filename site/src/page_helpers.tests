@@ -35,6 +35,9 @@ pub fn draw(tab: BrowserTab, places: [(F64, F64)]) {
   wait(400ms)
 }
 
+// What a hand does where the hint turns back.
+pub type Grip = keeps_hold | presses_same_spot | presses_wheel
+
 // The places that a pointer reports as it traces each stretch of the hint.
 pub fn hint_lines(level: Level) -> List<List<(F64, F64)>> {
   stretches_of(level.route, level.yard).map(stretch => {

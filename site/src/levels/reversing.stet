@@ -1,4 +1,6 @@
-// The yards that have a bay to back into.
+// The yards that have a bay to back into. Reversing magnifies a hand's error almost threefold for
+// each frame length, and more for a trailer. So each route swings close to its bay, and backs in
+// from there.
 import ../level { Level, bowl, lump }
 import ../yard { Yard }
 
@@ -14,15 +16,16 @@ pub const levels: List<Level> = [
       allows_reversing: true,
       entrance: 510.0,
       gate: 300.0,
-      lumps: [lump(:back, 400, 716), lump(:front, 520, 406), lump(:back, 346, 289)],
+      lumps: [lump(:back, 400, 716), lump(:back, 346, 289), lump(:front, 470, 175)],
       bowls: [
-        bowl(310, 735, 32), bowl(300, 660, 28), bowl(490, 735, 32), bowl(495, 660, 28),
+        bowl(310, 735, 32), bowl(300, 670, 28), bowl(490, 735, 32), bowl(495, 670, 28),
         bowl(170, 330, 40), bowl(670, 520, 42), bowl(610, 90, 30), bowl(160, 130, 30),
       ],
     },
     route: [
-      :straight(190), :left(185, 120), :turn_back(195), :right(230, 40), :straight(255),
-      :turn_back(160), :left(150, 30), :straight(140), :right(170, 140), :straight(290),
+      :right(115, 45), :straight(100), :left(130, 133), :straight(65), :turn_back(203),
+      :right(205, 15), :straight(180), :turn_back(144), :left(160, 30), :straight(135),
+      :right(185, 140), :straight(275),
     ],
   },
   Level {
@@ -38,7 +41,7 @@ pub const levels: List<Level> = [
       entrance: 300.0,
       gate: 520.0,
       lumps: [
-        lump(:back, 381, 75), lump(:back, 442, 346), lump(:front, 308, 638), lump(:back, 362, 605),
+        lump(:back, 381, 75), lump(:back, 316, 520), lump(:front, 308, 638), lump(:back, 362, 605),
       ],
       bowls: [
         bowl(290, 68, 32), bowl(285, 145, 28), bowl(475, 68, 32), bowl(490, 145, 28),
@@ -46,15 +49,16 @@ pub const levels: List<Level> = [
       ],
     },
     route: [
-      :straight(150), :right(315, 100), :turn_back(170), :left(335, 45), :straight(285),
-      :turn_back(215), :right(170, 45), :straight(70), :left(195, 162), :straight(290),
+      :left(135, 41), :straight(15), :right(175, 127), :straight(95), :turn_back(158),
+      :left(330, 21), :straight(220), :turn_back(220), :right(150, 41), :straight(85),
+      :left(210, 167), :straight(250),
     ],
   },
   Level {
     id: "last-delivery",
     title: "The Last Delivery",
     story: "The front wheel pushes me, I push the trailer, and the trailer does as it likes.",
-    tip: "Line up before you reverse into the bay, and make small corrections early.",
+    tip: "A trailer magnifies every wobble. Swing close past the bay, so that there isn’t far to reverse.",
     glaze_hue: 245,
     par_meters: 21,
     yard: Yard {
@@ -63,18 +67,19 @@ pub const levels: List<Level> = [
       entrance: 520.0,
       gate: 140.0,
       lumps: [
-        lump(:trailer, 403, 719), lump(:front, 640, 350), lump(:front, 368, 187),
+        lump(:trailer, 450, 595), lump(:front, 595, 457), lump(:front, 368, 187),
         lump(:trailer, 440, 201),
       ],
       bowls: [
-        bowl(305, 735, 32), bowl(310, 660, 26), bowl(495, 735, 32), bowl(520, 660, 26),
-        bowl(480, 290, 32), bowl(180, 330, 44), bowl(690, 580, 38), bowl(150, 130, 30),
+        bowl(370, 595, 26), bowl(384, 657, 30), bowl(446, 685, 32), bowl(511, 661, 30),
+        bowl(535, 605, 26), bowl(480, 290, 32), bowl(180, 330, 44), bowl(690, 580, 38),
+        bowl(150, 130, 30),
       ],
     },
     route: [
-      :straight(210), :left(180, 110), :straight(150), :turn_back(165), :right(255, 95),
-      :straight(60), :turn_back(145), :left(120, 55), :straight(100), :right(170, 135),
-      :straight(230),
+      :right(135, 14), :straight(185), :left(115, 119), :straight(55), :right(180, 42),
+      :turn_back(141), :right(205, 67), :turn_back(153), :left(75, 83), :straight(80),
+      :right(130, 155), :straight(275),
     ],
   },
 ]
