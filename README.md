@@ -43,6 +43,8 @@ The spec left these open.
   finished ride can show its own tile, hung or not, until its yard is left. No yard is locked.
 - Each yard's unfinished ride is saved after every move, and is there again on coming back. Its Undo
   steps, up to 100 of them, aren't saved. If two tabs ride one yard, the one that moved last is kept.
+- If a yard's lumps or bowls have moved since a save, its tile keeps its tracks and stars, but is
+  stamped with today's lumps and bowls. Its unfinished ride opens as far as any bowl that's in its way.
 - The front wheel aims at the line 16 cm ahead of it, so that a shaky hand isn't a sharp turn.
 - Tracing any yard's hint exactly earns both stars, in one line or letting go wherever it turns back.
   So do at least 9 in 10 shaky tracings, which are off by a 2 cm sine wave along each axis.

@@ -61,6 +61,13 @@ pub fn color_at(tab: BrowserTab, x: F64, y: F64) -> TestColor {
   tab.color_at(scene(), x * scale, y * scale)
 }
 
+// The tile's colors along a short stretch, which goes right from this place.
+pub fn colors_from(tab: BrowserTab, x: F64, y: F64) -> List<TestColor> {
+  scale = tab.bounding_box(css("dialog canvas")).width / 800.0
+  List.filled_by(14, i => tab.color_at(css("dialog canvas"), (x + F64(i)) * scale, y * scale))
+}
+
 pub fn is_red(color: TestColor) -> Bool { color.r > color.g + 60 and color.r > color.b + 60 }
 pub fn is_white(color: TestColor) -> Bool { color.a > 200 and color.b > 210 }
 pub fn is_blue(color: TestColor) -> Bool { color.b > color.r + 50 }
+pub fn is_ivory(color: TestColor) -> Bool { color.r > 200 and color.b > 200 }

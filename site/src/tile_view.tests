@@ -1,17 +1,12 @@
 import test_tabs { BrowserTab, TestColor, css, open_tab, role, wait }
-import ./page_helpers { clean_line, color_at, distance, draw, notice, point_at, smudging_line }
+import ./page_helpers {
+  clean_line, color_at, colors_from, distance, draw, is_ivory, notice, point_at, smudging_line,
+}
 
 with test_tabs
 
-// The tile's colors along a short stretch, which goes right from this place.
-fn colors_from(tab: BrowserTab, x: F64, y: F64) -> List<TestColor> {
-  scale = tab.bounding_box(css("dialog canvas")).width / 800.0
-  List.filled_by(14, i => tab.color_at(css("dialog canvas"), (x + F64(i)) * scale, y * scale))
-}
-
 fn is_gold(color: TestColor) -> Bool { color.r > 200 and color.b < 130 }
 fn is_green(color: TestColor) -> Bool { color.g > color.r + 40 }
-fn is_ivory(color: TestColor) -> Bool { color.r > 200 and color.b > 200 }
 
 test "a clean, short ride is pressed into a gilded tile that shows both treads" {
   tab = open_tab("/")

@@ -61,6 +61,15 @@ test "a square corner stops the ride, and a press on the track goes on from ther
   expect notice(tab) == "" and distance(tab) == "1.0 m"
 }
 
+test "a drawn corner of 70 degrees is rounded off, and one of 90 is too sharp" {
+  (end, reason) =
+    each(((434.2, 526.0), ""), ((400.0, 520.0), "Too sharp! The handlebars only turn 60°."))
+
+  tab = open_tab("/")
+  draw(tab, [(156.0, 620.0), (400.0, 620.0), end])
+  expect tab.texts(css(".notice b")).join("") == reason
+}
+
 test "a bowl stops the ride" {
   tab = open_tab("/")
   draw(tab, [(156.0, 620.0), (700.0, 620.0)])
