@@ -1,8 +1,11 @@
 // What a player sees of the hint.
-import test_tabs { BrowserTab, TestColor, css, open_tab }
+import json
+import test_tabs { BrowserTab, TestColor, css, open_blank_tab, open_tab }
+import ./draft { draft_of }
+import ./level { Level }
 import ./levels
 import ./page_helpers { draw, hint_lines, pixels_per_centimeter }
-import ./route { stretches_of }
+import ./route { ride_along, stretches_of }
 import ./vector { Vector }
 
 with test_tabs
@@ -38,4 +41,59 @@ test "all of the backward stretch shows once the trailer has come to the turn" {
   var hidden = 0
   for i, color in colors_seen(tab, places) { hidden += Int(color == bare[i]) }
   expect hidden == 0
+}
+
+fn is_pink(color: TestColor) -> Bool { color.r > color.g + 70 and color.b > color.g + 40 }
+fn is_light(color: TestColor) -> Bool { min(color.r, min(color.g, color.b)) > 200 }
+
+// Says which of the hint's marks can't be seen. A forward stretch has dashes, so it's looked at for
+// the length of one and its gap, away from the lumps and the marks that are meant to be over it.
+fn marks_missing(tab: BrowserTab, level: Level) -> List<Text> {
+  stretches = stretches_of(level.route, level.yard)
+  backward = stretches.filter(it => it.gear == :backward).flat_map(it => it.points)
+  above = backward + level.yard.lumps.map(lump => lump.center)
+
+  var missing = List<Text>()
+  for i, stretch in stretches {
+    inner = stretch.points[4..stretch.points.size - 20]
+    is_seen = match stretch.gear {
+      :backward => colors_seen(tab, inner[9..].chunks(4).map(chunk => chunk[0])).all(is_pink)
+      :forward => inner.chunks(120).filter(chunk => chunk.size >= 10).all(chunk => {
+        if above.any(place => place.distance_to(chunk[5]) < 35.0) { return true }
+        colors = colors_seen(tab, chunk[..10])
+        colors.any(is_light) and not colors.any(is_pink)
+      })
+    }
+
+    if not is_seen { missing.push("{level.id}: stretch {i + 1}") }
+    ring = List.filled_by(6, angle => stretch.points[0] + Vector.at_angle(F64(angle)) * 17.0)
+    if colors_seen(tab, ring).all(is_pink) != (i > 0) { missing.push("{level.id}: turn {i}") }
+  }
+
+  missing
+}
+
+// The rig has been along the whole hint, so there are tracks under every mark.
+test "every hint shows over its tracks, white going forward and pink going back, with rings between" {
+  set_time_limit(6m)
+  (width, height) = each((1280, 800), (390, 800))
+  drafts = Map.of(levels.all, level => {
+    var ride = ride_along(level.route, level.yard)
+    ride.wind_back(ride.steps() - 50)
+    (level.id, draft_of(ride))
+  })
+
+  tab = open_blank_tab()
+  tab.resize(width, height)
+  tab.store(:local, "drafts", json.encode(drafts))
+  tab.visit("/")
+
+  // The first yard opens with its hint on, so it comes last.
+  missing = levels.all.reversed().flat_map(level => {
+    tab.click(css(".wall .plain[aria-label$=\"{level.title}\"]"))
+    tab.click("Hint")
+    marks_missing(tab, level)
+  })
+
+  expect missing == []
 }
