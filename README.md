@@ -16,7 +16,9 @@ It's written in Stet, whose pages are experimental. It has only been tried in Ch
 
 Drag the front wheel with a mouse or a finger, or ride with the arrow keys. To change your mind,
 drag from anywhere on the blue track. To reverse, in a yard that allows it, let go and then push the
-front wheel backward. **Hint** chalks a route that works, and **Help** lists the keys.
+front wheel backward. **Hint** chalks a route that works, over the tracks and the bicycle. It has white
+dashes to ride forward, a solid pink line to ride backward, and a pink ring at each place to turn
+back. **Help** lists the keys.
 
 ## The rules
 
@@ -109,7 +111,7 @@ about panics in the rest of the page.
 - That the yard and the tile are in view and sharp, in windows from 320 by 480 or 568 by 280 up.
 - That the page keeps a ride with its own level, and hangs its tile when it finishes.
 - The rest of the page: drawing, touch, the keys, Undo, saving, two tabs, what the scorecard and the
-  notices show, and sample pixels of the yard and the tile.
+  notices show, and sample pixels of the yard, the hint and the tile.
 
 The sounds run during the tests, but nothing checks how they sound.
 

@@ -155,7 +155,7 @@ test "every canvas has a pixel for each of the screen's, after any resize or zoo
   ] {
     tab.resize(width, height, pixel_ratio: ratio)
     wait(100ms)
-    for canvas in ["#ground", "#scene", ".wall canvas", "dialog canvas"] {
+    for canvas in ["#ground", "#scene", "#hint", ".wall canvas", "dialog canvas"] {
       pixels = tab.attribute(css(canvas), "width")?.to_float() else panic("it has been painted")
       if not (pixels / ratio).is_near(tab.bounding_box(css(canvas)).width, 1.0) {
         stale.push("{canvas} at {width} by {height}, times {ratio}")

@@ -62,12 +62,10 @@ test "a stopped ride can't be pedaled until some of it is rubbed out" {
   expect distance(tab) == "2.4 m" and notice(tab) == ""
 }
 
-// Whether there's chalk on the ground just to the right of this place.
+// Whether there's chalk just to the right of this place.
 fn is_chalked(tab: BrowserTab, x: F64, y: F64) -> Bool {
   scale = pixels_per_centimeter(tab)
-  [0.0, 6.0, 12.0].any(
-    along => tab.color_at(css("#ground"), (x + along) * scale, y * scale).b > 210
-  )
+  [0.0, 6.0, 12.0].any(along => tab.color_at(css("#hint"), (x + along) * scale, y * scale).b > 210)
 }
 
 test "the hint is chalked on the first yard, and on others when it's asked for" {
@@ -79,6 +77,13 @@ test "the hint is chalked on the first yard, and on others when it's asked for" 
   expect is_chalked(tab, 500.0, 658.0)
   tab.press("h")
   expect not is_chalked(tab, 500.0, 658.0)
+}
+
+test "the help explains the hint's marks" {
+  tab = open_tab("/")
+  tab.click("Help")
+  expect tab.has_text(css("dialog"), "backward along its solid pink line")
+  expect tab.has_text(css("dialog"), "A pink ring marks each place to turn back.")
 }
 
 test "the keys don't ride while the help is open" {

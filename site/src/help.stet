@@ -29,6 +29,12 @@ pub view Help(on.close, children: view()) {
         <b>"Earn stars for a finer tile. "</b>
         "One is for a short ride, and one for keeping each wheel off the others’ lumps."
       </li>
+      <li>
+        <b>"Trace the hint. "</b>
+        "Ride forward along its white dashes, and backward along its solid pink line. "
+        "A pink ring marks each place to turn back. "
+        "Stop your pointer on its dot, let go if you like, and drag the other way."
+      </li>
     </ul>
     children()
   </dialog.Dialog>

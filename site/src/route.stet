@@ -48,14 +48,13 @@ pub fn stretches_of(route: [Leg], yard: Yard) -> List<Stretch> {
   done + [stretch]
 }
 
-pub fn points_along(route: [Leg], yard: Yard) -> List<Vector> {
-  stretches_of(route, yard).flat_map(stretch => stretch.points)
-}
-
 // The ride that a player would get by drawing the route.
 pub fn ride_along(route: [Leg], yard: Yard) -> Ride {
   var ride = Ride(yard), line = Line(yard.start().front, yard.start().front)
-  for point in points_along(route, yard) { line.draw_to(point) }
+  for stretch in stretches_of(route, yard) {
+    for point in stretch.points { line.draw_to(point) }
+  }
+
   line.lead(edit ride)
   ride
 }

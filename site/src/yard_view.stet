@@ -1,9 +1,10 @@
-// The yard on the page, as one canvas for the ground and another for what moves on it.
+// The yard on the page, as a canvas each for the ground, for what moves on it, and for the hint.
 import browser
 import ./game
 import ./paint/brush { fresh_pen }
 import ./paint/ground { paint_ground }
-import ./paint/scene { paint_hint, paint_scene }
+import ./paint/hint { paint_hint }
+import ./paint/scene { paint_scene }
 import ./sharpness
 import ./vector { Vector }
 import ./words { reason_for }
@@ -17,12 +18,11 @@ pub view YardView() {
   live watcher = sharpness.width_watcher()
 
   task repaint_ground {
-    restart on game.level, game.shows_hint, @watcher.width, sharpness.pixel_ratio
+    restart on game.level, @watcher.width, sharpness.pixel_ratio
 
     await next_draw()
     pen = fresh_pen(document.element("canvas#ground"), yard_size)
     paint_ground(pen, game.level.yard)
-    if game.shows_hint { paint_hint(pen, game.level) }
   }
 
   task repaint_scene {
@@ -31,6 +31,14 @@ pub view YardView() {
     await next_draw()
     pen = fresh_pen(document.element("canvas#scene"), yard_size)
     paint_scene(pen, game.ride, game.bars, game.line?.ahead else [])
+  }
+
+  task repaint_hint {
+    restart on game.level, game.shows_hint, @watcher.width, sharpness.pixel_ratio
+
+    await next_draw()
+    pen = fresh_pen(document.element("canvas#hint"), yard_size)
+    if game.shows_hint { paint_hint(pen, game.level) }
   }
 
   <div class="yard" on.mount={@watcher.watch(element)}>
@@ -46,6 +54,7 @@ pub view YardView() {
       // A menu would swallow the pointer's release, and leave the wheel following it.
       on.contextmenu={if game.is_drawing { event.prevent_default() }}
     ></canvas>
+    <canvas id="hint" aria-hidden="true"></canvas>
     if not game.is_drawing and game.ride.status is not :finished { <Handle/> }
     <Notice/>
   </div>

@@ -8,10 +8,8 @@ import ./brush {
 import ./ground { wall_thickness }
 import ./pottery { paint_bowl, paint_cracks, paint_lump, paint_smudge, paint_splat }
 import ./tread { tread_along }
-import ../level { Level }
 import ../ride { Ride }
 import ../rig { Wheel, steering_limit }
-import ../route { points_along, ride_along }
 import ../vector { Vector }
 import ../yard { gate_width, yard_size }
 
@@ -34,25 +32,6 @@ pub fn paint_scene(pen: Pen, ride: Ride, bars: F64, unridden: [Vector]) {
   gate = Vector(yard_size - wall_thickness / 2.0, ride.yard.gate)
   placed(pen, gate, 0.0, () => paint_gate(pen, ride.is_gate_open()))
   paint_rig(pen, ride.yard.rig, ride.pose(), bars.to_radians(), F64(ride.centimeters()) / 25.0)
-}
-
-// The potter's route in chalk, with dots where that takes the last wheel.
-pub fn paint_hint(pen: Pen, level: Level) {
-  last_wheel: Wheel = if level.yard.rig.has_trailer { :trailer } else { :back }
-  followed = polyline(ride_along(level.route, level.yard).track(last_wheel))
-  dashed(pen, followed, 2.5, wheel_color(last_wheel), dash: 0.1)
-
-  points = points_along(level.route, level.yard)
-  dashed(pen, polyline(points), 3.5, chalk)
-  arrow = Path2D("M-8-8 3 0-8 8")
-  for i in 45..points.size - 45 by 63 {
-    placed(
-      pen,
-      points[i],
-      (points[i] - points[i - 2]).angle(),
-      () => stroke(pen, arrow, 3.5, chalk),
-    )
-  }
 }
 
 // A track is a rut with a lit edge, and the tire's tread along the bottom.
