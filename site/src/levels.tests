@@ -131,3 +131,13 @@ test "each reversing yard's hint backs onto a lump that has bowls around it" {
   expect is_backward(ride, step)
   expect level.yard.bowls.count(bowl => bowl.center.distance_to(lump.center) < 135.0) >= 4
 }
+
+// A player who came to a ring too early would turn back there.
+test "no stretch of a hint runs through the ring of a turn that isn't its own" {
+  level = reversing.levels[each(0..reversing.levels.size)]
+  stretches = stretches_of(level.route, level.yard)
+  for turn in stretches[1..].map(stretch => stretch.points[0]) {
+    near = stretches.count(stretch => stretch.points.any(point => point.distance_to(turn) < 30.0))
+    expect near == 2
+  }
+}

@@ -23,9 +23,9 @@ pub const levels: List<Level> = [
       ],
     },
     route: [
-      :right(115, 45), :straight(100), :left(130, 133), :straight(65), :turn_back(203),
-      :right(205, 15), :straight(180), :turn_back(144), :left(160, 30), :straight(135),
-      :right(185, 140), :straight(275),
+      :right(120, 49), :straight(80), :left(125, 134), :straight(80), :turn_back(200),
+      :right(215, 19), :straight(135), :turn_back(146), :left(125, 37), :straight(135),
+      :right(165, 140), :straight(290),
     ],
   },
   Level {
@@ -49,9 +49,9 @@ pub const levels: List<Level> = [
       ],
     },
     route: [
-      :left(135, 41), :straight(15), :right(175, 127), :straight(95), :turn_back(158),
-      :left(330, 21), :straight(220), :turn_back(220), :right(150, 41), :straight(85),
-      :left(210, 167), :straight(250),
+      :left(195, 21), :straight(70), :right(200, 112), :straight(65), :turn_back(160),
+      :left(330, 25), :straight(250), :turn_back(214), :right(155, 40), :straight(105),
+      :left(215, 167), :straight(235),
     ],
   },
   Level {
