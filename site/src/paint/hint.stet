@@ -1,7 +1,7 @@
 // The potter's route. It's painted on a canvas above the scene's, and each mark has an outline, so
 // that it shows over anything.
 import browser
-import ./brush { Pen, circle, dashed, disc, placed, polyline, stroke, wheel_color }
+import ./brush { Pen, add_polyline, circle, dashed, disc, polyline, stroke, wheel_color }
 import ../level { Level }
 import ../rig { Wheel }
 import ../route { ride_along, stretches_of }
@@ -46,20 +46,25 @@ fn paint_forward(pen: Pen, points: [Vector]) {
   pen.set_line_dash([10.0, 11.0])
   outlined(pen, polyline(points), 4.0, forward_color)
   pen.restore()
-  paint_arrows(pen, points, 63, forward_color)
+  outlined(pen, arrows_along(points, 63), 4.0, forward_color)
 }
 
+// It's all one path, so that no arrow's outline breaks the line.
 fn paint_backward(pen: Pen, points: [Vector]) {
-  outlined(pen, polyline(points), 6.0, backward_color)
-  paint_arrows(pen, points, 40, backward_color)
+  path = arrows_along(points, 40)
+  add_polyline(path, points)
+  outlined(pen, path, 6.0, backward_color)
 }
 
-fn paint_arrows(pen: Pen, points: [Vector], spacing: Int, color: Str) {
-  arrow = Path2D("M-9-10 3 0-9 10")
+fn arrows_along(points: [Vector], spacing: Int) -> Path2D {
+  path = Path2D()
+  arrow = [Vector(-10.0, -11.0), Vector(3.0, 0.0), Vector(-10.0, 11.0)]
   for i in 45..points.size - 25 by spacing {
     heading = (points[i] - points[i - 2]).angle()
-    placed(pen, points[i], heading, () => outlined(pen, arrow, 4.0, color))
+    add_polyline(path, arrow.map(corner => points[i] + corner.turned(heading)))
   }
+
+  path
 }
 
 // A target, whose middle is where the pointer should stop.
