@@ -1,5 +1,7 @@
+import json
 import test_tabs { BrowserTab, css, open_tab, role }
-import ./page_helpers { clean_line, distance, draw, scores, smudging_line }
+import ./page_helpers { clean_line, distance, draw, hint_lines, scores, smudging_line }
+import ./wall { Wall }
 
 with test_tabs
 
@@ -93,4 +95,29 @@ test "an unfinished ride is still there after a look at another yard, and after 
   after_a_look = distance(tab)
   tab.reload()
   expect (after_a_look, distance(tab)) == ("3.0 m", "3.0 m")
+}
+
+const short_line: List<(F64, F64)> = [
+  (156.0, 140.0), (200.0, 150.0), (700.0, 610.0), (795.0, 620.0),
+]
+
+// The length of each saved tile's ride, in whole meters.
+fn saved_lengths(tab: BrowserTab) -> List<Int> {
+  saved = tab.stored(:local, "wall") else return []
+  json.decode<Wall>(saved).tiles.values().map(tile => tile.centimeters / 100)
+}
+
+test "a stray ride through the open yard's gate leaves the pattern on the wall" {
+  set_time_limit(4m)
+  tab = open_tab("/")
+  tab.resize(390, 800)
+  tab.click("Yard 12: The Open Yard")
+  draw(tab, hint_lines(levels.all[11])[0])
+  expect saved_lengths(tab) == [29] and not tab.is_visible("Hang this one instead")
+  tab.click("Ride it again")
+  draw(tab, short_line)
+  expect tab.is_visible("Gilded tile")
+  tab.press("escape")
+  tab.reload()
+  expect saved_lengths(tab) == [29]
 }
