@@ -27,11 +27,14 @@ pub fn Wall.hang(edit self, level: Level, tile: Tile) {
     id == level.id or identical(@tiles.get(id), (old @tiles).get(id))
   }
 
-  // Nobody loses a tile or a star, in any yard, by riding a puzzle again.
-  claim if is_puzzle {
-    every id, earlier in old @tiles {
-      @tiles.get(id) is some(now) and stars_of(now) >= stars_of(earlier)
-    }
+  // Nobody loses a tile or a star, in any yard, by riding again.
+  claim every id, earlier in old @tiles {
+    @tiles.get(id) is some(now) and stars_of(now) >= stars_of(earlier)
+  }
+
+  // No ride in the open yard changes a tile that's hung.
+  claim if not is_puzzle {
+    every id, earlier in old @tiles { identical(@tiles.get(id), some(earlier)) }
   }
 
   if not level.is_open_yard()
