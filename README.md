@@ -41,8 +41,10 @@ The spec left these open.
 - The wrong wheel smudges a lump, but the right one can still press it.
 - A ride earns one star for no smudges, and one for being no longer than par. No stars make a
   terracotta tile, one a glazed tile, and two a gilded one. The open yard's is always gilded.
-- The wall keeps each yard's best tile, and the open yard's newest. It's saved in the browser. A
-  finished ride can show its own tile, hung or not, until its yard is left. No yard is locked.
+- The wall keeps each puzzle's best tile. It's saved in the browser. A finished ride can show its own
+  tile, hung or not, until its yard is left. Undo and Redo don't open that tile. No yard is locked.
+- The open yard's first tile hangs by itself. After that, it changes only by **Hang this one instead**,
+  which is offered with any other tile there, and doesn't have the focus when the dialog opens.
 - Each yard's unfinished ride is saved after every move, and is there again on coming back. Its Undo
   steps, up to 100 of them, aren't saved. If two tabs ride one yard, the one that moved last is kept.
 - If a yard's lumps or bowls have moved since a save, its tile keeps its tracks and stars, but is
@@ -91,7 +93,10 @@ These hold for the tiles.
 - It has one star just if nothing was smudged, and the other just if it's within its level's par.
   Those decide whether it's terracotta, glazed or gilded.
 - Hanging a puzzle's tile keeps the one with more stars, and then the shorter, so it never costs the
-  wall a tile or a star. The open yard's newest is kept. Neither touches another yard's tile.
+  wall a tile or a star. A ride in the open yard hangs its tile only if that place is bare. Neither
+  touches another yard's tile.
+- Asking the wall to replace a tile changes the open yard's and no other. No part of the page asks
+  but the offer that has the button **Hang this one instead**.
 
 Starting a ride, following a line, taking a step, winding back to one of its steps and pressing a
 tile can't panic, with one exception. The prover can't follow a sine or a cosine, so it's checked on
@@ -110,6 +115,7 @@ about panics in the rest of the page.
 - That an unfinished ride is saved, and comes back exactly as it was.
 - That the yard and the tile are in view and sharp, in windows from 320 by 480 or 568 by 280 up.
 - That the page keeps a ride with its own level, and hangs its tile when it finishes.
+- When the offer to replace a tile shows, that it waits for its button, and where the focus is.
 - The rest of the page: drawing, touch, the keys, Undo, saving, two tabs, what the scorecard and the
   notices show, and sample pixels of the yard, the hint and the tile.
 

@@ -174,6 +174,11 @@ pub fn show_hung_tile() { @shown_tile = @wall.tiles.get(@level.id) }
 pub fn show_ridden_tile() { @shown_tile = pressed_from(@ride, @level) }
 pub fn put_tile_away() { @shown_tile = none }
 
+pub fn hang_instead(tile: Tile) {
+  ridden = @level
+  @saved_wall.change(it => it.hang_instead(ridden, tile))
+}
+
 fn begin_move() {
   end_move()
   @before_move = @ride

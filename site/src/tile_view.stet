@@ -50,7 +50,7 @@ action save_picture(tile: Tile, level: Level) {
 }
 
 pub view TileDialog(tile: Tile, level: Level) {
-  // The browser scrolls to the first button, which in a short window is below the tile.
+  // The browser scrolls to the focused button, which in a short window is below the tile.
   task show_top {
     await next_draw()
     Window.scroll("kiln", 0, 0)
@@ -61,9 +61,9 @@ pub view TileDialog(tile: Tile, level: Level) {
     <div class="verdict">
       <h3>"{tile.finish().title} tile"</h3>
       if level.is_open_yard() and game.wall.tiles.get(level.id) != tile {
-        <p>"A newer tile has its place on the wall, but you can still save its picture."</p>
+        <HangOffer tile={tile}/>
       } else if level.is_open_yard() {
-        <p>"There’s no other like it. It hangs on your wall until you fire the next one here."</p>
+        <p>"There’s no other like it. It hangs on your wall until you choose to hang another."</p>
       } else {
         <p>{advice_for(tile.finish())}</p>
         <ul class="scorecard" aria-label="Stars">
@@ -84,11 +84,26 @@ pub view TileDialog(tile: Tile, level: Level) {
           "Next yard"<Icon name={icons.arrow_right}/>
         </button>
       }
-      <button on.click={game.start_over()}><Icon name={icons.rotate_ccw}/>"Ride it again"</button>
+      // The offer comes first, but a stray Enter mustn't take it.
+      <button autofocus={level.is_open_yard()} on.click={game.start_over()}>
+        <Icon name={icons.rotate_ccw}/>"Ride it again"
+      </button>
       <button on.click={save_picture(tile, level)}>
         <Icon name={icons.download}/>"Save picture"
       </button>
-      <button class="ghost" on.click={game.put_tile_away()}>"Close"</button>
+      <button id="close-tile" class="ghost" on.click={game.put_tile_away()}>"Close"</button>
     </div>
   </dialog.Dialog>
+}
+
+pub view HangOffer(tile: Tile) {
+  <p>"This tile isn’t on your wall. Hanging it would replace the one that’s there."</p>
+  <button
+    on.click={
+      game.hang_instead(tile)
+      Window.focus("close-tile")
+    }
+  >
+    <Icon name={icons.replace}/>"Hang this one instead"
+  </button>
 }

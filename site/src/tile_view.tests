@@ -133,7 +133,7 @@ test "whichever finished ride Undo or Redo brings back, it has the picture that 
     expect not tab.is_visible("See this ride’s tile")
     tab.click(button)
     tab.click("See this ride’s tile")
-    expect tab.has_text(role(:dialog), "It hangs on your wall") == (button == "Redo")
+    expect tab.has_text(role(:dialog), "It hangs on your wall") == (button == "Undo")
     expect saved_picture(tab) == pictures[i]
   }
 }

@@ -1,4 +1,4 @@
-// The wall that has the best tile from each yard.
+// The wall that has each puzzle's best tile, and the player's choice from the open yard.
 import json { Json }
 import ./level { Level }
 import ./tile { Tile }
@@ -15,11 +15,11 @@ pub Wall is Json
 pub fn Wall.new() -> Wall { Wall {} }
 
 // A tile takes the place of the one that's there, unless that one is better. No ride in the open
-// yard is better than another, so there the newest tile is kept.
+// yard is better than another, so only its first tile hangs by itself.
 pub fn Wall.hang(edit self, level: Level, tile: Tile) {
   spec is_puzzle = level.par_meters is not none
   claim identical(@tiles.get(level.id), match (old @tiles).get(level.id) {
-    some(earlier) if is_puzzle and is_better(earlier, tile) => some(earlier)
+    some(earlier) if not is_puzzle or is_better(earlier, tile) => some(earlier)
     else => some(tile)
   })
 
@@ -37,13 +37,23 @@ pub fn Wall.hang(edit self, level: Level, tile: Tile) {
     every id, earlier in old @tiles { identical(@tiles.get(id), some(earlier)) }
   }
 
-  if not level.is_open_yard()
-      and @tiles.get(level.id) is some(earlier)
-      and is_better(earlier, tile) {
+  if @tiles.get(level.id) is some(earlier) and (level.is_open_yard() or is_better(earlier, tile)) {
     return
   }
 
   @tiles[level.id] = tile
+}
+
+// For when the player asks to replace the open yard's tile. A puzzle's can't be replaced this way.
+pub fn Wall.hang_instead(edit self, level: Level, tile: Tile) {
+  claim every id: Text {
+    identical(
+      @tiles.get(id),
+      if id == level.id and level.par_meters is none { some(tile) } else { (old @tiles).get(id) },
+    )
+  }
+
+  if level.is_open_yard() { @tiles[level.id] = tile }
 }
 
 // More stars are better, and after that a shorter ride is.

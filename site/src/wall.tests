@@ -16,11 +16,14 @@ test "the wall keeps the tile with the most stars, and then the shortest" {
   }
 }
 
-test "the open yard's newest tile is kept, and no other yard's is touched" {
+test "the open yard's first tile stays until it's replaced, and no other yard's is touched" {
   var wall = Wall()
   wall.hang(levels.all[0], tile_of(1, 900))
-  for centimeters in [700, 2000, 800] {
+  for centimeters in [800, 2000, 700] {
     wall.hang(levels.all[11], tile_of(2, centimeters))
-    expect wall.tiles.values() == [tile_of(1, 900), tile_of(2, centimeters)]
+    expect wall.tiles.values() == [tile_of(1, 900), tile_of(2, 800)]
   }
+
+  for level in levels.all { wall.hang_instead(level, tile_of(2, 2000)) }
+  expect wall.tiles.values() == [tile_of(1, 900), tile_of(2, 2000)]
 }

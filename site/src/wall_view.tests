@@ -1,6 +1,8 @@
 import json
 import test_tabs { BrowserTab, css, open_tab, role }
 import ./page_helpers { clean_line, distance, draw, hint_lines, scores, smudging_line }
+import ./route { ride_along }
+import ./tile { pressed_from }
 import ./wall { Wall }
 
 with test_tabs
@@ -71,7 +73,7 @@ test "a saved tile whose track runs far off its edge isn't painted" {
   expect title(tab) == "The First Corner" and tab.count(css(".wall canvas")) == 0
 }
 
-test "in the open yard, a change of rig can be undone, and the newest tile is kept" {
+test "in the open yard, a change of rig can be undone, and a longer ride's tile can be hung" {
   tab = open_tab("/")
   tab.click("Yard 12: The Open Yard")
   draw(tab, [(156.0, 140.0), (300.0, 140.0)])
@@ -84,6 +86,8 @@ test "in the open yard, a change of rig can be undone, and the newest tile is ke
   tab.click("Ride it again")
   draw(tab, [(156.0, 140.0), (400.0, 140.0), (795.0, 650.0)])
   expect tab.is_visible("Gilded tile") and not tab.is_visible("Next yard")
+  expect tab.stored(:local, "wall") == shorter
+  tab.click("Hang this one instead")
   expect tab.stored(:local, "wall") != shorter
 }
 
@@ -120,4 +124,57 @@ test "a stray ride through the open yard's gate leaves the pattern on the wall" 
   tab.press("escape")
   tab.reload()
   expect saved_lengths(tab) == [29]
+}
+
+// Shows a 7 m ride's tile, when the wall has the first yard's 9 m tile and the 29 m pattern.
+fn after_stray_ride() -> BrowserTab {
+  var wall = Wall()
+  for level in [levels.all[0], levels.all[11]] {
+    tile = pressed_from(ride_along(level.route, level.yard), level) else panic("the route finishes")
+    wall.hang(level, tile)
+  }
+
+  tab = open_tab("/")
+  tab.store(:local, "wall", json.encode(wall))
+  tab.click("Yard 12: The Open Yard")
+  draw(tab, short_line)
+  tab
+}
+
+test "no key or other button takes up the offer to replace the pattern" {
+  set_time_limit(4m)
+  tab = after_stray_ride()
+  expect tab.is_visible("Hang this one instead") and tab.is_focused("Ride it again")
+  expect tab.has_text(role(:dialog), "would replace")
+  match each("escape", "enter", "space", "Ride it again", "Save picture", "Close") {
+    key if key == key.lower_ascii() => tab.press(key)
+    button => tab.click(button)
+  }
+
+  tab.reload()
+  expect saved_lengths(tab) == [9, 29]
+}
+
+test "the offer comes again with the ride's tile, and replaces only the open yard's" {
+  set_time_limit(2m)
+  tab = after_stray_ride()
+  for button in ["Close", "Undo", "Redo", "See tile"] { tab.click(button) }
+  expect tab.is_visible("Gilded tile") and not tab.is_visible("Hang this one instead")
+  tab.click("Close")
+  tab.click("See this ride’s tile")
+  expect saved_lengths(tab) == [9, 29] and tab.is_focused("Ride it again")
+
+  tab.click("Hang this one instead")
+  expect not tab.is_visible("Hang this one instead") and tab.is_focused("Close")
+  expect tab.has_text(role(:dialog), "It hangs on your wall")
+  tab.reload()
+  expect saved_lengths(tab) == [9, 7]
+}
+
+test "a pattern that another tab has just hung isn't replaced, even before this one hears of it" {
+  (first, second) = (after_stray_ride(), open_tab("/", browser: "second"))
+  second.click("Yard 12: The Open Yard")
+  second.store(:local, "wall", first.stored(:local, "wall"), is_heard: false)
+  draw(second, short_line)
+  expect saved_lengths(second) == [9, 29] and second.is_visible("Hang this one instead")
 }
