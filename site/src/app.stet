@@ -2,11 +2,13 @@
 import ./controls { RigChoice, Toolbar }
 import ./game
 import ./scorecard { Scorecard }
-import ./sounds
+import ./sounds { Speaker, WebAudio }
 import ./tile_view { HangOffer, TileDialog }
 import ./wall { Wall }
 import ./wall_view { WallView }
 import ./yard_view { YardView }
+
+with Speaker = WebAudio {}
 
 // Only the "Hang this one instead" button asks the wall to replace the open yard's tile.
 claim never uses Wall.hang_instead except [HangOffer]

@@ -3,6 +3,13 @@ import browser
 import storage
 import ./game
 
+pub type Noise = squelch(pressed: Int) | clink | thud | ring
+
+// This is a port so that a test can listen.
+pub port Speaker {
+  make(noise: Noise)
+}
+
 live saved_choice = storage.slot("sound", true)
 pub live is_on = @saved_choice.value
 
@@ -22,12 +29,11 @@ pub action wake() {
   }
 }
 
-// Each lump squelches a little higher than the last.
 task hear_lumps {
   restart on game.ride.pressed_count()
 
   pressed = game.ride.pressed_count()
-  if pressed > @lumps_heard { play(150.0 + 35.0 * F64(pressed), 0.22, bend: 2.6) }
+  if pressed > @lumps_heard { sound(:squelch(pressed)) }
   @lumps_heard = pressed
 }
 
@@ -36,9 +42,27 @@ task hear_ending {
 
   match game.ride.status {
     :rolling => return
-    :stopped(:hit_bowl(_, _)) => play_run([2350.0, 3120.0, 1870.0], 0.04, 0.12)
-    :stopped(_) => play(160.0, 0.2, bend: 0.4)
-    :finished => play_run([523.3, 659.3, 784.0, 1046.5], 0.11, 1.2)
+    :stopped(:hit_bowl(_, _)) => sound(:clink)
+    :stopped(_) => sound(:thud)
+    :finished => sound(:ring)
+  }
+}
+
+fn sound(noise: Noise) {
+  if @is_on { Speaker.make(noise) }
+}
+
+pub data WebAudio {}
+
+pub WebAudio is Speaker {
+  fn make(self, noise: Noise) {
+    match noise {
+      // Each lump squelches a little higher than the last.
+      :squelch(pressed) => play(150.0 + 35.0 * F64(pressed), 0.22, bend: 2.6)
+      :clink => play_run([2350.0, 3120.0, 1870.0], 0.04, 0.12)
+      :thud => play(160.0, 0.2, bend: 0.4)
+      :ring => play_run([523.3, 659.3, 784.0, 1046.5], 0.11, 1.2)
+    }
   }
 }
 
@@ -49,7 +73,7 @@ fn play_run(pitches: [F64], gap: F64, seconds: F64) {
 // Plays a note that dies away, while its pitch slides to `bend` times what it was.
 fn play(hertz: F64, seconds: F64, bend: F64 = 1.0, delay: F64 = 0.0) {
   context = @audio else return
-  if not @is_on or context.state != :running { return }
+  if context.state != :running { return }
 
   start = context.current_time + delay
   tone = OscillatorNode(context, type: :triangle)
