@@ -49,6 +49,7 @@ The spec left these open.
   steps, up to 100 of them, aren't saved. If two tabs ride one yard, the one that moved last is kept.
 - If a yard's lumps or bowls have moved since a save, its tile keeps its tracks and stars, but is
   stamped with today's lumps and bowls. Its unfinished ride opens as far as any bowl that's in its way.
+- Opening a yard is silent. An Undo or a Redo that presses a lump or ends the ride makes that sound.
 - The front wheel aims at the line 16 cm ahead of it, so that a shaky hand isn't a sharp turn.
 - Tracing any yard's hint exactly earns both stars, in one line or letting go wherever it turns back.
   So do at least 9 in 10 shaky tracings, which are off by a 2 cm sine wave along each axis.
@@ -119,7 +120,7 @@ about panics in the rest of the page.
 - The rest of the page: drawing, touch, the keys, Undo, saving, two tabs, what the scorecard and the
   notices show, and sample pixels of the yard, the hint and the tile.
 
-The sounds run during the tests, but nothing checks how they sound.
+The tests check which sounds are made and when, but not how they sound.
 
 ## The code
 

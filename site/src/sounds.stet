@@ -2,6 +2,7 @@
 import browser
 import storage
 import ./game
+import ./ride { Status }
 
 pub type Noise = squelch(pressed: Int) | clink | thud | ring
 
@@ -14,7 +15,16 @@ live saved_choice = storage.slot("sound", true)
 pub live is_on = @saved_choice.value
 
 var audio: AudioContext? = none
-var lumps_heard = 0
+
+data Progress { level_id: Text, pressed: Int, status: Status }
+
+live progress = Progress {
+  level_id: game.level.id,
+  pressed: game.ride.pressed_count(),
+  status: game.ride.status,
+}
+
+var last_heard = @progress
 
 pub fn toggle() { @saved_choice.set(not @is_on) }
 
@@ -29,18 +39,16 @@ pub action wake() {
   }
 }
 
-task hear_lumps {
-  restart on game.ride.pressed_count()
+task hear_ride {
+  restart on @progress
 
-  pressed = game.ride.pressed_count()
-  if pressed > @lumps_heard { sound(:squelch(pressed)) }
-  @lumps_heard = pressed
-}
+  before = replace(edit @last_heard, @progress)
 
-task hear_ending {
-  restart on game.ride.status
-
-  match game.ride.status {
+  // A yard that has just been opened has a different ride, to which nothing has happened.
+  if @progress.level_id != before.level_id { return }
+  if @progress.pressed > before.pressed { sound(:squelch(@progress.pressed)) }
+  if @progress.status == before.status { return }
+  match @progress.status {
     :rolling => return
     :stopped(:hit_bowl(_, _)) => sound(:clink)
     :stopped(_) => sound(:thud)
