@@ -16,9 +16,9 @@ It's written in Stet, whose pages are experimental. It has only been tried in Ch
 
 Drag the front wheel with a mouse or a finger, or ride with the arrow keys. To change your mind,
 drag from anywhere on the blue track. To reverse, in a yard that allows it, let go and then push the
-front wheel backward. **Hint** chalks a route that works, over the tracks and the bicycle. It has white
-dashes to ride forward, a solid pink line to ride backward, and a pink ring at each place to turn
-back. **Help** lists the keys.
+front wheel backward. **Hint** chalks a route that works, over the tracks and the bicycle. It has
+white dashes to ride forward, a solid pink line to ride backward, and a pink ring at each place to
+turn back. **Help** lists the keys.
 
 ## The rules
 
@@ -41,18 +41,22 @@ The spec left these open.
 - The wrong wheel smudges a lump, but the right one can still press it.
 - A ride earns one star for no smudges, and one for being no longer than par. No stars make a
   terracotta tile, one a glazed tile, and two a gilded one. The open yard's is always gilded.
-- The wall keeps each puzzle's best tile. It's saved in the browser. A finished ride can show its own
-  tile, hung or not, until its yard is left. Undo and Redo don't open that tile. No yard is locked.
-- The open yard's first tile hangs by itself. After that, it changes only by **Hang this one instead**,
-  which is offered with any other tile there, and doesn't have the focus when the dialog opens.
+- The wall keeps each puzzle's best tile. It's saved in the browser. A finished ride can show its
+  own tile, hung or not, until its yard is left. Undo and Redo don't open that tile. No yard is
+  locked.
+- The open yard's first tile hangs by itself. After that, it changes only by **Hang this one
+  instead**, which is offered with any other tile there, and doesn't have the focus when the dialog
+  opens.
 - Each yard's unfinished ride is saved after every move, and is there again on coming back. Its Undo
-  steps, up to 100 of them, aren't saved. If two tabs ride one yard, the one that moved last is kept.
+  steps, up to 100 of them, aren't saved. If two tabs ride one yard, the one that moved last is
+  kept.
 - If a yard's lumps or bowls have moved since a save, its tile keeps its tracks and stars, but is
-  stamped with today's lumps and bowls. Its unfinished ride opens as far as any bowl that's in its way.
+  stamped with today's lumps and bowls. Its unfinished ride opens as far as any bowl that's in its
+  way.
 - Opening a yard is silent. An Undo or a Redo that presses a lump or ends the ride makes that sound.
 - The front wheel aims at the line 16 cm ahead of it, so that a shaky hand isn't a sharp turn.
-- Tracing any yard's hint exactly earns both stars, in one line or letting go wherever it turns back.
-  So do at least 9 in 10 shaky tracings, which are off by a 2 cm sine wave along each axis.
+- Tracing any yard's hint exactly earns both stars, in one line or letting go wherever it turns
+  back. So do at least 9 in 10 shaky tracings, which are off by a 2 cm sine wave along each axis.
 - Yards 9 to 11 each have a lump in a bay of bowls, and a hint that reverses for at least 1.5 m.
 - The 60° limit is on the handlebars, so a drawn corner of up to 78° is rounded off.
 - A save that's been damaged by hand isn't salvaged. One bad tile makes the whole wall show as bare,
@@ -116,7 +120,8 @@ about panics in the rest of the page.
 - That an unfinished ride is saved, and comes back exactly as it was.
 - That the yard and the tile are in view and sharp, in windows from 320 by 480 or 568 by 280 up.
 - That the page keeps a ride with its own level, and hangs its tile when it finishes.
-- When the offer to replace a tile shows, that it waits for its button, and where the focus is.
+- When the offer to replace a tile shows, that it waits for its button, where the focus is, and that
+  the page changes the saved wall in no other way.
 - The rest of the page: drawing, touch, the keys, Undo, saving, two tabs, what the scorecard and the
   notices show, and sample pixels of the yard, the hint and the tile.
 
@@ -137,8 +142,8 @@ Everything is in site/src.
 
 It uses Stet's look, icons, dialog, shortcuts and extra/undo. It leaves these parts out.
 
-- **toasts,** since the reason for a stop has to stay up until it's dealt with, and keep clear of the
-  wheel.
+- **toasts,** since the reason for a stop has to stay up until it's dealt with, and keep clear of
+  the wheel.
 - **tabs,** since the wall is a grid, and the arrow keys ride the bicycle.
 - **zoomable,** since the whole yard is always in view, and a drag draws.
 - **tooltips** and **menus,** since the few buttons are all in sight, and say what they do.
