@@ -63,6 +63,33 @@ The spec left these open.
   with no message, and the next tile moves the old text to the key "wall.unread". Unfinished rides
   go the same way.
 
+## The rules of made yards
+
+These are from the ticket.
+
+- The workshop begins with a bicycle, no reversing, no pieces, and the entrance and gate 400 cm down.
+- A name has 1 to 30 characters, and spaces alone are no name. The entrance and the gate are each 100
+  to 700 cm down.
+- Pieces lie on whole centimeters. There are up to 12 lumps, each for one of the rig's wheels, and 20
+  bowls, of radius 20 to 60 cm. A piece lies wholly 36 cm or more from the yard's edge, and overlaps
+  no other. No wheel starts over a lump or hitting a bowl. An edit that would break a limit is
+  refused, with the reason, and changes nothing.
+- After each edit, the test ride is judged again from its start, silently. If it's stopped early,
+  clearing the way before riding on brings back the rest. A new rig or entrance clears it. It hangs
+  no tile.
+- Keeping needs a name, a lump, and a test ride that finishes with no smudge within 40 m. It opens the
+  yard for play, and empties the workshop.
+- Par is the maker's ride plus a tenth, rounded up to whole meters. Hint shows how to draw that ride.
+  The promises about tracing, above, cover only the twelve yards.
+- Every yard on the shelf can be won, whatever a link or a save says. A kept yard never changes, and
+  has its own best tile and unfinished ride. Making, opening or removing one changes no other.
+- The shelf holds 24, and drops nothing to make room. A yard with the same name, layout and ride is
+  never shelved twice.
+- A link has at most 8,000 characters. Opening it shelves its yard and opens that, with Hint off. One
+  that's damaged, or whose yard couldn't have been kept, gets a message and changes nothing.
+- A hung tile shows its yard's number on the wall, and its name on the shelf. Made yards have no
+  puddles.
+
 ## What's proved
 
 A ride is a list of steps. These hold for every ride, in any yard. The claims measure distances,
