@@ -145,6 +145,7 @@ h2 { font-size: 2rem; font-weight: 500; line-height: 1.15 }
 .wall > div { display: grid; grid-template-columns: repeat(4, minmax(0, 1fr)); gap: 3px }
 
 .wall .plain {
+  position: relative;
   display: grid;
   place-content: center stretch;
   gap: 0;
@@ -169,6 +170,16 @@ h2 { font-size: 2rem; font-weight: 500; line-height: 1.15 }
 }
 
 .wall .plain[aria-current="true"] { color: var(--gold); box-shadow: 0 0 0 2px var(--gold) }
+
+.yard-number {
+  position: absolute;
+  inset: 3px auto auto 3px;
+  min-width: 1.5em;
+  border-radius: 3px;
+  font: 0.9rem/1.4 var(--font-heading);
+  color: var(--cream);
+  background: #241914e6;
+}
 
 dialog::backdrop { background: #120c09d9 }
 

@@ -38,6 +38,7 @@ view Place(number: Int, level: Level) {
   >
     if @tile is some(tile) {
       <TilePicture tile={tile} level={level}/>
+      <span class="yard-number">"{number}"</span>
     } else {
       <b>"{number} "</b>
       <small>{level.title}</small>

@@ -141,6 +141,12 @@ fn after_stray_ride() -> BrowserTab {
   tab
 }
 
+test "each hung tile shows its yard's number" {
+  tab = after_stray_ride()
+  tab.click("Close")
+  expect tab.count(css(".wall canvas")) == 2 and tab.texts(css(".yard-number")) == ["1", "12"]
+}
+
 test "no key or other button takes up the offer to replace the pattern" {
   set_time_limit(4m)
   tab = after_stray_ride()
