@@ -123,7 +123,7 @@ pub fn steer(notches: Int) {
 pub fn pedal(gear: Gear, is_repeat: Bool) {
   begin_key_move(is_repeat)
   turn = (@bars + if gear == :backward { 180.0 } else { 0.0 }).to_radians()
-  for _ in 0..steps_per_key { @ride.roll(@ride.pose().frame().angle() + turn) }
+  for _ in 0..steps_per_key { @ride.roll(@ride.yard.heading_for(@ride.pose().frame().angle() + turn)) }
   note_change()
 }
 

@@ -68,6 +68,7 @@ pub fn Layout.yard(self) -> Yard {
     gate: F64(@gate),
     bowls: @pieces.filter_map(piece => piece.as_bowl()),
     lumps: @pieces.filter_map(piece => piece.as_lump()),
+    is_made: true,
   }
 }
 
@@ -76,6 +77,7 @@ pub fn Layout.bowl_count(self) -> Int { @pieces.count(piece => piece.kind is :bo
 
 // Why an edit is refused.
 pub type Fault =
+  | long_name
   | bad_opening
   | too_many_lumps
   | too_many_bowls

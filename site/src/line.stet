@@ -61,7 +61,11 @@ pub fn Line.lead(edit self, edit ride: Ride, count: Int = Int.max_value()) {
     )
 
     way = @ahead[passed] - ride.pose().front
-    if way.length() > look_ahead { ride.roll(way.angle()) } else { passed += 1 }
+    if way.length() > look_ahead {
+      ride.roll(ride.yard.heading_for(way.angle()))
+    } else {
+      passed += 1
+    }
   }
 
   @ahead.remove_range(0, passed)

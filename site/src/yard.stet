@@ -1,4 +1,5 @@
 // A potter's yard: a square of wet ground, with bowls to miss and lumps of clay to roll over.
+import ./notch { on_nearest_notch }
 import ./rig { Pose, Rig, Wheel }
 import ./rules
 import ./vector { Vector }
@@ -24,6 +25,13 @@ pub data Yard {
   gate: Opening,
   bowls: List<Bowl> = [],
   lumps: List<Lump> = [],
+  // Whether a player made it.
+  is_made: Bool = false,
+}
+
+// The heading that a line or a key gives the front wheel, when it points this way.
+pub fn Yard.heading_for(self, angle: F64) -> F64 {
+  if @is_made { on_nearest_notch(angle) } else { angle }
 }
 
 pub fn Yard.start(self) -> Pose { @rig.parked(Vector(wall_margin + 10.0, @entrance)) }

@@ -1,0 +1,64 @@
+// The work in the workshop, which is a name, a layout and a test ride.
+import json { Json }
+import ./layout { Fault, Layout }
+import ./layout_rules { is_lawful }
+import ./notch { Notch, heading_of, notch_of }
+import ./ride { Ride }
+
+pub const max_name_length = 30
+
+// A text field can't hold a line break, so a link can't either.
+fn is_short_line(name: Str) -> Bool {
+  name.char_count() <= max_name_length and not name.has('\n') and not name.has('\r')
+}
+
+pub type Design {
+  pub readonly name: Text = "",
+  pub readonly layout: Layout = Layout {},
+  // Every step of the test ride, including any beyond where the layout now stops it.
+  pub readonly notches: List<Notch> = [],
+}
+  claim is_short_line(@name)
+  claim @layout.fault() is none
+
+pub Design is Json
+
+pub fn Design.new() -> Design { Design {} }
+
+pub fn Design.from_parts(name: Str, layout: Layout, notches: [Notch]) -> Design {
+  claim succeeds == (is_short_line(name) and is_lawful(layout))
+  claim if succeeds { result.name == name and result.name.char_count() <= 30 }
+  claim if succeeds { result.layout == layout and result.notches == notches }
+
+  if not is_short_line(name) { fail Fault.long_name }
+  if layout.fault() is some(fault) { fail fault }
+  Design { name, layout, notches }
+}
+
+pub fn Design.with_name(self, name: Str) -> Design { Design.from_parts(name, @layout, @notches) }
+
+pub fn Design.with_layout(self, layout: Layout) -> Design {
+  claim succeeds == is_lawful(layout)
+  claim if succeeds { result.name == @name and result.layout == layout }
+
+  // Only a new rig or entrance costs any of the test ride.
+  spec starts_alike = layout.rig == @layout.rig and layout.entrance == @layout.entrance
+  claim if succeeds and starts_alike { result.notches == @notches }
+  claim if succeeds and not starts_alike { result.notches.is_empty() }
+
+  has_new_start = layout.rig != @layout.rig or layout.entrance != @layout.entrance
+  Design.from_parts(@name, layout, if has_new_start { [] } else { @notches })
+}
+
+pub fn Design.with_ride(self, ride: Ride) -> Design {
+  Design { ..self, notches: ride.headings.map(notch_of) }
+}
+
+// The test ride, as it's judged from its start in the layout as it stands.
+pub fn Design.ride(self) -> Ride {
+  claim identical(result.yard, @layout.yard())
+
+  var ride = Ride(@layout.yard())
+  for notch in @notches { ride.roll(heading_of(notch)) }
+  ride
+}
