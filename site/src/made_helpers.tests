@@ -1,8 +1,9 @@
 // The ticket's yards, and the parts to build others from.
 import ./design { Design }
 import ./layout { Layout, Piece }
+import ./levels
 import ./line { Line }
-import ./page_helpers { clean_line }
+import ./page_helpers { clean_line, hint_lines }
 import ./rig { Wheel }
 import ./vector { Vector }
 
@@ -32,4 +33,17 @@ pub fn drawn(design: Design, places: [(F64, F64)]) -> Design {
 pub fn corner() -> Design {
   pieces: List<Piece> = [lump(:back, 364, 542), lump(:back, 496, 191)]
   drawn(Design.from_parts("My Corner", Layout { entrance: 620, gate: 140, pieces }, []), clean_line)
+}
+
+pub fn delivery() -> Design {
+  layout = Layout {
+    rig: :bicycle_and_trailer,
+    allows_reversing: true,
+    entrance: 520,
+    gate: 140,
+    pieces: [lump(:trailer, 450, 595), lump(:trailer, 440, 201), lump(:front, 595, 457), lump(:front, 368, 187)],
+  }
+
+  route = hint_lines(levels.all[10]).flat_map(line => line)
+  drawn(Design.from_parts("<b>Zoë’s</b> & 100% #1?", layout, []), route)
 }

@@ -1,0 +1,54 @@
+import ./made_helpers { bowl, corner, delivery, lump, with_piece }
+
+test "a design comes back from its link" {
+  design = each(corner(), delivery(), with_piece(Design(), bowl(600, 600, 20)))
+  expect design_in(fragment_for(design)) == design
+}
+
+test "any name comes back from a link" (name: Text) {
+  design = Design().with_name(name) catch _ { return }
+  expect design_in(fragment_for(design)) == design
+}
+
+test "the format stays as it is" {
+  pieces: List<Piece> = [lump(:trailer, 450, 595), bowl(600, 380, 30)]
+  layout = Layout {
+    rig: :bicycle_and_trailer,
+    allows_reversing: true,
+    entrance: 520,
+    gate: 140,
+    pieces,
+  }
+
+  expect design_in("yard=AAEAAgABAggAjAACAAIBwgJTAB4CWAF8AAIAAP__Wm_Dq1Mq1eU")
+    == Design.from_parts("Zoë", layout, [0, 65535])
+}
+
+test "a link is refused wherever it's cut short, or has a character changed" {
+  set_time_limit(2m)
+  fragment = fragment_for(corner())
+  for at in 0..fragment.size {
+    other = if fragment[at] == 'A' { "B" } else { "A" }
+    expect design_in(fragment[..at]) is none
+    expect design_in("{fragment[..at]}{other}{fragment[at + 1..]}") is none
+  }
+}
+
+test "a well-formed link with a bowl of radius 61 is refused" {
+  var bytes = bytes_of(with_piece(corner(), bowl(600, 600, 59)))
+  expect bytes[25] == 59
+  bytes[25] = 60
+  expect design_in(sealed(bytes)) == with_piece(corner(), bowl(600, 600, 60))
+  bytes[25] = 61
+  expect design_in(sealed(bytes)) is none
+}
+
+test "a well-formed link is read without a panic, whatever its numbers" (changes: List<(u8, u8)>) {
+  var bytes = bytes_of(with_piece(corner(), bowl(600, 600, 60)))
+  for (at, byte) in changes {
+    bytes[at % 40] = byte
+    if design_in(sealed(bytes)) is some(design) { expect bytes_of(design) == bytes }
+  }
+}
+
+expect design_in("yard=nonsense") is none and design_in("yard=é!") is none
