@@ -2,6 +2,7 @@ import math { tau }
 import random { Rng }
 import ./level { Marks }
 import ./line { Line }
+import ./made_helpers { corner, delivery, kept }
 import ./page_helpers { Grip }
 import ./ride { Ride }
 import ./rig { Wheel }
@@ -103,6 +104,16 @@ test "an exact tracing of any hint earns both stars, at any speed, with or witho
       ride = traced(level, grip, 0.0, stride, edit rng)
       expect is_gilded(ride, level)
       if reversing.levels.has(level) { expect longest_reverse(ride) >= 150 }
+    }
+  }
+}
+
+test "an exact tracing of a maker's corner or reversing trailer earns both stars" {
+  level = kept(each(corner(), delivery())).level
+  var rng = random.new(0)
+  for grip in Grip.all {
+    for stride in 1..=10 {
+      expect is_gilded(traced(level, grip, 0.0, stride, edit rng), level)
     }
   }
 }

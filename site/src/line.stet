@@ -5,7 +5,7 @@ import ./vector { Vector }
 
 // The front wheel aims at the part of the line that's this far ahead of it, so that a shaky hand
 // doesn't count as a sharp turn.
-const look_ahead = 16.0
+pub const look_ahead = 16.0
 const point_spacing = 2.0
 
 // A press takes hold of the front wheel, or else of its track, from this far away.
