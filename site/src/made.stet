@@ -1,5 +1,6 @@
 // A yard that has been kept. The workshop, a link and a save all come by one through `Made.of`.
 import codec
+import json { Json }
 import sha256 { sha256 }
 import unicode
 import ./design { Design }
@@ -43,6 +44,14 @@ pub type Made { pub readonly design: Design, pub readonly ride: Ride, pub readon
   claim identical(@level.yard, @design.layout.yard()) and identical(@ride.yard, @level.yard)
   // Par is the ride plus a tenth, rounded up to whole meters.
   claim @level.par_meters is some(par) and (par - 1) * 1000 < length_of(@ride) * 11 <= par * 1000
+
+// Only the design is saved, and it's ridden again as it's read.
+pub Made is Json
+
+pub Made is StandIn {
+  fn stand_in(self) -> Design { @design }
+  fn from_stand_in(take design: Design) -> Made? { Made.of(design) }
+}
 
 pub fn Made.of(design: Design) -> Made? {
   claim (result is not none) == is_fit_to_keep(design.name, design.ride())

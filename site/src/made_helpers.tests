@@ -7,6 +7,7 @@ import ./line { Line }
 import ./made { Made }
 import ./page_helpers { clean_line, hint_lines }
 import ./rig { Wheel }
+import ./shelf { Shelf }
 import ./vector { Vector }
 
 pub fn lump(wheel: Wheel, x: Int, y: Int) -> Piece { Piece { kind: :lump(wheel), x, y } }
@@ -95,4 +96,11 @@ pub fn largest() -> Design {
   })
 
   empty.with_ride(ride).with_layout(Layout { ..empty.layout, pieces: circle + bowls(20) })
+}
+
+pub fn full_shelf() -> Shelf {
+  var shelf = Shelf()
+  design = corner()
+  for number in 1..=24 { shelf.add(kept(design.with_name("Corner {number}"))) }
+  shelf
 }
