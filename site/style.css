@@ -129,6 +129,11 @@ h2 { font-size: 2rem; font-weight: 500; line-height: 1.15 }
 .toolbar { display: flex; gap: 0.25rem; margin-top: 0.75rem }
 [aria-pressed="true"] { color: var(--gold); background: #f6ead514 }
 
+.workshop { display: grid; gap: 0.6rem; grid-template-columns: minmax(0, 1fr) }
+.fields { display: flex; align-items: end; gap: 0.5rem }
+.fields > label { flex: 1; min-width: 0 }
+.fields input[type="number"] { width: 100%; min-width: 0 }
+
 .tile { display: block; width: 100%; aspect-ratio: 1 }
 
 .wall { margin: auto 0 3rem }

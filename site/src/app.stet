@@ -1,4 +1,5 @@
 // A game in which the player draws a bicycle's front track, to roll its back wheel over clay.
+import widgets/toasts
 import ./controls { RigChoice, Toolbar }
 import ./game
 import ./scorecard { Scorecard }
@@ -6,6 +7,7 @@ import ./sounds { Speaker, WebAudio }
 import ./tile_view { HangOffer, TileDialog }
 import ./wall { Wall }
 import ./wall_view { WallView }
+import ./workshop_view { WorkshopView }
 import ./yard_view { YardView }
 
 with Speaker = WebAudio {}
@@ -38,9 +40,24 @@ view Page() {
     <div class="stage"><YardView/><Toolbar/></div>
     <div class="panel">
       <p>{level.tip}</p>
-      if level.is_open_yard() { <RigChoice/> } else { <Scorecard level={level} ride={game.ride}/> }
+      if game.design is some(design) {
+        <WorkshopView design={design}/>
+      } else if level.is_open_yard() {
+        <RigChoice chosen={game.ride.yard.rig} on.choose={game.choose_rig(value)}/>
+      } else {
+        <Scorecard level={level} ride={game.ride}/>
+      }
       <WallView/>
+      <button
+        on.click={
+          game.enter_workshop()
+          Window.scroll_to("top")
+        }
+      >
+        "Make a yard"
+      </button>
     </div>
     if game.shown_tile is some(tile) { <TileDialog tile={tile} level={level}/> }
+    <toasts.ToastList/>
   </main>
 }

@@ -92,12 +92,10 @@ pub view Toolbar() {
   }
 }
 
-pub view RigChoice() {
+pub view RigChoice(chosen: Rig, on.choose: Rig) {
   <div class="segmented" role="group" aria-label="What to ride">
     for rig in Rig.all {
-      <button aria-pressed={rig == game.ride.yard.rig} on.click={game.choose_rig(rig)}>
-        {rig_name(rig)}
-      </button>
+      <button aria-pressed={rig == chosen} on.click={on.choose(rig)}>{rig_name(rig)}</button>
     }
   </div>
 }

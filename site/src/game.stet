@@ -1,6 +1,7 @@
 // The ride that's under way, and everything that a player can do to it.
 import storage
 import extra/undo { History }
+import ./design { Design }
 import ./draft { Draft, draft_of }
 import ./level { Level }
 import ./levels
@@ -22,18 +23,28 @@ pub live wall = @saved_wall.value
 // Each yard's unfinished ride, by its level's id.
 live saved_drafts = storage.slot("drafts", Map<Text, Draft>())
 
+live saved_work = storage.slot("workshop", Design())
+
 pub var level = levels.all.first_where(other => not @wall.tiles.has(other.id)) else levels.all[0]
 pub var ride = ride_left_in(@level)
 pub var line: Line? = none
 
-// The ride as this tab last loaded or saved it. Only a change is saved, so that a tab that's idle
-// never replaces another's work.
+// The work in the workshop, while that's open. The ride is then its test ride.
+pub var design: Design? = none
+pub live is_in_workshop = @design is not none
+
+// The ride and the work as this tab last loaded or saved them. Only a change is saved, so that a
+// tab that's idle never replaces another's work.
 var kept_draft = draft_of(@ride)
+var kept_work = Design()
 
 // A tile takes its par and its place on the wall from the level, so the ride has to be in that
 // yard.
 tested claim Yard { ..@ride.yard, rig: @level.yard.rig } == @level.yard
 tested claim @ride.yard.rig == @level.yard.rig or @level.is_open_yard()
+
+// The test ride that's shown is exactly the one that would be saved, kept and shared.
+tested claim if @design is some(work) { work.ride() == @ride }
 
 // How far the handlebars are turned, in degrees clockwise.
 pub var bars = 0.0
@@ -45,7 +56,7 @@ pub var has_missed = false
 var wants_hint = @wall.tiles.is_empty()
 
 // A route is only known to work for the rig that it was made for.
-pub live has_hint = @ride.yard.rig == @level.yard.rig
+pub live has_hint = @ride.yard.rig == @level.yard.rig and not @is_in_workshop
 pub live shows_hint = @wants_hint and @has_hint
 
 // The tile that's being looked at close up.
@@ -54,12 +65,15 @@ pub var shown_tile: Tile? = none
 // The pointer that's drawing. Any other finger is ignored until it lifts.
 var drawing_pointer: Int? = none
 
-var history = History<Ride>.new(max_steps: 100)
+data Snapshot { ride: Ride, design: Design? }
+
+var history = History<Snapshot>.new(max_steps: 100)
 
 // The ride as it was when this move began. It goes into the history once the move changes
 // something, so that Undo never seems to do nothing.
 var before_move: Ride? = none
 var is_key_move = false
+var is_typing_move = false
 
 pub live can_undo = @history.can_undo()
 pub live can_redo = @history.can_redo()
@@ -123,7 +137,10 @@ pub fn steer(notches: Int) {
 pub fn pedal(gear: Gear, is_repeat: Bool) {
   begin_key_move(is_repeat)
   turn = (@bars + if gear == :backward { 180.0 } else { 0.0 }).to_radians()
-  for _ in 0..steps_per_key { @ride.roll(@ride.yard.heading_for(@ride.pose().frame().angle() + turn)) }
+  for _ in 0..steps_per_key {
+    @ride.roll(@ride.yard.heading_for(@ride.pose().frame().angle() + turn))
+  }
+
   note_change()
 }
 
@@ -147,13 +164,32 @@ pub fn choose_rig(rig: Rig) {
   note_change()
 }
 
+// An edit in the workshop. A run of typing makes one move.
+pub fn redesign(edited: Design, is_typing: Bool = false) {
+  if @design == edited { return }
+  if not (is_typing and @is_typing_move) { @history.record(snapshot()) }
+  restore(Snapshot { ride: edited.ride(), design: edited })
+  @is_typing_move = is_typing
+}
+
 pub fn undo() {
-  @history.undo(edit @ride)
-  settle()
+  var now = snapshot()
+  @history.undo(edit now)
+  restore(now)
 }
 
 pub fn redo() {
-  @history.redo(edit @ride)
+  var now = snapshot()
+  @history.redo(edit now)
+  restore(now)
+}
+
+fn snapshot() -> Snapshot { Snapshot { ride: @ride, design: @design } }
+
+fn restore(take wanted: Snapshot) {
+  @ride = take wanted.ride
+  @design = take wanted.design
+  if @is_in_workshop { @level = levels.workshop(@ride.yard) }
   settle()
 }
 
@@ -162,11 +198,19 @@ pub fn enter(chosen: Level) {
   if chosen == @level { return }
   save_draft()
   @level = chosen
+  @design = none
   @ride = ride_left_in(chosen)
   @kept_draft = draft_of(@ride)
   @wants_hint = false
   @history.clear()
   settle()
+}
+
+pub fn enter_workshop() {
+  if @is_in_workshop { return }
+  @kept_work = @saved_work.value
+  enter(levels.workshop(@kept_work.layout.yard()))
+  restore(Snapshot { ride: @kept_work.ride(), design: @kept_work })
 }
 
 pub fn toggle_hint() { @wants_hint = not @wants_hint }
@@ -191,9 +235,16 @@ fn begin_key_move(is_repeat: Bool) {
 }
 
 fn note_change() {
-  if @before_move != @ride and @before_move.take() is some(before) { @history.record(before) }
+  if @before_move != @ride and @before_move.take() is some(before) {
+    @history.record(Snapshot { ride: before, design: @design })
+  }
+
   @bars = @ride.last_steering()
-  if pressed_from(@ride, @level) is some(tile) {
+  if @design is some(work) {
+    // A move that changes nothing doesn't cost the steps beyond a stop.
+    if @before_move is none { @design = work.with_ride(@ride) }
+    if @ride.status is :finished { end_move() }
+  } else if pressed_from(@ride, @level) is some(tile) {
     end_move()
     hang(tile)
     @shown_tile = tile
@@ -211,16 +262,23 @@ fn ride_left_in(chosen: Level) -> Ride {
 
 task save_between_moves {
   run while not @is_drawing and not @has_line_to_ride
-  restart on @ride
+  restart on @ride, @design
 
   save_draft()
 }
 
 fn save_draft() {
+  if @design is some(work) { return save_work(work) }
   (id, latest) = (@level.id, draft_of(@ride))
   if latest == @kept_draft { return }
   @saved_drafts.change(it => it[id] = latest)
   @kept_draft = latest
+}
+
+fn save_work(work: Design) {
+  if work == @kept_work { return }
+  @saved_work.set(work)
+  @kept_work = work
 }
 
 // Ends whatever move was under way, after the ride has been swapped for another.
@@ -234,5 +292,6 @@ fn end_move() {
   @line = none
   @drawing_pointer = none
   @is_key_move = false
+  @is_typing_move = false
   @has_missed = false
 }

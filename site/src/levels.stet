@@ -4,6 +4,7 @@ import ./levels/bicycle
 import ./levels/reversing
 import ./levels/tandem
 import ./levels/trailer
+import ./made { max_meters }
 import ./yard { Yard }
 
 const open_yard = Level {
@@ -25,4 +26,18 @@ pub const all: List<Level> =
 
 pub fn after(level: Level) -> Level? {
   all.get(try all.find_where(other => other.id == level.id) + 1)
+}
+
+// The workshop's stars are what keeping asks of a test ride.
+pub fn workshop(yard: Yard) -> Level {
+  Level {
+    id: "workshop",
+    title: "The Workshop",
+    story: "Put them wherever you like. I’ll still cut the corners.",
+    tip: "Ride out of the gate, and then lay lumps on the tracks.",
+    glaze_hue: 0,
+    par_meters: max_meters,
+    yard,
+    route: [],
+  }
 }

@@ -1,5 +1,7 @@
-// The ticket's yards, and the parts to build others from.
+// Made yards for tests, the parts to build others from, and steps for the workshop's page.
+import json
 import math { pi }
+import test_tabs { BrowserTab, css, open_blank_tab }
 import ./design { Design }
 import ./layout { Layout, Piece }
 import ./levels
@@ -46,7 +48,10 @@ pub fn delivery() -> Design {
     allows_reversing: true,
     entrance: 520,
     gate: 140,
-    pieces: [lump(:trailer, 450, 595), lump(:trailer, 440, 201), lump(:front, 595, 457), lump(:front, 368, 187)],
+    pieces: [
+      lump(:trailer, 450, 595), lump(:trailer, 440, 201), lump(:front, 595, 457),
+      lump(:front, 368, 187),
+    ],
   }
 
   route = hint_lines(levels.all[10]).flat_map(line => line)
@@ -86,7 +91,10 @@ pub fn largest() -> Design {
   empty = Design.from_parts("🚲".repeat(30), Layout { entrance: 700, gate: 700 }, [])
   var ride = empty.ride()
   for _ in 0..120 { ride.roll(0.0) }
-  for i in 0..1696 { ride.roll(ride.yard.heading_for(-6.0 * pi * F64(i) / 1696.0)) }
+  for i in 0..1696 {
+    ride.roll(ride.yard.heading_for(-6.0 * pi * F64(i) / 1696.0))
+  }
+
   ride.roll(ride.yard.heading_for(0.1))
   for _ in 0..200 { ride.roll(0.0) }
 
@@ -103,4 +111,28 @@ pub fn full_shelf() -> Shelf {
   design = corner()
   for number in 1..=24 { shelf.add(kept(design.with_name("Corner {number}"))) }
   shelf
+}
+
+pub fn open_workshop(work: Design) -> BrowserTab {
+  tab = open_blank_tab()
+  tab.store(:local, "workshop", json.encode(work))
+  tab.visit("/")
+  tab.click("Make a yard")
+  tab
+}
+
+pub fn work_in(tab: BrowserTab) -> Design {
+  json.decode<Design>(tab.stored(:local, "workshop") else panic("the work has been saved"))
+}
+
+pub fn set(tab: BrowserTab, field: Str, amount: Int) {
+  tab.type(field, "{amount}")
+  tab.press("tab")
+}
+
+// Reads the toasts, and dismisses them.
+pub fn toast(tab: BrowserTab) -> Text {
+  text = tab.texts(css(".toast")).join(" ")
+  for _ in 0..tab.count(css(".toast")) { tab.click(css(".toast:last-child button")) }
+  text.replace("×", "").trim()
 }

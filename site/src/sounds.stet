@@ -3,6 +3,7 @@ import browser
 import storage
 import ./game
 import ./ride { Status }
+import ./yard { Yard }
 
 pub type Noise = squelch(pressed: Int) | clink | thud | ring
 
@@ -16,10 +17,11 @@ pub live is_on = @saved_choice.value
 
 var audio: AudioContext? = none
 
-data Progress { level_id: Text, pressed: Int, status: Status }
+data Progress { level_id: Text, yard: Yard, pressed: Int, status: Status }
 
 live progress = Progress {
   level_id: game.level.id,
+  yard: game.level.yard,
   pressed: game.ride.pressed_count(),
   status: game.ride.status,
 }
@@ -44,8 +46,8 @@ task hear_ride {
 
   before = replace(edit @last_heard, @progress)
 
-  // A yard that has just been opened has a different ride, to which nothing has happened.
-  if @progress.level_id != before.level_id { return }
+  // A yard that has just been opened or edited has a different ride, to which nothing has happened.
+  if @progress.level_id != before.level_id or @progress.yard != before.yard { return }
   if @progress.pressed > before.pressed { sound(:squelch(@progress.pressed)) }
   if @progress.status == before.status { return }
   match @progress.status {

@@ -1,4 +1,6 @@
 // How the page puts a ride into words.
+import ./design { max_name_length }
+import ./layout { Fault }
 import ./ride { Stop, max_steps, step_length }
 import ./rig { Rig, Wheel, steering_limit }
 import ./tile { Finish }
@@ -32,6 +34,21 @@ pub fn reason_for(stop: Stop) -> Text {
     :hit_wall(wheel) => "The {wheel_name(wheel)} reached the edge of the yard."
     :gate_shut => "The gate stays shut until every lump is pressed."
     :clay_dried => "After {max_steps * step_length / 100} m, the clay has dried."
+  }
+}
+
+pub fn reason_against(fault: Fault) -> Text {
+  match fault {
+    :long_name => "A name can have up to {max_name_length} characters."
+    :bad_opening =>
+      "The entrance and the gate have to be {layout.min_opening} to {layout.max_opening} cm down."
+    :too_many_lumps => "A yard can have up to {layout.max_lumps} lumps."
+    :too_many_bowls => "A yard can have up to {layout.max_bowls} bowls."
+    :bad_radius => "A bowl’s radius has to be {layout.min_radius} to {layout.max_radius} cm."
+    :no_trailer => "A lump that’s marked for the trailer needs a rig that has one."
+    :near_edge => "All of a piece has to be {layout.near_edge} cm or more from the yard’s edge."
+    :overlap => "One piece can’t overlap another."
+    :under_wheel(wheel) => "The {wheel_name(wheel)} would start on a piece."
   }
 }
 

@@ -8,7 +8,7 @@ import ./paint/scene { paint_scene }
 import ./sharpness
 import ./vector { Vector }
 import ./words { reason_for }
-import ./yard { yard_size }
+import ./yard { Yard, yard_size }
 
 fn place_of(event: PointerEvent) -> Vector { Vector(event.x, event.y) * (yard_size / event.width) }
 
@@ -17,12 +17,15 @@ fn percent(centimeters: F64) -> F64 { centimeters / yard_size * 100.0 }
 pub view YardView() {
   live watcher = sharpness.width_watcher()
 
+  // The ground doesn't depend on the pieces, so moving one doesn't paint it again.
+  live bare_yard = Yard { ..game.level.yard, bowls: [], lumps: [] }
+
   task repaint_ground {
-    restart on game.level, @watcher.width, sharpness.pixel_ratio
+    restart on @bare_yard, @watcher.width, sharpness.pixel_ratio
 
     await next_draw()
     pen = fresh_pen(document.element("canvas#ground"), yard_size)
-    paint_ground(pen, game.level.yard)
+    paint_ground(pen, @bare_yard)
   }
 
   task repaint_scene {
@@ -76,6 +79,10 @@ view Notice() {
       <p><b>"{reason_for(stop)} "</b>"Drag from anywhere on the blue track to try again."</p>
     } else if game.has_missed {
       <p>"Start your line at the blue front wheel, or on its track."</p>
+    } else if game.is_in_workshop {
+      if game.ride.status is :finished {
+        <p>"The test ride is finished. Start over to ride another."</p>
+      }
     } else if game.ride.status is :finished {
       <p>"This ride is finished. Start over to make another tile."</p>
       <button class="primary small" on.click={game.show_ridden_tile()}>

@@ -16,7 +16,12 @@ pub fn paint_ground(pen: Pen, yard: Yard) {
   paint_damp(pen, edit rng)
   for _ in 0..24 { paint_broom_marks(pen, edit rng) }
   paint_grit(pen, edit rng)
-  for _ in 0..6 { paint_puddle(pen, edit rng) }
+
+  // In a made yard, a puddle would be taken for a piece.
+  if not yard.is_made {
+    for _ in 0..6 { paint_puddle(pen, edit rng) }
+  }
+
   paint_walls(pen, yard, edit rng)
 }
 

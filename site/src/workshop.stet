@@ -1,0 +1,26 @@
+// The edits that a player can make in the workshop. The game holds the work, and rides it.
+import widgets/toasts
+import ./game
+import ./layout { Layout }
+import ./words { reason_against }
+
+pub fn rename(name: Str) {
+  design = game.design else return
+  game.redesign(design.with_name(name), is_typing: true) catch fault {
+    toasts.show(reason_against(fault))
+  }
+}
+
+// Returns false if the edit is refused.
+pub fn rearrange(change: fn(edit Layout)) -> ignorable Bool {
+  game.catch_up()
+  design = game.design else return false
+  var layout = copy design.layout
+  change(edit layout)
+  game.redesign(design.with_layout(layout)) catch fault {
+    toasts.show(reason_against(fault))
+    return false
+  }
+
+  true
+}

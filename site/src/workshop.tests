@@ -1,0 +1,80 @@
+import test_tabs { css, open_tab }
+import ./design { Design }
+import ./made_helpers { corner, open_workshop, set, toast, work_in }
+import ./page_helpers { clean_line, distance, draw, notice }
+
+with test_tabs
+
+test "the workshop begins empty" {
+  tab = open_tab("/")
+  tab.click("Make a yard")
+  expect ["Name", "Entrance", "Gate"].map(field => tab.value(field)) == ["", "400", "400"]
+  expect tab.attribute("Bicycle", "aria-pressed") == "true" and not tab.is_checked("Reversing")
+  expect distance(tab) == "0.0 m" and notice(tab) == "" and tab.is_disabled("Hint")
+}
+
+test "a test ride hangs no tile, and the work outlasts a reload and a visit to another yard" {
+  tab = open_tab("/")
+  tab.click("Make a yard")
+  set(tab, "Entrance", 620)
+  set(tab, "Gate", 140)
+  tab.type("Name", "My Corner")
+  draw(tab, clean_line)
+  expect distance(tab) == "9.9 m" and tab.count(css("dialog")) == 0
+
+  tab.click("Yard 2: Swing Wide")
+  expect distance(tab) == "0.0 m" and tab.is_disabled("Undo")
+  for _ in 0..2 {
+    tab.click("Make a yard")
+    expect distance(tab) == "9.9 m" and tab.value("Name") == "My Corner"
+    tab.reload()
+  }
+
+  expect tab.stored_keys(:local) == ["workshop"]
+}
+
+test "Undo and Redo cover edits and riding, and a name is typed in one step" {
+  tab = open_workshop(corner())
+  tab.click("Tandem")
+  tab.press("up")
+  tab.type("Name", "Our")
+  tab.click("Reversing")
+
+  var seen = List<Text>()
+  for button in ["Undo", "Undo", "Undo", "Undo", "Redo", "Redo", "Redo", "Redo"] {
+    tab.click(button)
+    rig = work_in(tab).layout.rig.name
+    seen.push("{rig} {distance(tab)} {tab.value("Name")} {tab.is_checked("Reversing")}")
+  }
+
+  expect seen == [
+    "tandem 0.1 m Our false", "tandem 0.1 m My Corner false", "tandem 0.0 m My Corner false",
+    "bicycle 9.9 m My Corner false", "tandem 0.0 m My Corner false", "tandem 0.1 m My Corner false",
+    "tandem 0.1 m Our false", "tandem 0.1 m Our true",
+  ]
+}
+
+test "typing after a ride is a new step" {
+  tab = open_workshop(Design())
+  tab.type("Name", "One")
+  tab.press_in("Help", "up")
+  tab.type("Name", "Two")
+  tab.click("Undo")
+  expect tab.value("Name") == "One" and distance(tab) == "0.1 m"
+}
+
+test "a setting that's refused gives its reason, and changes nothing" {
+  tab = open_workshop(corner())
+  set(tab, "Gate", 701)
+  expect toast(tab) == "The entrance and the gate have to be 100 to 700 cm down."
+  tab.paste("Name", "a".repeat(31))
+  expect toast(tab) == "A name can have up to 30 characters."
+  expect tab.value("Gate") == "140" and tab.value("Name") == "My Corner"
+  expect work_in(tab) == corner() and tab.is_disabled("Undo")
+}
+
+test "typing a name doesn't work the keys" {
+  tab = open_workshop(corner())
+  for key in ["r", "backspace"] { tab.press_in("Name", key) }
+  expect distance(tab) == "9.9 m"
+}
