@@ -87,6 +87,29 @@ h2 { font-size: 2rem; font-weight: 500; line-height: 1.15 }
   background: #24508f;
 }
 
+.chosen {
+  position: absolute;
+  aspect-ratio: 1;
+  translate: -50% -50%;
+  border-radius: 50%;
+  box-shadow: 0 0 0 2px #fffaeb, 0 0 0 3.5px #33221a;
+  pointer-events: none;
+}
+
+/* It's far enough off to be read beside a finger. */
+.chosen span {
+  position: absolute;
+  inset: auto auto calc(100% + 1.25rem) 50%;
+  translate: -50%;
+  padding: 0.1em 0.5em;
+  border-radius: 1em;
+  font-size: 0.75rem;
+  white-space: nowrap;
+  background: #241914e6;
+}
+
+.chosen.high span { inset: calc(100% + 1.25rem) auto auto 50% }
+
 .notice {
   position: absolute;
   inset: 1% 2% auto;
@@ -132,6 +155,9 @@ h2 { font-size: 2rem; font-weight: 500; line-height: 1.15 }
 .workshop { display: grid; gap: 0.6rem; grid-template-columns: minmax(0, 1fr) }
 .fields { display: flex; align-items: end; gap: 0.5rem }
 .fields > label { flex: 1; min-width: 0 }
+.fields > .wheel { flex: 1.4 }
+.fields small { padding-inline-end: 0.3rem }
+.settings { padding-top: 0.6rem; border-top: 1px solid var(--rule) }
 .fields input[type="number"] { width: 100%; min-width: 0 }
 
 .tile { display: block; width: 100%; aspect-ratio: 1 }

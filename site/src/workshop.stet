@@ -1,14 +1,12 @@
 // The edits that a player can make in the workshop. The game holds the work, and rides it.
 import widgets/toasts
 import ./game
-import ./layout { Layout }
+import ./layout { Fault, Layout }
 import ./words { reason_against }
 
 pub fn rename(name: Str) {
   design = game.design else return
-  game.redesign(design.with_name(name), is_typing: true) catch fault {
-    toasts.show(reason_against(fault))
-  }
+  game.redesign(design.with_name(name), is_typing: true) catch fault { refuse(fault) }
 }
 
 // Returns false if the edit is refused.
@@ -18,9 +16,11 @@ pub fn rearrange(change: fn(edit Layout)) -> ignorable Bool {
   var layout = copy design.layout
   change(edit layout)
   game.redesign(design.with_layout(layout)) catch fault {
-    toasts.show(reason_against(fault))
+    refuse(fault)
     return false
   }
 
   true
 }
+
+pub fn refuse(fault: Fault) { toasts.show(reason_against(fault)) }

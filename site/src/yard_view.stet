@@ -5,6 +5,7 @@ import ./paint/brush { fresh_pen }
 import ./paint/ground { paint_ground }
 import ./paint/hint { paint_hint }
 import ./paint/scene { paint_scene }
+import ./pieces
 import ./sharpness
 import ./vector { Vector }
 import ./words { reason_for }
@@ -50,15 +51,35 @@ pub view YardView() {
       id="scene"
       role="img"
       aria-label="The potter’s yard"
-      on.pointerdown={if event.button == 0 { game.press(event.id, place_of(event)) }}
-      on.pointermove={game.drag(event.id, place_of(event))}
-      on.pointerup={game.release(event.id)}
-      on.pointercancel={game.release(event.id)}
+      on.pointerdown={
+        if event.button != 0 { return }
+        if pieces.is_arranging {
+          pieces.press(event.id, place_of(event))
+        } else {
+          game.press(event.id, place_of(event))
+        }
+      }
+      on.pointermove={
+        game.drag(event.id, place_of(event))
+        pieces.drag(event.id, place_of(event))
+      }
+      on.pointerup={
+        game.release(event.id)
+        pieces.release(event.id)
+      }
+      on.pointercancel={
+        game.release(event.id)
+        pieces.cancel(event.id)
+      }
       // A menu would swallow the pointer's release, and leave the wheel following it.
-      on.contextmenu={if game.is_drawing { event.prevent_default() }}
+      on.contextmenu={if game.is_drawing or pieces.carried is not none { event.prevent_default() }}
     ></canvas>
     <canvas id="hint" aria-hidden="true"></canvas>
-    if not game.is_drawing and game.ride.status is not :finished { <Handle/> }
+    if pieces.is_arranging {
+      <ChosenPiece/>
+    } else if not game.is_drawing and game.ride.status is not :finished {
+      <Handle/>
+    }
     <Notice/>
   </div>
 }
@@ -72,15 +93,33 @@ view Handle() {
   </div>
 }
 
+// A ring around the piece that's being carried or was last chosen, which says where it is.
+view ChosenPiece() {
+  piece = (if pieces.carried is none { pieces.chosen } else { pieces.carried }) else return
+
+  <div
+    class="chosen"
+    class.high={piece.y - piece.radius() < 110}
+    style.left="{percent(F64(piece.x))}%"
+    style.top="{percent(F64(piece.y))}%"
+    style.width="{percent(2.0 * F64(piece.radius()))}%"
+  >
+    <span>"{piece.x}, {piece.y}"</span>
+  </div>
+}
+
 // The notice keeps to the half of the yard that the front wheel isn't in.
 view Notice() {
   <div class="notice" class.low={game.ride.pose().front.y < yard_size / 2.0} role="status">
     if game.ride.status is :stopped(stop) {
-      <p><b>"{reason_for(stop)} "</b>"Drag from anywhere on the blue track to try again."</p>
-    } else if game.has_missed {
+      <p>
+        <b>"{reason_for(stop)} "</b>
+        if not pieces.is_arranging { "Drag from anywhere on the blue track to try again." }
+      </p>
+    } else if game.has_missed and not pieces.is_arranging {
       <p>"Start your line at the blue front wheel, or on its track."</p>
     } else if game.is_in_workshop {
-      if game.ride.status is :finished {
+      if game.ride.status is :finished and not pieces.is_arranging {
         <p>"The test ride is finished. Start over to ride another."</p>
       }
     } else if game.ride.status is :finished {
