@@ -3,6 +3,7 @@ import icons { Icon }
 import widgets/shortcuts { Command }
 import ./game
 import ./help { Help }
+import ./pieces
 import ./rig { Rig }
 import ./sounds
 import ./words { rig_name }
@@ -36,7 +37,7 @@ const every_command: List<Command<Order>> = [
 var listener = shortcuts.Listener()
 
 fn applies(order: Order) -> Bool {
-  is_riding = game.ride.status is not :finished
+  is_riding = game.ride.status is not :finished and not pieces.is_arranging
   match order {
     :undo | :redo | :start_over => true
     :hint => game.has_hint
@@ -46,6 +47,7 @@ fn applies(order: Order) -> Bool {
 }
 
 pub fn press_key(event: KeyEvent) {
+  pieces.press_key(event)
   match @listener.press(event, @commands) else return {
     :pedal => game.pedal(:forward, event.repeat)
     :reverse => game.pedal(:backward, event.repeat)

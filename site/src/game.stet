@@ -73,7 +73,12 @@ var history = History<Snapshot>.new(max_steps: 100)
 // something, so that Undo never seems to do nothing.
 var before_move: Ride? = none
 var is_key_move = false
-var is_typing_move = false
+
+// A `repeated` edit comes from a key that's held down.
+pub type Edit = single | repeated | typed
+
+// The last move, if that was an edit.
+var last_edit: Edit? = none
 
 pub live can_undo = @history.can_undo()
 pub live can_redo = @history.can_redo()
@@ -164,12 +169,13 @@ pub fn choose_rig(rig: Rig) {
   note_change()
 }
 
-// An edit in the workshop. A run of typing makes one move.
-pub fn redesign(edited: Design, is_typing: Bool = false) {
+// An edit in the workshop. A run of typing makes one move, and so does a held key.
+pub fn redesign(edited: Design, kind: Edit) {
   if @design == edited { return }
-  if not (is_typing and @is_typing_move) { @history.record(snapshot()) }
+  carries_on = (@last_edit, kind) is (some(:typed), :typed) | (some(:single | :repeated), :repeated)
+  if not carries_on { @history.record(snapshot()) }
   restore(Snapshot { ride: edited.ride(), design: edited })
-  @is_typing_move = is_typing
+  @last_edit = kind
 }
 
 pub fn undo() {
@@ -292,6 +298,6 @@ fn end_move() {
   @line = none
   @drawing_pointer = none
   @is_key_move = false
-  @is_typing_move = false
+  @last_edit = none
   @has_missed = false
 }

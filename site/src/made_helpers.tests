@@ -130,6 +130,13 @@ pub fn set(tab: BrowserTab, field: Str, amount: Int) {
   tab.press("tab")
 }
 
+pub fn lay(tab: BrowserTab, tool: Str, x: Int, y: Int) {
+  tab.click(tool)
+  set(tab, "Across", x)
+  set(tab, "Down", y)
+  tab.click("Lay it here")
+}
+
 // Reads the toasts, and dismisses them.
 pub fn toast(tab: BrowserTab) -> Text {
   text = tab.texts(css(".toast")).join(" ")

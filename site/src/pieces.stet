@@ -1,5 +1,5 @@
 // Laying, moving and removing the workshop's lumps and bowls.
-import ./game
+import ./game { Edit }
 import ./layout { Kind, Piece, max_radius, min_radius }
 import ./rig { Wheel }
 import ./vector { Vector }
@@ -20,7 +20,7 @@ pub live all: List<Piece> = game.design?.layout.pieces else []
 pub live wheels = Wheel.all.filter(wheel => game.ride.pose().place_of(wheel) is not none)
 
 // The piece that was last laid or picked up.
-var chosen_index: Int? = none
+pub var chosen_index: Int? = none
 pub live chosen = @all.get(try @chosen_index)
 
 var next_wheel = Wheel.back
@@ -54,6 +54,7 @@ task let_go {
 }
 
 pub fn choose_tool(wanted: Tool) { @tool = wanted }
+pub fn choose(index: Int?) { @chosen_index = index }
 
 pub fn choose_next(kind: Kind) {
   match kind {
@@ -87,6 +88,24 @@ pub fn cancel(pointer: Int) {
   if @grip?.pointer == pointer { @grip = none }
 }
 
+// The arrows move the chosen piece by 1 cm, or by 10 with Shift.
+pub fn press_key(event: KeyEvent) {
+  if not @is_arranging or event.in_text_field or event.ctrl or event.alt or event.meta { return }
+  var piece = copy (@chosen else return)
+  stride = if event.shift { 10 } else { 1 }
+  match event.key {
+    "ArrowLeft" => piece.x -= stride
+    "ArrowRight" => piece.x += stride
+    "ArrowUp" => piece.y -= stride
+    "ArrowDown" => piece.y += stride
+    "Delete" | "Backspace" => return remove_chosen()
+    else => return
+  }
+
+  event.prevent_default()
+  put(piece, @chosen_index, kind: if event.repeat { :repeated } else { :single })
+}
+
 pub fn remove_chosen() {
   piece = @chosen else return
   rearrange(it => it.pieces.retain(other => other != piece))
@@ -94,10 +113,10 @@ pub fn remove_chosen() {
 }
 
 // Puts the piece in place of the one at `index`, or else adds it.
-fn put(piece: Piece, index: Int?) {
-  is_done =
-    rearrange(it => if index is some(at) { it.pieces[at] = piece } else { it.pieces.push(piece) })
-  if is_done { @chosen_index = @all.find(piece) }
+pub fn put(piece: Piece, index: Int?, kind: Edit = :single) {
+  var changed = copy @all
+  if index is some(at) { changed[at] = piece } else { changed.push(piece) }
+  if rearrange(it => it.pieces = changed, kind: kind) { @chosen_index = changed.find(piece) }
 }
 
 fn gap(piece: Piece, place: Vector) -> F64 {

@@ -122,3 +122,29 @@ test "undoing a piece while it's being dragged lets go of it" {
   tab.pointer_up()
   expect pieces_in(tab) == []
 }
+
+test "the keys lay, move and remove pieces without riding, and a held key is one step" {
+  tab = open_workshop(with_piece(Design(), bowl(300, 200, 30)))
+  tab.press_in("Lump", "enter")
+  set(tab, "Across", 350)
+  set(tab, "Down", 201)
+  tab.press_in("Lay it here", "enter")
+  for key in ["up", "left", "shift+down", "right"] { tab.press(key) }
+  expect toast(tab) == "One piece can’t overlap another."
+  expect pieces_in(tab)[1] == lump(:back, 351, 210) and distance(tab) == "0.0 m"
+
+  tab.key_down("down")
+  for _ in 0..3 { tab.key_repeat("down") }
+  tab.key_up("down")
+  expect pieces_in(tab)[1] == lump(:back, 351, 214)
+  tab.press("ctrl+z")
+
+  tab.press_in("Move", "enter")
+  tab.type("Piece", "Bowl at 300, 200")
+  set(tab, "Across", 600)
+  set(tab, "Radius", 61)
+  expect toast(tab) == "A bowl’s radius has to be 20 to 60 cm." and tab.value("Radius") == "30"
+  expect pieces_in(tab) == [bowl(600, 200, 30), lump(:back, 351, 210)]
+  tab.press_in("Move", "delete")
+  expect pieces_in(tab) == [lump(:back, 351, 210)]
+}

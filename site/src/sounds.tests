@@ -2,7 +2,8 @@ import json
 import test_tabs { open_blank_tab, open_tab }
 import ./draft { Draft, draft_of }
 import ./levels
-import ./page_helpers { clean_line, draw, scores }
+import ./made_helpers { corner, lay, open_workshop, set }
+import ./page_helpers { clean_line, distance, draw, scores }
 import ./route { ride_along }
 
 with test_tabs, Speaker = SilentSpeaker {}
@@ -73,4 +74,20 @@ test "nothing sounds while Sound is off" {
   tab.click("Sound")
   draw(tab, clean_line)
   expect heard() == []
+}
+
+test "an edit is silent, and so are its Undo and Redo, but a test ride isn't" {
+  tab = open_workshop(corner())
+  set(tab, "Gate", 400)
+  tab.click("Undo")
+  for (tool, x, y) in [("Bowl", 416, 380), ("Lump", 600, 600), ("Lump", 250, 620)] {
+    lay(tab, tool, x, y)
+    for button in ["Undo", "Redo", "Undo"] { tab.click(button) }
+  }
+
+  for button in ["Tandem", "Undo", "Ride"] { tab.click(button) }
+  expect distance(tab) == "9.9 m" and heard() == []
+  tab.click("Start over")
+  draw(tab, clean_line)
+  expect heard() == [:squelch(1), :squelch(2), :ring]
 }

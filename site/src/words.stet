@@ -1,6 +1,6 @@
 // How the page puts a ride into words.
 import ./design { max_name_length }
-import ./layout { Fault }
+import ./layout { Fault, Kind }
 import ./ride { Stop, max_steps, step_length }
 import ./rig { Rig, Wheel, steering_limit }
 import ./tile { Finish }
@@ -15,6 +15,13 @@ pub table rig_name(rig: Rig) -> Str {
   :bicycle             => "Bicycle"
   :tandem              => "Tandem"
   :bicycle_and_trailer => "Trailer"
+}
+
+pub fn kind_name(kind: Kind) -> Text {
+  match kind {
+    :lump(wheel) => "Lump for the {wheel_name(wheel)}"
+    :bowl(_) => "Bowl"
+  }
 }
 
 // This rounds up, so that a ride that's just over par never reads as par.

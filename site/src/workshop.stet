@@ -1,21 +1,21 @@
 // The edits that a player can make in the workshop. The game holds the work, and rides it.
 import widgets/toasts
-import ./game
+import ./game { Edit }
 import ./layout { Fault, Layout }
 import ./words { reason_against }
 
 pub fn rename(name: Str) {
   design = game.design else return
-  game.redesign(design.with_name(name), is_typing: true) catch fault { refuse(fault) }
+  game.redesign(design.with_name(name), :typed) catch fault { refuse(fault) }
 }
 
 // Returns false if the edit is refused.
-pub fn rearrange(change: fn(edit Layout)) -> ignorable Bool {
+pub fn rearrange(change: fn(edit Layout), kind: Edit = :single) -> ignorable Bool {
   game.catch_up()
   design = game.design else return false
   var layout = copy design.layout
   change(edit layout)
-  game.redesign(design.with_layout(layout)) catch fault {
+  game.redesign(design.with_layout(layout), kind) catch fault {
     refuse(fault)
     return false
   }

@@ -3,10 +3,10 @@ import icons { Icon }
 import ./controls { RigChoice }
 import ./design { Design }
 import ./game
-import ./layout { Kind, Layout }
+import ./layout { Kind, Layout, Piece }
 import ./pieces { Tool }
 import ./scorecard { Scorecard }
-import ./words { wheel_name }
+import ./words { kind_name, wheel_name }
 import ./workshop { rearrange }
 
 pub view WorkshopView(design: Design) {
@@ -40,8 +40,48 @@ view Tools() {
     }
   </div>
   if pieces.next_kind is some(kind) {
-    <div class="fields"><KindField kind={kind} on.set={pieces.choose_next(value)}/></div>
+    <NewPiece kind={kind}/>
+  } else if pieces.tool == :move {
+    <PieceChoice/>
   }
+}
+
+view NewPiece(kind: Kind) {
+  var x = 400
+  var y = 200
+
+  <PieceFields
+    piece={Piece { kind, x: @x, y: @y }}
+    on.set={
+      pieces.choose_next(value.kind)
+      @x = value.x
+      @y = value.y
+    }
+  />
+  <div class="row">
+    <small>"Press on the yard, or"</small>
+    <button on.click={pieces.put(Piece { kind, x: @x, y: @y }, none)}>"Lay it here"</button>
+  </div>
+}
+
+view PieceChoice() {
+  <select aria-label="Piece" value={pieces.chosen_index} on.change={pieces.choose(value)}>
+    <option value="">"Drag a piece, or choose one here"</option>
+    for index, piece in pieces.all key index {
+      <option value="{index}">"{kind_name(piece.kind)} at {piece.x}, {piece.y}"</option>
+    }
+  </select>
+  if pieces.chosen is some(piece) {
+    <PieceFields piece={piece} on.set={pieces.put(value, pieces.chosen_index)}/>
+  }
+}
+
+view PieceFields(piece: Piece, on.set: Piece) {
+  <div class="fields">
+    <KindField kind={piece.kind} on.set={on.set(Piece { ..piece, kind: value })}/>
+    <Centimeters label="Across" amount={piece.x} on.set={on.set(Piece { ..piece, x: value })}/>
+    <Centimeters label="Down" amount={piece.y} on.set={on.set(Piece { ..piece, y: value })}/>
+  </div>
 }
 
 view KindField(kind: Kind, on.set: Kind) {
