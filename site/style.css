@@ -158,24 +158,28 @@ h2 { font-size: 2rem; font-weight: 500; line-height: 1.15 }
 .fields > .wheel { flex: 1.4 }
 .fields small { padding-inline-end: 0.3rem }
 .settings { padding-top: 0.6rem; border-top: 1px solid var(--rule) }
+.needs { font-size: 0.9rem; color: var(--faded) }
+.needs ul { margin: 0; padding-inline-start: 1.2rem }
+.needs li { margin: 0 }
 .fields input[type="number"] { width: 100%; min-width: 0 }
 
 .tile { display: block; width: 100%; aspect-ratio: 1 }
 
-.wall { margin: auto 0 3rem }
+.wall { margin-top: auto }
 
-.wall header {
+/* The wall and the shelf are both racks. */
+.rack header {
   display: flex;
   align-items: center;
   justify-content: space-between;
   min-height: 2.4rem;
 }
 
-.wall h3 { font-size: 1.25rem; font-weight: 500 }
-.wall h3 small { margin-inline-start: 0.3rem; font: 0.85rem var(--font-sans); color: var(--faded) }
-.wall > div { display: grid; grid-template-columns: repeat(4, minmax(0, 1fr)); gap: 3px }
+.rack h3 { font-size: 1.25rem; font-weight: 500 }
+.rack h3 small { margin-inline-start: 0.3rem; font: 0.85rem var(--font-sans); color: var(--faded) }
+.rack > div { display: grid; grid-template-columns: repeat(4, minmax(0, 1fr)); gap: 3px }
 
-.wall .plain {
+.rack .plain {
   position: relative;
   display: grid;
   place-content: center stretch;
@@ -189,10 +193,10 @@ h2 { font-size: 2rem; font-weight: 500; line-height: 1.15 }
   background: #f6ead510;
 }
 
-.wall .plain:hover { filter: brightness(1.2); background: #f6ead520 }
-.wall .plain b { font: 1.6rem/1.2 var(--font-heading) }
+.rack .plain:hover { filter: brightness(1.2); background: #f6ead520 }
+.rack .plain b { font: 1.6rem/1.2 var(--font-heading) }
 
-.wall .plain small {
+.rack .plain small {
   min-height: 2.4em;
   padding: 0 0.3rem;
   font-size: 0.72rem;
@@ -200,7 +204,16 @@ h2 { font-size: 2rem; font-weight: 500; line-height: 1.15 }
   color: inherit;
 }
 
-.wall .plain[aria-current="true"] { color: var(--gold); box-shadow: 0 0 0 2px var(--gold) }
+.rack .plain[aria-current="true"] { color: var(--gold); box-shadow: 0 0 0 2px var(--gold) }
+
+.shelf { margin-top: -0.6rem }
+.shelf header { flex-wrap: wrap }
+.shelf .plain { aspect-ratio: auto; min-height: 4.5rem; grid-template-columns: minmax(0, 1fr) }
+.shelf .plain:has(.tile) { align-content: start }
+.shelf .plain small { min-height: 0; padding: 0.3rem }
+
+/* A player's name for a yard is shown with all of its spaces, and may be one long word. */
+h2, .shelf .plain small { white-space: pre-wrap; overflow-wrap: anywhere }
 
 .yard-number {
   position: absolute;
@@ -246,6 +259,8 @@ dialog.kiln {
 .verdict h3 { font-size: 2rem; font-weight: 500; line-height: 1.15; color: var(--gold) }
 .verdict .scorecard { margin: 0.4rem 0 0.7rem }
 
+dialog.refusal { display: grid; gap: 0.8rem; color: var(--cream); background: #2b1f19 }
+
 dialog.help { width: min(34rem, 100vw - 1rem); color: var(--cream); background: #2b1f19 }
 .help header { display: flex; align-items: center; justify-content: space-between }
 .help h3 { font-size: 1.6rem; font-weight: 500 }
@@ -285,7 +300,6 @@ dialog.help { width: min(34rem, 100vw - 1rem); color: var(--cream); background: 
 
 /* On a laptop's short screen, the wall has two rows of smaller tiles. */
 @media (max-height: 46rem) and (orientation: landscape) {
-  .wall { margin-bottom: 0 }
   .wall > div { grid-template-columns: repeat(6, minmax(0, 1fr)) }
   .wall .plain small { display: none }
 }
@@ -305,7 +319,6 @@ dialog.help { width: min(34rem, 100vw - 1rem); color: var(--cream); background: 
   /* A finger on the yard can't scroll, so all of it has to fit below the story. */
   .yard { max-width: max(100dvh - 10rem, min(17rem, 100dvh - 1rem)); margin-inline: auto }
 
-  .wall { margin-bottom: 0 }
   h1 { font-size: 0.8rem }
   h2 { font-size: 1.6rem }
   .story { font-size: 1rem }

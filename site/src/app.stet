@@ -3,6 +3,8 @@ import widgets/toasts
 import ./controls { RigChoice, Toolbar }
 import ./game
 import ./scorecard { Scorecard }
+import ./shelf_view { MadeYardButtons, RefusalDialog, ShelfView }
+import ./shelving
 import ./sounds { Speaker, WebAudio }
 import ./tile_view { HangOffer, TileDialog }
 import ./wall { Wall }
@@ -46,18 +48,13 @@ view Page() {
         <RigChoice chosen={game.ride.yard.rig} on.choose={game.choose_rig(value)}/>
       } else {
         <Scorecard level={level} ride={game.ride}/>
+        <MadeYardButtons/>
       }
       <WallView/>
-      <button
-        on.click={
-          game.enter_workshop()
-          Window.scroll_to("top")
-        }
-      >
-        "Make a yard"
-      </button>
+      <ShelfView/>
     </div>
     if game.shown_tile is some(tile) { <TileDialog tile={tile} level={level}/> }
+    if shelving.refusal is some(refusal) { <RefusalDialog refusal={refusal}/> }
     <toasts.ToastList/>
   </main>
 }

@@ -8,6 +8,7 @@ import ./levels
 import ./line { Line, steps_kept }
 import ./ride { Ride }
 import ./rig { Gear, Rig, steering_limit }
+import ./shelving
 import ./tile { Tile, pressed_from }
 import ./vector { Vector }
 import ./wall { Wall }
@@ -58,6 +59,13 @@ var wants_hint = @wall.tiles.is_empty()
 // A route is only known to work for the rig that it was made for.
 pub live has_hint = @ride.yard.rig == @level.yard.rig and not @is_in_workshop
 pub live shows_hint = @wants_hint and @has_hint
+
+// This yard's tile, from the wall or the shelf.
+pub live hung_tile: Tile? = if @level.yard.is_made {
+  shelving.shelf.get(@level.id)?.tile
+} else {
+  @wall.tiles.get(@level.id)
+}
 
 // The tile that's being looked at close up.
 pub var shown_tile: Tile? = none
@@ -219,8 +227,13 @@ pub fn enter_workshop() {
   restore(Snapshot { ride: @kept_work.ride(), design: @kept_work })
 }
 
+// Empties the workshop once it has been left, unless another tab has since saved other work there.
+pub fn clear_work(done: Design) {
+  @saved_work.change(it => if it == done { it = Design() })
+}
+
 pub fn toggle_hint() { @wants_hint = not @wants_hint }
-pub fn show_hung_tile() { @shown_tile = @wall.tiles.get(@level.id) }
+pub fn show_hung_tile() { @shown_tile = @hung_tile }
 pub fn show_ridden_tile() { @shown_tile = pressed_from(@ride, @level) }
 pub fn put_tile_away() { @shown_tile = none }
 
@@ -258,6 +271,7 @@ fn note_change() {
 }
 
 fn hang(tile: Tile) {
+  if @level.yard.is_made { return shelving.hang(@level.id, tile) }
   ridden = @level
   @saved_wall.change(it => it.hang(ridden, tile))
 }

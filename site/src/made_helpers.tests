@@ -143,3 +143,5 @@ pub fn toast(tab: BrowserTab) -> Text {
   for _ in 0..tab.count(css(".toast")) { tab.click(css(".toast:last-child button")) }
   text.replace("×", "").trim()
 }
+
+pub fn shelved(tab: BrowserTab) -> List<Text> { tab.texts(css(".shelf .plain small")) }

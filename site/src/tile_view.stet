@@ -46,7 +46,8 @@ action save_picture(tile: Tile, level: Level) {
   encoder = OffscreenCanvas(picture_pixels, picture_pixels)
   (encoder.get_context("2d") else panic("a canvas has a 2D context")).draw_image(canvas, 0, 0)
   picture = await encoder.convert_to_blob()
-  Files.download(File([picture], "{level.id}-tile.png", type: "image/png"))
+  name = if level.yard.is_made { level.title } else { level.id }
+  Files.download(File([picture], "{name}-tile.png", type: "image/png"))
 }
 
 pub view TileDialog(tile: Tile, level: Level) {
@@ -69,8 +70,10 @@ pub view TileDialog(tile: Tile, level: Level) {
         <ul class="scorecard" aria-label="Stars">
           <Stars level={level} marks={tile.marks} centimeters={tile.centimeters}/>
         </ul>
-        if game.wall.tiles.get(level.id) is some(hung) and is_better(hung, tile) {
-          <p>"Your better tile stays on the wall."</p>
+        if game.hung_tile is some(hung) and is_better(hung, tile) {
+          <p>
+            "Your better tile stays on the {if level.yard.is_made { "shelf" } else { "wall" }}."
+          </p>
         }
       }
       if levels.after(level) is some(next) {

@@ -8,7 +8,7 @@ import ./tile_view { TilePicture }
 pub view WallView() {
   live hung = levels.all.count(level => game.wall.tiles.has(level.id))
 
-  <nav class="wall" aria-label="Yards">
+  <nav class="rack wall" aria-label="Yards">
     <header>
       <h3>"Your wall " <small>"{@hung} of {levels.all.size} tiles"</small></h3>
       if game.wall.tiles.has(game.level.id) {

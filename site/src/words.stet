@@ -1,7 +1,8 @@
 // How the page puts a ride into words.
 import ./design { max_name_length }
 import ./layout { Fault, Kind }
-import ./ride { Stop, max_steps, step_length }
+import ./made { Need, max_meters }
+import ./ride { Status, Stop, max_steps, step_length }
 import ./rig { Rig, Wheel, steering_limit }
 import ./tile { Finish }
 
@@ -56,6 +57,17 @@ pub fn reason_against(fault: Fault) -> Text {
     :near_edge => "All of a piece has to be {layout.near_edge} cm or more from the yard’s edge."
     :overlap => "One piece can’t overlap another."
     :under_wheel(wheel) => "The {wheel_name(wheel)} would start on a piece."
+  }
+}
+
+pub fn need_name(need: Need, status: Status) -> Text {
+  match (need, status) {
+    (:name, _) => "a name"
+    (:lump, _) => "a lump"
+    (:finished_ride, :stopped(stop)) => "a test ride that leaves by the gate. {reason_for(stop)}"
+    (:finished_ride, _) => "a test ride that leaves by the gate"
+    (:clean_ride, _) => "a test ride with no smudge, where no wheel crosses another’s lump"
+    (:short_ride, _) => "a test ride of no more than {max_meters} m"
   }
 }
 

@@ -4,9 +4,11 @@ import ./controls { RigChoice }
 import ./design { Design }
 import ./game
 import ./layout { Kind, Layout, Piece }
+import ./made { Need }
 import ./pieces { Tool }
 import ./scorecard { Scorecard }
-import ./words { kind_name, wheel_name }
+import ./shelving
+import ./words { kind_name, need_name, wheel_name }
 import ./workshop { rearrange }
 
 pub view WorkshopView(design: Design) {
@@ -15,6 +17,23 @@ pub view WorkshopView(design: Design) {
     <Settings layout={design.layout}/>
     <label>"Name" <input value={design.name} on.input={workshop.rename(value)}/></label>
     <Scorecard level={game.level} ride={game.ride}/>
+    <Keep name={design.name}/>
+  </div>
+}
+
+view Keep(name: Str) {
+  live unmet = Need.all.filter(need => not need.is_met(name, game.ride))
+
+  <button class="primary" disabled={not @unmet.is_empty()} on.click={shelving.keep()}>
+    "Keep this yard"
+  </button>
+  <div class="needs" role="status">
+    if not @unmet.is_empty() {
+      "To be kept, it still needs:"
+      <ul>
+        for need in @unmet { <li>{need_name(need, game.ride.status)}</li> }
+      </ul>
+    }
   </div>
 }
 

@@ -1,0 +1,70 @@
+// The shelf of made yards.
+import icons { Icon }
+import widgets/dialog
+import ./game
+import ./level { Level }
+import ./shelf { shelf_size }
+import ./shelving { Refusal }
+import ./tile { Tile }
+import ./tile_view { TilePicture }
+
+pub view ShelfView() {
+  <nav class="rack shelf" aria-label="Made yards">
+    <header>
+      <h3>"Your shelf " <small>"{shelving.shelf.places.size} of {shelf_size} yards"</small></h3>
+      <button
+        class="small"
+        on.click={
+          game.enter_workshop()
+          Window.scroll_to("top")
+        }
+      >
+        <Icon name={icons.plus}/>"Make a yard"
+      </button>
+    </header>
+    <div>
+      for place in shelving.shelf.places key place.made.level.id {
+        <Place level={place.made.level} tile={place.tile}/>
+      }
+    </div>
+  </nav>
+}
+
+view Place(level: Level, tile: Tile?) {
+  <button
+    class="plain"
+    aria-label={level.title}
+    aria-description={tile?.finish().title}
+    aria-current={level.id == game.level.id}
+    on.click={
+      game.enter(level)
+      Window.scroll_to("top")
+    }
+  >
+    if tile is some(hung) { <TilePicture tile={hung} level={level}/> }
+    <small>{level.title}</small>
+  </button>
+}
+
+// What can be done with the made yard that's open.
+pub view MadeYardButtons() {
+  place = shelving.shelf.get(game.level.id) else return
+
+  <div class="row made">
+    if place.tile is not none {
+      <button class="small" on.click={game.show_hung_tile()}>"See tile"</button>
+    }
+  </div>
+}
+
+pub view RefusalDialog(refusal: Refusal) {
+  <dialog.Dialog class="refusal" aria-labelledby="refusal" on.close={shelving.dismiss_refusal()}>
+    match refusal {
+      :shelf_is_full => {
+        <h3 id="refusal">"Your shelf is full"</h3>
+        <p>"It holds {shelf_size} yards. Open one of them and remove it, and then try again."</p>
+      }
+    }
+    <button on.click={shelving.dismiss_refusal()}>"Close"</button>
+  </dialog.Dialog>
+}
