@@ -48,7 +48,9 @@ view Page() {
         <RigChoice chosen={game.ride.yard.rig} on.choose={game.choose_rig(value)}/>
       } else {
         <Scorecard level={level} ride={game.ride}/>
-        <MadeYardButtons/>
+        if shelving.shelf.get(level.id) is some(place) {
+          <MadeYardButtons key={level.id} made={place.made}/>
+        }
       }
       <WallView/>
       <ShelfView/>

@@ -233,6 +233,7 @@ pub fn clear_work(done: Design) {
 }
 
 pub fn toggle_hint() { @wants_hint = not @wants_hint }
+pub fn hide_hint() { @wants_hint = false }
 pub fn show_hung_tile() { @shown_tile = @hung_tile }
 pub fn show_ridden_tile() { @shown_tile = pressed_from(@ride, @level) }
 pub fn put_tile_away() { @shown_tile = none }

@@ -4,6 +4,7 @@ import test_tabs { BrowserTab, TestColor, css, open_blank_tab, open_tab }
 import ./draft { draft_of }
 import ./level { Level }
 import ./levels
+import ./made_helpers { delivery, kept, link_to }
 import ./page_helpers { draw, hint_lines, pixels_per_centimeter }
 import ./route { ride_along, stretches_of }
 import ./vector { Vector }
@@ -96,4 +97,11 @@ test "every hint shows over its tracks, white going forward and pink going back,
   })
 
   expect missing == []
+}
+
+test "a made yard's hint has the usual marks" {
+  set_time_limit(2m)
+  tab = open_tab(link_to(delivery()))
+  tab.click("Hint")
+  expect marks_missing(tab, kept(delivery()).level) == []
 }

@@ -6,6 +6,7 @@ import ./design { Design }
 import ./layout { Layout, Piece }
 import ./levels
 import ./line { Line }
+import ./link { fragment_for }
 import ./made { Made }
 import ./page_helpers { clean_line, hint_lines }
 import ./rig { Wheel }
@@ -145,3 +146,4 @@ pub fn toast(tab: BrowserTab) -> Text {
 }
 
 pub fn shelved(tab: BrowserTab) -> List<Text> { tab.texts(css(".shelf .plain small")) }
+pub fn link_to(design: Design) -> Text { "/#{fragment_for(design)}" }

@@ -1,8 +1,12 @@
 // The shelf of made yards.
+import browser
 import icons { Icon }
 import widgets/dialog
+import widgets/toasts
 import ./game
 import ./level { Level }
+import ./link { fragment_for }
+import ./made { Made }
 import ./shelf { shelf_size }
 import ./shelving { Refusal }
 import ./tile { Tile }
@@ -47,14 +51,39 @@ view Place(level: Level, tile: Tile?) {
 }
 
 // What can be done with the made yard that's open.
-pub view MadeYardButtons() {
-  place = shelving.shelf.get(game.level.id) else return
+pub view MadeYardButtons(made: Made) {
+  var shown_link: Text? = none
+
+  action copy_link() {
+    skip if running
+
+    link = "{window.origin}{window.location.pathname}#{fragment_for(made.design)}"
+    @shown_link = link
+    is_copied = await Clipboard.write(link)
+    toasts.show(
+      if is_copied {
+        "The link is copied."
+      } else {
+        "This browser wouldn’t copy the link, so copy it by hand."
+      }
+    )
+  }
 
   <div class="row made">
-    if place.tile is not none {
+    <button class="small primary" on.click={copy_link()}>"Copy link"</button>
+    if game.hung_tile is not none {
       <button class="small" on.click={game.show_hung_tile()}>"See tile"</button>
     }
   </div>
+  if @shown_link is some(link) {
+    <input
+      id="link"
+      aria-label="Link"
+      readonly
+      value={link}
+      on.focus={document.element("input#link").select()}
+    />
+  }
 }
 
 pub view RefusalDialog(refusal: Refusal) {
@@ -63,6 +92,10 @@ pub view RefusalDialog(refusal: Refusal) {
       :shelf_is_full => {
         <h3 id="refusal">"Your shelf is full"</h3>
         <p>"It holds {shelf_size} yards. Open one of them and remove it, and then try again."</p>
+      }
+      :bad_link => {
+        <h3 id="refusal">"This link can’t be opened"</h3>
+        <p>"It’s damaged, or its yard breaks the rules. Nothing of yours has changed."</p>
       }
     }
     <button on.click={shelving.dismiss_refusal()}>"Close"</button>

@@ -1,0 +1,142 @@
+// Links, from the page's side.
+import json
+import test_tabs { BrowserTab, css, open_blank_tab, open_tab, wait }
+import ./design { Design }
+import ./levels
+import ./link { design_in }
+import ./made_helpers {
+  bowl, corner, delivery, full_shelf, kept, largest, link_to, lump, open_workshop, set, shelved,
+  toast, with_piece, work_in,
+}
+import ./page_helpers { distance, draw, hint_lines, pixels_per_centimeter, scene }
+
+with test_tabs
+
+fn everything_saved(tab: BrowserTab) -> List<(Text, Text?)> {
+  tab.stored_keys(:local).map(key => (key, tab.stored(:local, key)))
+}
+
+fn copied_fragment(tab: BrowserTab) -> Text {
+  tab.click("Copy link")
+  link = tab.value("Link")
+  expect tab.copied() == link and link.starts_with("http") and link.size <= 8000
+  link.cut('#').1 else panic("a link has a fragment")
+}
+
+// Like `draw`, but with a finger, which reports whole pixels.
+fn swipe(tab: BrowserTab, places: [(F64, F64)]) {
+  scale = pixels_per_centimeter(tab)
+  for i, place in places {
+    (x, y) = ((place.0 * scale).round(), (place.1 * scale).round())
+    if i == 0 { tab.finger_down(scene(), x, y) } else { tab.finger_move(scene(), x, y) }
+  }
+
+  tab.finger_up()
+  wait(400ms)
+}
+
+fn made_by_touch(wanted: Design) -> BrowserTab {
+  tab = open_blank_tab(browser: "phone")
+  tab.resize(390, 800)
+  tab.add_touch_screen()
+  tab.visit("/")
+  for button in ["Make a yard", "Trailer", "Reversing", "Lump"] { tab.tap(button) }
+  set(tab, "Entrance", 520)
+  set(tab, "Gate", 140)
+  for piece in wanted.layout.pieces {
+    tab.type("Wheel", if piece.kind == :lump(:front) { "front wheel" } else { "trailer" })
+    swipe(tab, [(F64(piece.x), F64(piece.y))])
+  }
+
+  tab.tap("Ride")
+  swipe(tab, hint_lines(levels.all[10]).flat_map(line => line))
+  tab.type("Name", wanted.name)
+  tab
+}
+
+test "a reversing yard that's made by touch opens in a fresh browser, where its hint wins it" {
+  set_time_limit(8m)
+  phone = made_by_touch(delivery())
+  work = work_in(phone)
+  for i, piece in delivery().layout.pieces {
+    laid = work.layout.pieces[i]
+    expect laid.kind == piece.kind and laid.center().distance_to(piece.center()) <= 2.0
+  }
+
+  expect not phone.overflows_horizontally(css("html"))
+  phone.tap("Keep this yard")
+  fragment = copied_fragment(phone)
+  expect design_in(fragment) == work
+  phone.close()
+
+  tab = open_tab("/#{fragment}")
+  tab.resize(390, 800)
+  tab.set_reduced_motion(true)
+  expect tab.texts(css("h2")) == ["<b>Zoë’s</b> & 100% #1?"]
+    and tab.is_visible("No longer than 18 m")
+  expect tab.attribute("Hint", "aria-pressed") == "false"
+
+  lines = hint_lines(kept(work).level)
+  expect lines.size == 3
+  draw(tab, lines.flat_map(line => line))
+  expect tab.texts(css("dialog h3")) == ["Gilded tile"]
+  tab.click("Ride it again")
+  for line in lines { swipe(tab, line) }
+  expect tab.texts(css("dialog h3")) == ["Gilded tile"]
+}
+
+test "a bad link gets a message, and changes nothing" {
+  set_time_limit(2m)
+  whole = link_to(corner())
+  var links: List<Text> = [whole[..whole.size / 2], "/#yard=nonsense", "/#yard=%E0%", "/#ya"]
+  for piece in [bowl(416, 380, 30), lump(:back, 600, 600), lump(:back, 250, 620)] {
+    links.push(link_to(with_piece(corner(), piece)))
+  }
+
+  tab = open_workshop(corner())
+  tab.visit(link_to(delivery()))
+  tab.press("up")
+  before = everything_saved(tab)
+  for link in links {
+    tab.visit(link)
+    expect tab.texts(css("dialog h3")) == ["This link can’t be opened"]
+    tab.click("Close")
+    expect everything_saved(tab) == before
+  }
+
+  fresh = open_tab(links[0], browser: "fresh")
+  expect fresh.is_visible("This link can’t be opened") and everything_saved(fresh) == []
+}
+
+test "opening the link of the yard that's open turns Hint off, and keeps its ride" {
+  tab = open_tab(link_to(corner()))
+  for key in ["up", "h"] { tab.press(key) }
+  expect tab.attribute("Hint", "aria-pressed") == "true"
+  tab.visit(link_to(corner()))
+  expect tab.attribute("Hint", "aria-pressed") == "false" and distance(tab) == "0.1 m"
+}
+
+test "the largest yard opens from its link, and gives the same link back" {
+  set_time_limit(2m)
+  tab = open_tab(link_to(largest()))
+  expect shelved(tab) == [largest().name] and "/#{copied_fragment(tab)}" == link_to(largest())
+  expect toast(tab) == "The link is copied."
+}
+
+test "a link is shown only with its own yard" {
+  tab = open_tab(link_to(corner()))
+  tab.click("Copy link")
+  expect tab.is_visible("Link")
+  tab.visit(link_to(delivery()))
+  expect not tab.is_visible("Link")
+}
+
+test "a full shelf refuses a new link, but opens one of its own" {
+  tab = open_blank_tab()
+  tab.store(:local, "shelf", json.encode(full_shelf()))
+  before = everything_saved(tab)
+  tab.visit(link_to(corner()))
+  expect tab.is_visible("Your shelf is full")
+  tab.visit(link_to(corner().with_name("Corner 7")))
+  expect tab.texts(css("h2, dialog")) == ["Corner 7"] and everything_saved(tab) == before
+}
