@@ -259,7 +259,8 @@ dialog.kiln {
 .verdict h3 { font-size: 2rem; font-weight: 500; line-height: 1.15; color: var(--gold) }
 .verdict .scorecard { margin: 0.4rem 0 0.7rem }
 
-dialog.refusal { display: grid; gap: 0.8rem; color: var(--cream); background: #2b1f19 }
+dialog.refusal { display: grid; gap: 0.8rem }
+dialog.refusal, dialog.confirm { color: var(--cream); background: #2b1f19; overflow-wrap: anywhere }
 
 dialog.help { width: min(34rem, 100vw - 1rem); color: var(--cream); background: #2b1f19 }
 .help header { display: flex; align-items: center; justify-content: space-between }

@@ -1,8 +1,10 @@
 // A game in which the player draws a bicycle's front track, to roll its back wheel over clay.
+import widgets/dialog
 import widgets/toasts
 import ./controls { RigChoice, Toolbar }
 import ./game
 import ./scorecard { Scorecard }
+import ./shelf { Shelf }
 import ./shelf_view { MadeYardButtons, RefusalDialog, ShelfView }
 import ./shelving
 import ./sounds { Speaker, WebAudio }
@@ -16,6 +18,10 @@ with Speaker = WebAudio {}
 
 // Only the "Hang this one instead" button asks the wall to replace the open yard's tile.
 claim never uses Wall.hang_instead except [HangOffer]
+
+// A yard leaves the shelf only when the player has said yes.
+claim before shelving.remove(_) { dialog.confirm returned true }
+claim never uses Shelf.remove except [shelving.remove]
 
 view Page() {
   level = game.level
@@ -57,6 +63,7 @@ view Page() {
     </div>
     if game.shown_tile is some(tile) { <TileDialog tile={tile} level={level}/> }
     if shelving.refusal is some(refusal) { <RefusalDialog refusal={refusal}/> }
+    <dialog.ConfirmDialog/>
     <toasts.ToastList/>
   </main>
 }

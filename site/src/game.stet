@@ -25,8 +25,11 @@ pub live wall = @saved_wall.value
 live saved_drafts = storage.slot("drafts", Map<Text, Draft>())
 
 live saved_work = storage.slot("workshop", Design())
+pub live work = @saved_work.value
 
-pub var level = levels.all.first_where(other => not @wall.tiles.has(other.id)) else levels.all[0]
+live first_unwon = levels.all.first_where(other => not @wall.tiles.has(other.id)) else levels.all[0]
+
+pub var level = @first_unwon
 pub var ride = ride_left_in(@level)
 pub var line: Line? = none
 
@@ -222,9 +225,14 @@ pub fn enter(chosen: Level) {
 
 pub fn enter_workshop() {
   if @is_in_workshop { return }
-  @kept_work = @saved_work.value
+  @kept_work = @work
   enter(levels.workshop(@kept_work.layout.yard()))
   restore(Snapshot { ride: @kept_work.ride(), design: @kept_work })
+}
+
+pub fn replace_work(wanted: Design) {
+  @saved_work.set(wanted)
+  enter_workshop()
 }
 
 // Empties the workshop once it has been left, unless another tab has since saved other work there.
@@ -281,6 +289,20 @@ fn ride_left_in(chosen: Level) -> Ride {
   @saved_drafts.value.get(chosen.id)?.resumed_in(chosen) else Ride(chosen.yard)
 }
 
+pub fn forget_ride(id: Str) {
+  @saved_drafts.change(it => it.retain((other, _) => other != id))
+}
+
+// This tab or another may remove the yard that's open.
+live is_removed =
+  @level.yard.is_made and not @is_in_workshop and shelving.shelf.get(@level.id) is none
+
+task leave_removed_yard {
+  run while @is_removed
+
+  enter(@first_unwon)
+}
+
 task save_between_moves {
   run while not @is_drawing and not @has_line_to_ride
   restart on @ride, @design
@@ -291,7 +313,7 @@ task save_between_moves {
 fn save_draft() {
   if @design is some(work) { return save_work(work) }
   (id, latest) = (@level.id, draft_of(@ride))
-  if latest == @kept_draft { return }
+  if latest == @kept_draft or @is_removed { return }
   @saved_drafts.change(it => it[id] = latest)
   @kept_draft = latest
 }

@@ -5,10 +5,10 @@ import ./design { Design }
 import ./levels
 import ./link { design_in }
 import ./made_helpers {
-  bowl, corner, delivery, full_shelf, kept, largest, link_to, lump, open_workshop, set, shelved,
-  toast, with_piece, work_in,
+  bowl, corner, delivery, full_shelf, kept, largest, lay, link_to, lump, open_workshop, set,
+  shelved, toast, with_piece, work_in,
 }
-import ./page_helpers { distance, draw, hint_lines, pixels_per_centimeter, scene }
+import ./page_helpers { clean_line, distance, draw, hint_lines, pixels_per_centimeter, scene }
 
 with test_tabs
 
@@ -131,7 +131,7 @@ test "a link is shown only with its own yard" {
   expect not tab.is_visible("Link")
 }
 
-test "a full shelf refuses a new link, but opens one of its own" {
+test "a full shelf refuses a new link, opens one of its own, and has room once one is removed" {
   tab = open_blank_tab()
   tab.store(:local, "shelf", json.encode(full_shelf()))
   before = everything_saved(tab)
@@ -139,4 +139,72 @@ test "a full shelf refuses a new link, but opens one of its own" {
   expect tab.is_visible("Your shelf is full")
   tab.visit(link_to(corner().with_name("Corner 7")))
   expect tab.texts(css("h2, dialog")) == ["Corner 7"] and everything_saved(tab) == before
+
+  for button in ["Remove", "Remove it"] { tab.click(button) }
+  tab.visit(link_to(corner()))
+  others = List.filled_by(24, i => "Corner {i + 1}").filter(name => name != "Corner 7")
+  expect shelved(tab) == others + ["My Corner"]
+}
+
+test "a link keeps its yard's tile and ride, Remove takes them, and nothing else changes" {
+  set_time_limit(2m)
+  tab = open_workshop(delivery())
+  tab.click("Yard 1: The First Corner")
+  draw(tab, clean_line)
+  tab.click("Next yard")
+  tab.press("up")
+  before = everything_saved(tab)
+  expect before.map(((key, _)) => key) == ["drafts", "wall", "workshop"]
+
+  tab.visit(link_to(corner()))
+  draw(tab, clean_line)
+  tab.click("Ride it again")
+  draw(tab, [(156.0, 620.0), (367.0, 620.0)])
+  tab.reload()
+  tab.visit(link_to(corner()))
+  for button in ["Remove", "Cancel"] { tab.click(button) }
+  expect shelved(tab) == ["My Corner"] and tab.count(css(".shelf .tile")) == 1
+  expect distance(tab) == "2.0 m"
+
+  for button in ["Remove", "Remove it"] { tab.click(button) }
+  expect tab.texts(css("h2")) == ["Swing Wide"] and distance(tab) == "0.1 m"
+  tab.reload()
+  expect shelved(tab) == [] and everything_saved(tab).filter(((key, _)) => key != "shelf") == before
+
+  tab.visit(link_to(corner()))
+  expect shelved(tab) == ["My Corner"] and tab.count(css(".shelf .tile")) == 0
+  expect distance(tab) == "0.0 m"
+}
+
+test "a tab leaves a yard that another removes, and no ride of its comes back with the link" {
+  (first, second) = (open_tab(link_to(corner())), open_tab(link_to(corner())))
+  second.press("up")
+  late_save = second.stored(:local, "drafts")
+  for button in ["Remove", "Remove it"] { first.click(button) }
+  expect second.texts(css("h2")) == ["The First Corner"]
+
+  first.store(:local, "drafts", late_save)
+  first.visit(link_to(corner()))
+  expect distance(first) == "0.0 m"
+}
+
+test "editing a copy asks before it replaces work, and leaves the original as it was" {
+  set_time_limit(2m)
+  tab = open_workshop(delivery())
+  tab.visit(link_to(corner()))
+  draw(tab, clean_line)
+  for button in ["Close", "Edit a copy", "Cancel"] { tab.click(button) }
+  expect work_in(tab) == delivery() and tab.texts(css("h2")) == ["My Corner"]
+
+  for button in ["Edit a copy", "Replace it"] { tab.click(button) }
+  expect distance(tab) == "9.9 m"
+  lay(tab, "Bowl", 600, 380)
+  tab.click("Keep this yard")
+  expect shelved(tab) == ["My Corner", "My Corner"] and not tab.is_visible("See tile")
+
+  // The workshop is empty now, so there's nothing to ask about.
+  tab.click(css(".shelf .plain:first-child"))
+  for button in ["Edit a copy", "Keep this yard"] { tab.click(button) }
+  expect shelved(tab).size == 2 and tab.is_visible("See tile") and work_in(tab) == Design()
+  expect "/#{copied_fragment(tab)}" == link_to(corner())
 }

@@ -28,18 +28,20 @@ pub fn Shelf.get(self, id: Str) -> read Place? {
   @places[try @places.find_where(place => place.id() == id)]
 }
 
-// A yard that's there already stays as it is, and a new one has no tile.
-pub fn Shelf.add(edit self, made: Made) {
+// Returns whether the yard is new. One that's there already stays as it is.
+pub fn Shelf.add(edit self, made: Made) -> ignorable Bool {
   spec is_there = any place in old @places { place.made.design == made.design }
   claim fails == (not is_there and old @places.size == 24)
+  claim if succeeds { result == not is_there }
   claim if fails or is_there { identical(self, old self) }
   claim if succeeds and not is_there {
     identical(@places, old @places + [Place { made, tile: none }])
   }
 
-  if @places.any(place => place.made.design == made.design) { return }
+  if @places.any(place => place.made.design == made.design) { return false }
   if @places.size == shelf_size { fail ShelfIsFull {} }
   @places.push(Place { made })
+  true
 }
 
 pub fn Shelf.remove(edit self, id: Str) {

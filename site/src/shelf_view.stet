@@ -71,6 +71,8 @@ pub view MadeYardButtons(made: Made) {
 
   <div class="row made">
     <button class="small primary" on.click={copy_link()}>"Copy link"</button>
+    <button class="small" on.click={shelving.edit_copy(made)}>"Edit a copy"</button>
+    <button class="small" on.click={shelving.ask_to_remove(made)}>"Remove"</button>
     if game.hung_tile is not none {
       <button class="small" on.click={game.show_hung_tile()}>"See tile"</button>
     }

@@ -1,6 +1,8 @@
 // The shelf that's saved in the browser, and the ways on and off it.
 import router
 import storage
+import widgets/dialog
+import ./design { Design }
 import ./game
 import ./link { design_in }
 import ./made { Made }
@@ -41,11 +43,13 @@ task open_link {
 }
 
 fn shelve_and_open(made: Made) -> Bool {
-  @saved_shelf.change(it => it.add(made)) catch ShelfIsFull(_) {
+  is_new = @saved_shelf.change(it => it.add(made)) catch ShelfIsFull(_) {
     @refusal = :shelf_is_full
     return false
   }
 
+  // A tab that hadn't heard of this yard's removal may have saved a ride there since.
+  if is_new { game.forget_ride(made.level.id) }
   @refusal = none
   game.enter(made.level)
   game.hide_hint()
@@ -54,3 +58,41 @@ fn shelve_and_open(made: Made) -> Bool {
 }
 
 pub fn hang(id: Str, tile: Tile) { @saved_shelf.change(it => it.hang(id, tile)) }
+
+pub action edit_copy(made: Made) {
+  skip if running
+
+  if game.work != Design() and game.work != made.design {
+    detail = "The workshop has other work, which a copy of “{made.design.name}” would replace."
+    if not await dialog.confirm(
+      "Replace your work?",
+      detail: detail,
+      accept: "Replace it",
+      is_destructive: true,
+    ) {
+      return
+    }
+  }
+
+  game.replace_work(made.design)
+  Window.scroll_to("top")
+}
+
+pub action ask_to_remove(made: Made) {
+  skip if running
+
+  detail = "Its tile and its unfinished ride go with it."
+  if await dialog.confirm(
+    "Remove “{made.design.name}”?",
+    detail: detail,
+    accept: "Remove it",
+    is_destructive: true,
+  ) {
+    remove(made.level.id)
+  }
+}
+
+pub fn remove(id: Str) {
+  @saved_shelf.change(it => it.remove(id))
+  game.forget_ride(id)
+}

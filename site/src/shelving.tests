@@ -1,7 +1,7 @@
 import json
 import test_tabs { css, open_tab }
 import ./design { Design }
-import ./made_helpers { corner, full_shelf, lay, open_workshop, set, shelved, work_in }
+import ./made_helpers { corner, full_shelf, kept, lay, open_workshop, set, shelved, work_in }
 import ./page_helpers { clean_line, distance, draw, smudging_line }
 
 with test_tabs
@@ -79,7 +79,7 @@ test "two tabs each keep a yard, and neither empties the other's work" {
 test "a yard that another tab has just kept isn't lost, even before this one hears of it" {
   tab = open_workshop(corner().with_name("Ours"))
   var theirs = Shelf()
-  theirs.add(made_helpers.kept(corner()))
+  theirs.add(kept(corner()))
   tab.store(:local, "shelf", json.encode(theirs), is_heard: false)
   tab.click("Keep this yard")
   tab.reload()
