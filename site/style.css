@@ -53,7 +53,7 @@ h2 { font-size: 2rem; font-weight: 500; line-height: 1.15 }
 
 .yard canvas { position: absolute; inset: 0; width: 100%; height: 100% }
 
-#scene { touch-action: none; cursor: crosshair }
+#scene { touch-action: none; cursor: crosshair; outline: none }
 #hint { pointer-events: none }
 
 .handle {

@@ -1,4 +1,4 @@
-import test_tabs { BrowserTab, css }
+import test_tabs { BrowserTab, css, wait }
 import ./design { Design }
 import ./layout { Layout }
 import ./made_helpers {
@@ -147,4 +147,22 @@ test "the keys lay, move and remove pieces without riding, and a held key is one
   expect pieces_in(tab) == [bowl(600, 200, 30), lump(:back, 351, 210)]
   tab.press_in("Move", "delete")
   expect pieces_in(tab) == [lump(:back, 351, 210)]
+}
+
+test "a finger on the yard ends an entry, which counts before the touch does" {
+  tab = open_workshop(Design())
+  tab.resize(390, 900)
+  scale = pixels_per_centimeter(tab)
+  tab.type("Gate", "140")
+  tab.finger_down(scene(), 156.0 * scale, 400.0 * scale)
+  tab.finger_move(scene(), 795.0 * scale, 140.0 * scale)
+  tab.finger_up()
+  wait(1s)
+  expect work_in(tab).ride().status == :finished
+
+  tab.click("Bowl")
+  tab.type("Radius", "50")
+  tab.finger_down(scene(), 600.0 * scale, 600.0 * scale)
+  tab.finger_up()
+  expect pieces_in(tab).map(piece => piece.radius()) == [50]
 }

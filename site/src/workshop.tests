@@ -78,3 +78,10 @@ test "typing a name doesn't work the keys" {
   for key in ["r", "backspace"] { tab.press_in("Name", key) }
   expect distance(tab) == "9.9 m"
 }
+
+test "no run of clicks and keys breaks the workshop" {
+  set_time_limit(4m)
+  tab = open_workshop(corner())
+  tab.click(each("Ride", "Lump", "Bowl", "Move"))
+  tab.run_random_steps(30)
+}

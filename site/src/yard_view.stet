@@ -51,6 +51,14 @@ pub view YardView() {
       id="scene"
       role="img"
       aria-label="The potter’s yard"
+      tabindex="-1"
+      // Unlike a mouse, a finger leaves the focus in a field, whose entry would then count too
+      // late.
+      on.pointerenter={
+        if event.touch and game.is_in_workshop {
+          document.element("canvas#scene").focus(prevent_scroll: true)
+        }
+      }
       on.pointerdown={
         if event.button != 0 { return }
         if pieces.is_arranging {
