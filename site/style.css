@@ -280,6 +280,8 @@ dialog.help { width: min(34rem, 100vw - 1rem); color: var(--cream); background: 
   column-gap: 1.5rem;
 }
 
+.help .later { margin-top: 1.5rem }
+.help ul:last-child { padding-bottom: 0; border-bottom: none }
 .help b { color: var(--gold) }
 
 @container (max-width: 38rem) {

@@ -86,6 +86,14 @@ test "the help explains the hint's marks" {
   expect tab.has_text(css("dialog"), "A pink ring marks each place to turn back.")
 }
 
+test "the help explains making, keeping and sharing a yard" {
+  tab = open_tab("/")
+  tab.click("Help")
+  for words in ["up to 12 lumps and 20 bowls", "within 40 m", "holds 24 yards", "Copy link"] {
+    expect tab.has_text(css("dialog"), words)
+  }
+}
+
 test "the keys don't ride while the help is open" {
   tab = open_tab("/")
   tab.click("Help")
