@@ -2,6 +2,7 @@
 import json { Json }
 import ./layout_rules { is_lawful }
 import ./rig { Rig, Wheel }
+import ./rules
 import ./vector { Vector }
 import ./yard { Bowl, Lump, Yard }
 
@@ -88,6 +89,7 @@ pub type Fault =
   | under_wheel(Wheel)
 
 pub fn Layout.fault(self) -> Fault? {
+  claim never panics
   claim (result is none) == is_lawful(self)
 
   if not (min_opening <= @entrance <= max_opening and min_opening <= @gate <= max_opening) {
@@ -98,6 +100,8 @@ pub fn Layout.fault(self) -> Fault? {
   if @bowl_count() > max_bowls { return :too_many_bowls }
   yard = @yard()
   for i, piece in @pieces {
+    invariant every earlier in @pieces[..i] { layout_rules.fits(earlier, @rig, yard.start()) }
+
     if piece.fault_in(yard) is some(fault) { return fault }
     if @pieces[..i].any(earlier => piece.overlaps(earlier)) { return :overlap }
   }
@@ -122,4 +126,13 @@ fn Piece.fault_in(self, yard: Yard) -> Fault? {
   }
 
   none
+}
+
+// A ride's own claims about bowls begin with its first step. This covers where it starts.
+pub proof fn starts_clear(layout: Layout) {
+  require is_lawful(layout)
+  claim rules.misses_bowls(layout.yard(), layout.yard().start())
+  claim every lump in layout.yard().lumps {
+    every wheel: Wheel { not rules.touches_lump(wheel, layout.yard().start(), lump) }
+  }
 }

@@ -36,6 +36,7 @@ pub type Ride {
   pub readonly status: Status = :rolling,
 }
   claim 1 <= @poses.size <= max_steps + 1
+  claim identical(@poses[0], @yard.start())
   claim @headings.size == if @status is :rolling { @poses.size - 1 } else { @poses.size }
   claim every pose in @poses { holds_together(@yard.rig, pose) }
   claim every i in 1..@poses.size { never_slides(@poses[i - 1], @poses[i]) }
