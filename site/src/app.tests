@@ -1,5 +1,6 @@
 import test_tabs { BrowserTab, css, open_tab, wait }
 import ./levels
+import ./made_helpers { corner, link_to }
 import ./page_helpers { Grip, clean_line, color_at, draw, hint_lines, is_red, is_white }
 import ./vector { Vector }
 
@@ -102,6 +103,17 @@ test "the whole yard is in view in a window of any shape" {
 
   // This yard has the longest story above it, and the widest controls beside it.
   tab.click("Yard 12: The Open Yard")
+  misfits = window_sizes().filter(((width, height)) => {
+    tab.resize(width, height)
+    not is_in_view(tab, css(".yard"), width, height) or tab.overflows_horizontally(css("html"))
+  })
+
+  expect misfits == []
+}
+
+test "a made yard is in view below the widest name" {
+  set_time_limit(4m)
+  tab = open_tab(link_to(corner().with_name("W".repeat(30))))
   misfits = window_sizes().filter(((width, height)) => {
     tab.resize(width, height)
     not is_in_view(tab, css(".yard"), width, height) or tab.overflows_horizontally(css("html"))

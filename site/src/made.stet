@@ -79,7 +79,7 @@ fn level_for(design: Design, ride: Ride) -> Level {
   Level {
     id: "made-{codec.hex(digest[..16])}",
     title: design.name,
-    story: "This isn’t one of the potter’s yards. Somebody has laid it out just for me.",
+    story: "Somebody laid this out just for me.",
     tip: "Its maker rode it in {meters(ride.centimeters())}, without a smudge. Hint shows how.",
     glaze_hue: Int(digest[16]) * 360 / 256,
     par_meters: (ride.centimeters() * 11).ceil_div(1000),
