@@ -3,7 +3,8 @@
 A puzzle in a potter's yard. You draw where a bicycle's front wheel goes, and its back wheel cuts
 the corners. Roll each lump of clay with the wheel that it's marked for, miss the bowls, and leave
 by the gate. The ride is then pressed into a tile, which hangs on your wall and can be saved as a
-picture. Eleven yards bring in a tandem, a trailer and reversing, and the twelfth is for doodling.
+picture. Eleven yards bring in a tandem, a trailer and reversing, and the twelfth is for doodling. You
+can also make yards of your own, and swap them by link, with no server.
 
 It's written in Stet, whose pages are experimental. It has only been tried in Chromium.
 
@@ -19,6 +20,12 @@ drag from anywhere on the blue track. To reverse, in a yard that allows it, let 
 front wheel backward. **Hint** chalks a route that works, over the tracks and the bicycle. It has
 white dashes to ride forward, a solid pink line to ride backward, and a pink ring at each place to
 turn back. **Help** lists the keys.
+
+**Make a yard** opens the workshop. There, **Ride** is for a test ride, and **Lump** and **Bowl** lay
+a piece where you press, or at a place that you type. Drag a piece to move it, or choose it under
+**Move**. The arrow keys move the ringed piece by 1 cm, or 10 with Shift, and Delete or the bin
+removes it. **Keep this yard** puts it on your shelf, below the wall. Open a yard there for **Copy
+link**, **Edit a copy** and **Remove**.
 
 ## The rules
 
@@ -61,7 +68,7 @@ The spec left these open.
 - The 60° limit is on the handlebars, so a drawn corner of up to 78° is rounded off.
 - A save that's been damaged by hand isn't salvaged. One bad tile makes the whole wall show as bare,
   with no message, and the next tile moves the old text to the key "wall.unread". Unfinished rides
-  go the same way.
+  and the workshop's work go the same way.
 
 ## The rules of made yards
 
@@ -83,6 +90,8 @@ These are from the ticket.
   The promises about tracing, above, cover only the twelve yards.
 - Every yard on the shelf can be won, whatever a link or a save says. A kept yard never changes, and
   has its own best tile and unfinished ride. Making, opening or removing one changes no other.
+- **Remove** asks first, and takes the yard's tile and ride. **Edit a copy** asks if it would replace
+  other work.
 - The shelf holds 24, and drops nothing to make room. A yard with the same name, layout and ride is
   never shelved twice.
 - A link has at most 8,000 characters. Opening it shelves its yard and opens that, with Hint off. One
@@ -90,11 +99,29 @@ These are from the ticket.
 - A hung tile shows its yard's number on the wall, and its name on the shelf. Made yards have no
   puddles.
 
+The ticket left these open.
+
+- A name is kept as it's typed, and its characters are Unicode code points, so some emoji count as
+  several. Two layouts are the same only if their pieces were laid in the same order.
+- In the workshop and in made yards, each step's heading is rounded by under 0.003° before it's
+  ridden, so that a link holds the ride exactly. The twelve yards' aren't rounded.
+- A dragged piece is judged where it's put down. A run of typing, or a held key, is one Undo step.
+  Undoing or redoing an edit is silent too.
+- A reload opens one of the twelve yards, and **Make a yard** goes back to the work. If two tabs edit
+  it, the one that moved last is kept. Keeping a yard doesn't empty the workshop if another tab has
+  since saved other work there, or if the shelf couldn't be saved.
+- A link is taken out of the address once it's opened. Removing the yard that's open, in any tab,
+  goes back to the twelve.
+- A saved yard that couldn't have been kept is left off the shelf, with no message, and the others
+  stay.
+- A browser gives the page about 5 MB. A full shelf with 40 m tiles and rides takes about 2. Rides
+  of nearly 150 m all over it wouldn't fit, and the page says so when it can't save.
+
 ## What's proved
 
-A ride is a list of steps. These hold for every ride, in any yard. The claims measure distances,
-angles and contact by site/src/rules.stet, which has its own numbers and calls none of the game's
-code.
+A ride is a list of steps. These hold for every ride, in any yard, including a made one. The claims
+measure distances, angles and contact by site/src/rules.stet, which has its own numbers and calls
+none of the game's code.
 
 - The wheels are a frame length apart, and a trailer is a tow bar behind, to a millionth of a
   centimeter.
@@ -130,6 +157,20 @@ These hold for the tiles.
 - Asking the wall to replace a tile changes the open yard's and no other. No part of the page asks
   but the offer that has the button **Hang this one instead**.
 
+These hold for made yards. The claims take the limits from site/src/layout_rules.stet.
+
+- A layout is accepted just if it's within all the limits, whether it comes from an edit, a link or a
+  save. No ride there starts with a wheel over a lump or hitting a bowl.
+- Changing the layout keeps every step of the test ride, except that a new rig or entrance clears it.
+- A yard can be kept just if it has a name and a lump, and its test ride finishes there with no
+  smudge within 40 m. Its par is that ride plus a tenth, rounded up.
+- Every yard on the shelf has a ride that earns a gilded tile there.
+- The shelf has at most 24 yards, and no two with the same name, layout and ride. It refuses a yard
+  just if it's full and that one is new. A new yard has no tile, and adding it changes no other.
+- Removing a yard, or hanging its tile, changes no yard or tile that has another id, and the better
+  tile is kept. An id is 128 bits of a SHA-256, and it's assumed that two yards' differ.
+- The page removes a yard only after a question has been answered with yes.
+
 Starting a ride, following a line, taking a step, winding back to one of its steps and pressing a
 tile can't panic, with one exception. The prover can't follow a sine or a cosine, so it's checked on
 every step that a heading gives a direction of length 1. Only a huge angle is known to fail that,
@@ -139,7 +180,7 @@ about panics in the rest of the page.
 ## What's only tested
 
 - The tracks agree with the exact tractrix, and with the circles that Pythagoras gives.
-- Where a ride starts, and that no wheel starts in a bowl or on a lump.
+- Where a ride starts, and that in the twelve yards no wheel starts in a bowl or on a lump.
 - That exact and shaky tracings of each hint earn both stars, and that three of the hints back into
   a bay. No test says that a bay's lump can't be reached without reversing.
 - The open yard has no lumps to smudge.
@@ -149,6 +190,13 @@ about panics in the rest of the page.
 - That the page keeps a ride with its own level, and hangs its tile when it finishes.
 - When the offer to replace a tile shows, that it waits for its button, where the focus is, and that
   the page changes the saved wall in no other way.
+- That the test ride that's shown is exactly the one that's saved, kept and shared.
+- That a yard comes back from its link and its save, that a damaged link is noticed, and that the
+  largest yard takes under 6,000 characters of a link. The rest is left for the page's address.
+- That drawing through every point of a made yard's hint repeats its maker's ride.
+- That making, opening and removing a yard leave the wall, the workshop and other yards' unfinished
+  rides alone, and that a removed yard's ride goes with it.
+- Which reason is given for a refusal, and when **Edit a copy** asks.
 - The rest of the page: drawing, touch, the keys, Undo, saving, two tabs, what the scorecard and the
   notices show, and sample pixels of the yard, the hint and the tile.
 
@@ -161,16 +209,17 @@ Everything is in site/src.
 | Part | Files |
 |-|-|
 | The rules | vector, trailing, rig, yard, ride, line, level, tile, wall, draft |
-| What the claims measure by, and lemmas | rules, trailing_lemmas |
+| The rules of made yards | layout, notch, design, made, link, shelf |
+| What the claims measure by, and lemmas | rules, layout_rules, trailing_lemmas |
 | The yards and their hints | levels, levels/, route |
-| The state | game, sounds |
-| The views | app, yard_view, tile_view, wall_view, scorecard, controls, help, words |
+| The state | game, sounds, workshop, pieces, shelving |
+| The views | app, yard_view, tile_view, wall_view, workshop_view, shelf_view, scorecard, controls, help, words |
 | Painting on the canvas | paint/, sharpness |
 
-It uses Stet's look, icons, dialog, shortcuts and extra/undo. It leaves these parts out.
+It uses Stet's look, icons, dialog, toasts, shortcuts and extra/undo. It leaves these parts out.
 
-- **toasts,** since the reason for a stop has to stay up until it's dealt with, and keep clear of
-  the wheel.
+- **toasts** for the reason for a stop, since that has to stay up until it's dealt with, and keep
+  clear of the wheel.
 - **tabs,** since the wall is a grid, and the arrow keys ride the bicycle.
 - **zoomable,** since the whole yard is always in view, and a drag draws.
 - **tooltips** and **menus,** since the few buttons are all in sight, and say what they do.
