@@ -208,3 +208,15 @@ test "editing a copy asks before it replaces work, and leaves the original as it
   expect shelved(tab).size == 2 and tab.is_visible("See tile") and work_in(tab) == Design()
   expect "/#{copied_fragment(tab)}" == link_to(corner())
 }
+
+test "a saved yard that can't be won is left off the shelf, which goes on working" {
+  tab = open_tab(link_to(corner()))
+  tab.visit(link_to(delivery()))
+  saved = tab.stored(:local, "shelf") else panic("the shelf is saved")
+  tab.store(:local, "shelf", saved.replace(`"x":364,"y":542`, `"x":600,"y":600`))
+  tab.reload()
+  expect shelved(tab) == [delivery().name]
+  tab.visit(link_to(corner()))
+  tab.reload()
+  expect shelved(tab) == [delivery().name, "My Corner"]
+}
