@@ -3,8 +3,8 @@
 A puzzle in a potter's yard. You draw where a bicycle's front wheel goes, and its back wheel cuts
 the corners. Roll each lump of clay with the wheel that it's marked for, miss the bowls, and leave
 by the gate. The ride is then pressed into a tile, which hangs on your wall and can be saved as a
-picture. Eleven yards bring in a tandem, a trailer and reversing, and the twelfth is for doodling. You
-can also make yards of your own, and swap them by link, with no server.
+picture. Eleven yards bring in a tandem, a trailer and reversing, and the twelfth is for doodling.
+You can also make yards of your own, and swap them by link, with no server.
 
 It's written in Stet, whose pages are experimental. It has only been tried in Chromium.
 
@@ -74,7 +74,8 @@ The spec left these open.
 
 These are from the ticket.
 
-- The workshop begins with a bicycle, no reversing, no pieces, and the entrance and gate 400 cm down.
+- The workshop begins with a bicycle, no reversing, no pieces, and the entrance and gate 400 cm
+  down.
 - A name has 1 to 30 characters, and spaces alone are no name. The entrance and the gate are each 100
   to 700 cm down.
 - Pieces lie on whole centimeters. There are up to 12 lumps, each for one of the rig's wheels, and 20
@@ -106,7 +107,7 @@ The ticket left these open.
 - In the workshop and in made yards, each step's heading is rounded by under 0.003° before it's
   ridden, so that a link holds the ride exactly. The twelve yards' aren't rounded.
 - A dragged piece is judged where it's put down. A run of typing, or a held key, is one Undo step.
-  Undoing or redoing an edit is silent too.
+  Undoing or redoing an edit is silent too. Winding a stopped test ride back counts as riding on.
 - A reload opens one of the twelve yards, and **Make a yard** goes back to the work. If two tabs edit
   it, the one that moved last is kept. Keeping a yard doesn't empty the workshop if another tab has
   since saved other work there, or if the shelf couldn't be saved.

@@ -56,9 +56,10 @@ view MakingHelp() {
     </li>
     <li>
       <b>"Lay up to {layout.max_lumps} lumps and {layout.max_bowls} bowls. "</b>
-      "Choose Lump or Bowl, and press on the yard or type a place. Drag a piece to move it, or choose "
-      "it under Move. The arrow keys move the ringed piece 1 cm, or 10 with Shift, and Delete or the "
-      "bin removes it. A bowl’s radius is {layout.min_radius} to {layout.max_radius} cm. Pieces stay "
+      "Choose Lump or Bowl, and press on the yard or type a place. Drag a piece to move it, or "
+      "choose it under Move. The arrow keys move the ringed piece 1 cm, or 10 with Shift, and "
+      "Delete or the bin removes it. "
+      "A bowl’s radius is {layout.min_radius} to {layout.max_radius} cm. Pieces stay "
       "{layout.near_edge} cm from the edge, and off each other and where the wheels start."
     </li>
     <li>
@@ -68,8 +69,8 @@ view MakingHelp() {
     </li>
     <li>
       <b>"Keep this yard "</b>
-      "needs a name, a lump, and a test ride that finishes within {max_meters} m with no smudge. That "
-      "ride becomes the hint, and par is a tenth more, rounded up."
+      "needs a name, a lump, and a test ride that finishes within {max_meters} m with no smudge. "
+      "That ride becomes the hint, and par is a tenth more, rounded up."
     </li>
     <li>
       <b>"Your shelf holds {shelf_size} yards, "</b>
