@@ -153,9 +153,9 @@ h2 { font-size: 2rem; font-weight: 500; line-height: 1.15 }
 [aria-pressed="true"] { color: var(--gold); background: #f6ead514 }
 
 .workshop { display: grid; gap: 0.6rem; grid-template-columns: minmax(0, 1fr) }
-.fields { display: flex; align-items: end; gap: 0.5rem }
-.fields > label { flex: 1; min-width: 0 }
-.fields > .wheel { flex: 1.4 }
+.fields { display: flex; flex-wrap: wrap; align-items: end; gap: 0.5rem }
+.fields > label { flex: 1; min-width: 6.25rem }
+.fields > .wheel { flex: 1.4; min-width: 7.5rem }
 .fields small { padding-inline-end: 0.3rem }
 .settings { padding-top: 0.6rem; border-top: 1px solid var(--rule) }
 .needs { font-size: 0.9rem; color: var(--faded) }
@@ -280,8 +280,8 @@ dialog.help { width: min(34rem, 100vw - 1rem); color: var(--cream); background: 
   column-gap: 1.5rem;
 }
 
-.help .later { margin-top: 1.5rem }
-.help ul:last-child { padding-bottom: 0; border-bottom: none }
+.help .later { margin: 1.5rem 0 0.75rem }
+.help .later + ul { padding-bottom: 0; border-bottom: none }
 .help b { color: var(--gold) }
 
 @container (max-width: 38rem) {
