@@ -72,10 +72,10 @@ The spec left these open.
 
 ## The rules of made yards
 
-These are from the ticket.
+These are from the tickets.
 
-- The workshop begins with a bicycle, no reversing, no pieces, and the entrance and gate 400 cm
-  down.
+- The workshop begins with a bicycle, no reversing, no pieces, a blank **Par**, and the entrance and
+  gate 400 cm down.
 - A name has 1 to 30 characters, and spaces alone are no name. The entrance and the gate are each 100
   to 700 cm down.
 - Pieces lie on whole centimeters. There are up to 12 lumps, each for one of the rig's wheels, and 20
@@ -87,21 +87,32 @@ These are from the ticket.
   no tile.
 - Keeping needs a name, a lump, and a test ride that finishes with no smudge within 40 m. It opens the
   yard for play, and empties the workshop.
-- Par is the maker's ride plus a tenth, rounded up to whole meters. Hint shows how to draw that ride.
-  The promises about tracing, above, cover only the twelve yards.
-- Every yard on the shelf can be won, whatever a link or a save says. A kept yard never changes, and
-  has its own best tile and unfinished ride. Making, opening or removing one changes no other.
+- **Par** takes whole meters from 1 to 99, and refuses anything else, with the reason. Blank means the
+  usual par, which is the maker's ride plus a tenth, rounded up to whole meters. Setting or clearing
+  it is an edit that keeps the test ride. Riding and other edits leave it as it was typed.
+- A yard has the same par for everyone who opens its link. One that was kept or shared before par
+  could be chosen has the same par, tile, unfinished ride and link as it had.
+- Hint shows how to draw the maker's ride. The promises about tracing, above, cover only the twelve
+  yards.
+- Every yard on the shelf can be won, whatever a link or a save says: its maker's ride earns both
+  stars there. A kept yard never changes, and has its own best tile and unfinished ride. Making,
+  opening or removing one changes no other.
 - **Remove** asks first, and takes the yard's tile and ride. **Edit a copy** asks if it would replace
-  other work.
-- The shelf holds 24, and drops nothing to make room. A yard with the same name, layout and ride is
-  never shelved twice.
+  other work. It brings the par along, or leaves the field blank if that's the usual one.
+- The shelf holds 24, and drops nothing to make room. A yard with the same name, layout, ride and par
+  is never shelved twice. Typing the usual par makes the same yard as leaving it blank.
 - A link has at most 8,000 characters. Opening it shelves its yard and opens that, with Hint off. One
   that's damaged, or whose yard couldn't have been kept, gets a message and changes nothing.
 - A hung tile shows its yard's number on the wall, and its name on the shelf. Made yards have no
   puddles.
 
-The ticket left these open.
+The tickets left these open.
 
+- **A yard can't be kept with a par that's shorter than its test ride,** since its maker's ride has to
+  earn both stars. The field takes such a par, and the page asks for a shorter ride or a higher par.
+  A link or a save that has one counts as a yard that couldn't have been kept. The workshop's
+  scorecard measures the test ride against the typed par, if that's under 40 m.
+- A par counts on Enter or on leaving its field, as the other numbers do. Spaces around it are ignored.
 - A name is kept as it's typed, and its characters are Unicode code points, so some emoji count as
   several. Two layouts are the same only if their pieces were laid in the same order.
 - In the workshop and in made yards, each step's heading is rounded by under 0.003° before it's
