@@ -1,4 +1,4 @@
-// The work in the workshop, which is a name, a layout and a test ride.
+// The work in the workshop, which is a name, a layout, a test ride and perhaps a par.
 import json { Json }
 import ./layout { Fault, Layout }
 import ./layout_rules { is_lawful }
@@ -6,6 +6,11 @@ import ./notch { Notch, heading_of, notch_of }
 import ./ride { Ride }
 
 pub const max_name_length = 30
+pub const min_par = 1
+pub const max_par = 99
+
+// In whole meters.
+pub type Par = Int where min_par <= it <= max_par
 
 // A text field can't hold a line break, so a link can't either.
 fn is_short_line(name: Str) -> Bool {
@@ -17,6 +22,8 @@ pub type Design {
   pub readonly layout: Layout = Layout {},
   // Every step of the test ride, including any beyond where the layout now stops it.
   pub readonly notches: List<Notch> = [],
+  // This is as it was typed, even if the test ride is longer. None means the usual par.
+  pub readonly par: Par? = none,
 }
   claim is_short_line(@name)
   claim @layout.fault() is none
@@ -25,21 +32,36 @@ pub Design is Json
 
 pub fn Design.new() -> Design { Design {} }
 
-pub fn Design.from_parts(name: Str, layout: Layout, notches: [Notch]) -> Design {
+pub fn Design.from_parts(name: Str, layout: Layout, notches: [Notch], par: Par? = none) -> Design {
   claim succeeds == (is_short_line(name) and is_lawful(layout))
   claim if succeeds { result.name == name and result.name.char_count() <= 30 }
-  claim if succeeds { result.layout == layout and result.notches == notches }
+  claim if succeeds {
+    result.layout == layout and result.notches == notches and result.par == par
+  }
 
   if not is_short_line(name) { fail Fault.long_name }
   if layout.fault() is some(fault) { fail fault }
-  Design { name, layout, notches }
+  Design { name, layout, notches, par }
 }
 
-pub fn Design.with_name(self, name: Str) -> Design { Design.from_parts(name, @layout, @notches) }
+pub fn Design.with_name(self, name: Str) -> Design {
+  claim if succeeds { result.par == @par }
+
+  Design.from_parts(name, @layout, @notches, par: @par)
+}
+
+pub fn Design.with_par(self, par: Par?) -> Design {
+  claim result.par == par
+  claim result.name == @name and result.layout == @layout and result.notches == @notches
+
+  Design { ..self, par }
+}
 
 pub fn Design.with_layout(self, layout: Layout) -> Design {
   claim succeeds == is_lawful(layout)
-  claim if succeeds { result.name == @name and result.layout == layout }
+  claim if succeeds {
+    result.name == @name and result.layout == layout and result.par == @par
+  }
 
   // Only a new rig or entrance costs any of the test ride.
   spec starts_alike = layout.rig == @layout.rig and layout.entrance == @layout.entrance
@@ -47,10 +69,12 @@ pub fn Design.with_layout(self, layout: Layout) -> Design {
   claim if succeeds and not starts_alike { result.notches.is_empty() }
 
   has_new_start = layout.rig != @layout.rig or layout.entrance != @layout.entrance
-  Design.from_parts(@name, layout, if has_new_start { [] } else { @notches })
+  Design.from_parts(@name, layout, if has_new_start { [] } else { @notches }, par: @par)
 }
 
 pub fn Design.with_ride(self, ride: Ride) -> Design {
+  claim result.par == @par
+
   Design { ..self, notches: ride.headings.map(notch_of) }
 }
 

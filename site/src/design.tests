@@ -38,6 +38,18 @@ test "a name has up to 30 characters, however many bytes they take" {
   expect Design().with_name("a".repeat(31)) fails Fault.long_name
 }
 
+test "riding and other edits leave the par as it was, even if it's shorter than the ride" {
+  design = corner().with_par(5)
+  expect design.ride() == corner().ride() and design.with_par(none) == corner()
+  for edited in [
+    design.with_name("Ours"),
+    with_piece(design, bowl(416, 380, 30)),
+    drawn(design.with_layout(Layout { ..design.layout, rig: :tandem }), clean_line),
+  ] {
+    expect edited.par == 5
+  }
+}
+
 type Degrees = Int where -70 <= it <= 70
 
 test "any test ride comes back exactly from its save" (rig: Rig, moves: List<(Bool, Degrees)>) {
@@ -58,4 +70,12 @@ test "a save can't break the limits" {
   saved = json.encode(with_piece(corner(), bowl(600, 600, 60)))
   expect json.try_decode<Design>(saved) is not none
   expect json.try_decode<Design>(saved.replace(`"bowl":60`, `"bowl":61`)) is none
+}
+
+test "a save keeps its par, and can't have one outside 1 to 99" {
+  saved = json.encode(corner().with_par(99))
+  expect json.try_decode<Design>(saved) == corner().with_par(99)
+  for par in ["0", "100", "12.5"] {
+    expect json.try_decode<Design>(saved.replace(`"par":99`, `"par":` + par)) is none
+  }
 }

@@ -3,15 +3,19 @@
 // It's base64 of 16-bit numbers, then the name, then a CRC-32 of both. The numbers are the version,
 // the rig, 1 if it may reverse, the entrance, the gate, a count and then that many pieces, and a
 // count and then that many notches. A piece is its kind, its x and its y.
+//
+// Version 2 also has the par, right after the version. A design with no par of its own is still
+// spelled in version 1, since its yard's id, and so its tile and ride, depend on the spelling.
 import codec
 import crc { crc32 }
 import cursor
-import ./design { Design }
+import ./design { Design, Par }
 import ./layout { Kind, Layout, Piece }
 import ./rig { Rig, Wheel }
 
 const prefix = "yard="
-const version = 1
+const version_without_par = 1
+const version_with_par = 2
 
 // A lump is its wheel's number, and a bowl is its radius, which is larger than any of those.
 fn number_of(kind: Kind) -> Int {
@@ -30,7 +34,13 @@ pub fn fragment_for(design: Design) -> Text { sealed(bytes_of(design)) }
 
 fn bytes_of(design: Design) -> List<u8> {
   Layout { rig, allows_reversing, entrance, gate, pieces } = design.layout
-  var numbers: List<Int> = [version, Int(rig), Int(allows_reversing), entrance, gate, pieces.size]
+  var numbers: List<Int> = if design.par is some(par) {
+    [version_with_par, par]
+  } else {
+    [version_without_par]
+  }
+
+  numbers.extend([Int(rig), Int(allows_reversing), entrance, gate, pieces.size])
   for piece in pieces { numbers.extend([number_of(piece.kind), piece.x, piece.y]) }
   numbers.push(design.notches.size)
 
@@ -57,7 +67,8 @@ pub fn design_in(fragment: Str) -> Design? {
 
 fn design_from(bytes: [u8]) -> Design? {
   var input = cursor.new(bytes)
-  _version = input.be16()
+  version = input.be16()
+  par: Par? = if version == version_with_par { try Par.of(input.be16()) } else { none }
   var layout = Layout {
     rig: try Rig.all.get(input.be16()),
     allows_reversing: input.be16() == 1,
@@ -70,5 +81,5 @@ fn design_from(bytes: [u8]) -> Design? {
   }
 
   notches = List.filled_by(input.be16(), _ => input.be16())
-  Design.from_parts(try input.rest.utf8(), layout, notches)
+  Design.from_parts(try input.rest.utf8(), layout, notches, par: par)
 }

@@ -5,6 +5,11 @@ test "a design comes back from its link" {
   expect design_in(fragment_for(design)) == design
 }
 
+test "any par comes back from a link" {
+  design = Design().with_par(Par.of(each(1..=99)))
+  expect design.par is not none and design_in(fragment_for(design)) == design
+}
+
 test "any name comes back from a link" (name: Text) {
   design = Design().with_name(name) catch _ { return }
   expect design_in(fragment_for(design)) == design
@@ -22,11 +27,13 @@ test "the format stays as it is" {
 
   expect design_in("yard=AAEAAgABAggAjAACAAIBwgJTAB4CWAF8AAIAAP__Wm_Dq1Mq1eU")
     == Design.from_parts("Zoë", layout, [0, 65535])
+  expect design_in("yard=AAIAFAACAAECCACMAAIAAgHCAlMAHgJYAXwAAgAA__9ab8OrCFPyRg")
+    == Design.from_parts("Zoë", layout, [0, 65535], par: 20)
 }
 
 test "a link is refused wherever it's cut short, or has a character changed" {
   set_time_limit(2m)
-  fragment = fragment_for(corner())
+  fragment = fragment_for(corner().with_par(each(none, some(20))))
   for at in 0..fragment.size {
     other = if fragment[at] == 'A' { "B" } else { "A" }
     expect design_in(fragment[..at]) is none
@@ -43,8 +50,19 @@ test "a well-formed link with a bowl of radius 61 is refused" {
   expect design_in(sealed(bytes)) is none
 }
 
-test "a well-formed link is read without a panic, whatever its numbers" (changes: List<(u8, u8)>) {
-  var bytes = bytes_of(with_piece(corner(), bowl(600, 600, 60)))
+test "a well-formed link with a par of 0 or 100, or of an unknown version, is refused" {
+  var bytes = bytes_of(corner().with_par(99))
+  expect bytes[..4] == [0, 2, 0, 99]
+  (at, byte) = each((3, 0), (3, 100), (2, 1), (1, 3))
+  bytes[at] = u8(byte)
+  expect design_in(sealed(bytes)) is none
+}
+
+test "a well-formed link is read without a panic, whatever its numbers" (
+  par: Par?,
+  changes: List<(u8, u8)>,
+) {
+  var bytes = bytes_of(with_piece(corner(), bowl(600, 600, 60)).with_par(par))
   for (at, byte) in changes {
     bytes[at % 40] = byte
     if design_in(sealed(bytes)) is some(design) { expect bytes_of(design) == bytes }
