@@ -1,10 +1,11 @@
+import ./design { Par }
 import ./layout { Layout }
 import ./made_helpers { corner, delivery, kept, largest, lump, ridden_for, with_piece }
 import ./rig { Rig }
 import ./route { ride_along, stretches_of }
 
 fn unmet(design: Design) -> List<Need> {
-  needs = Need.all.filter(need => not need.is_met(design.name, design.ride()))
+  needs = Need.all.filter(need => not need.is_met(design, design.ride()))
   expect (Made.of(design) is not none) == needs.is_empty()
   needs
 }
@@ -22,9 +23,29 @@ test "a ride of 40.00 m can be kept, and one of 40.02 m can't" {
   expect unmet(ridden_for(4000)) == [] and unmet(ridden_for(4002)) == [:short_ride]
 }
 
-test "par is the ride plus a tenth, rounded up" {
+test "the usual par is the ride plus a tenth, rounded up" {
   designs = [ridden_for(1000), ridden_for(1002), ridden_for(4000), corner(), delivery()]
   expect designs.filter_map(design => kept(design).level.par_meters) == [11, 12, 44, 11, 18]
+}
+
+test "a yard has the par that was typed, whether it's tighter or slacker than the usual one" {
+  par: Par = each(10, 11, 12, 41, 99)
+  expect kept(corner().with_par(par)).level.par_meters == par
+}
+
+test "a ride that's just at par can be kept, and one that's 2 cm over can't" {
+  expect unmet(ridden_for(1000).with_par(10)) == []
+  expect unmet(ridden_for(1002).with_par(10)) == [:ride_within_par]
+  expect unmet(corner().with_par(1)) == [:ride_within_par]
+}
+
+test "no par lets a test ride be over 40 m" {
+  expect unmet(ridden_for(4002).with_par(99)) == [:short_ride]
+}
+
+test "typing the usual par makes the same yard as leaving it blank" {
+  expect kept(corner().with_par(11)) == kept(corner())
+  expect kept(ridden_for(4000).with_par(44)) == kept(ridden_for(4000))
 }
 
 test "steps beyond the gate don't make another yard" {
@@ -33,7 +54,7 @@ test "steps beyond the gate don't make another yard" {
 }
 
 test "the largest yard's link leaves over 2,000 of its 8,000 characters for the page's address" {
-  made = kept(largest())
+  made = kept(largest().with_par(each(none, some(99))))
   expect made.design.notches.size == 2001 and made.design.layout.pieces.size == 32
   expect fragment_for(made.design).size < 6000
 }

@@ -20,7 +20,7 @@ fn two_yards() -> Shelf {
   shelf
 }
 
-test "the same yard isn't shelved twice, but one with another name, layout or ride is" {
+test "the same yard isn't shelved twice, but one with another name, layout, ride or par is" {
   var shelf = two_yards()
   other_ride = Design.from_parts(corner().name, corner().layout, [1] + corner().notches[1..])
   for design in [
@@ -28,12 +28,15 @@ test "the same yard isn't shelved twice, but one with another name, layout or ri
     corner().with_name("Our Corner"),
     with_piece(corner(), bowl(600, 380, 30)),
     other_ride,
+    corner().with_par(11),
+    corner().with_par(10),
+    corner().with_par(20),
   ] {
     shelf.add(kept(design))
   }
 
-  expect contents(shelf) == ["My  990", "<b> 1610", "Our 0", "My  0", "My  0"]
-  expect Set.of(shelf.places.map(place => place.made.level.id)).size == 5
+  expect contents(shelf) == ["My  990", "<b> 1610", "Our 0", "My  0", "My  0", "My  0", "My  0"]
+  expect Set.of(shelf.places.map(place => place.made.level.id)).size == 7
 }
 
 test "each yard keeps its own best tile, until it's removed" {
@@ -61,6 +64,10 @@ test "a full shelf refuses only a new yard" {
 test "a shelf comes back from its save" {
   expect shelf_from(json.encode(two_yards())) == two_yards()
   expect shelf_from(json.encode(Shelf())) == Shelf()
+
+  var shelf = two_yards()
+  shelf.add(kept(corner().with_par(10)))
+  expect shelf_from(json.encode(shelf)) == shelf
 }
 
 test "a saved yard that couldn't have been kept is left out, and the others stay" {
@@ -69,6 +76,8 @@ test "a saved yard that couldn't have been kept is left out, and the others stay
     (`"x":364`, `"x":55`),
     (`"entrance":620`, `"entrance":9000`),
     ("My Corner", " "),
+    (`"name":"My Corner"`, `"par":9,"name":"My Corner"`),
+    (`"name":"My Corner"`, `"par":100,"name":"My Corner"`),
     ("My Corner", "My Corner".repeat(4)),
   )
 

@@ -68,6 +68,7 @@ pub fn need_name(need: Need, status: Status) -> Text {
     (:finished_ride, _) => "a test ride that leaves by the gate"
     (:clean_ride, _) => "a test ride with no smudge, where no wheel crosses another’s lump"
     (:short_ride, _) => "a test ride of no more than {max_meters} m"
+    (:ride_within_par, _) => "a shorter test ride or a higher par, so that both stars can be won"
   }
 }
 

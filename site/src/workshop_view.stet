@@ -17,12 +17,12 @@ pub view WorkshopView(design: Design) {
     <Settings layout={design.layout}/>
     <label>"Name" <input value={design.name} on.input={workshop.rename(value)}/></label>
     <Scorecard level={game.level} ride={game.ride}/>
-    <Keep name={design.name}/>
+    <Keep design={design}/>
   </div>
 }
 
-view Keep(name: Str) {
-  live unmet = Need.all.filter(need => not need.is_met(name, game.ride))
+view Keep(design: Design) {
+  live unmet = Need.all.filter(need => not need.is_met(design, game.ride))
 
   <button class="primary" disabled={not @unmet.is_empty()} on.click={shelving.keep()}>
     "Keep this yard"
