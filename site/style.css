@@ -156,12 +156,13 @@ h2 { font-size: 2rem; font-weight: 500; line-height: 1.15 }
 .fields { display: flex; flex-wrap: wrap; align-items: end; gap: 0.5rem }
 .fields > label { flex: 1; min-width: 6.25rem }
 .fields > .wheel { flex: 1.4; min-width: 7.5rem }
+.fields > .name { flex: 2.5; min-width: 10rem }
 .fields small { padding-inline-end: 0.3rem }
 .settings { padding-top: 0.6rem; border-top: 1px solid var(--rule) }
 .needs { font-size: 0.9rem; color: var(--faded) }
 .needs ul { margin: 0; padding-inline-start: 1.2rem }
 .needs li { margin: 0 }
-.fields input[type="number"] { width: 100%; min-width: 0 }
+.fields input { width: 100%; min-width: 0 }
 
 .tile { display: block; width: 100%; aspect-ratio: 1 }
 

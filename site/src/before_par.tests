@@ -32,11 +32,11 @@ test "a link that was shared before opens with the same par in a fresh browser" 
   expect shelved(tab) == ["My Corner"] and tab.is_visible("No longer than 11 m")
 }
 
-test "work that was left in the workshop is still there" {
+test "work that was left in the workshop is still there, with Par blank" {
   tab = open_blank_tab()
   tab.store(:local, "workshop", old_work)
   tab.visit("/")
   tab.click("Make a yard")
-  expect tab.value("Name") == "Half Done" and distance(tab) == "0.1 m"
+  expect tab.value("Name") == "Half Done" and tab.value("Par") == "" and distance(tab) == "0.1 m"
   expect tab.attribute("Tandem", "aria-pressed") == "true"
 }

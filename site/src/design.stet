@@ -12,6 +12,15 @@ pub const max_par = 99
 // In whole meters.
 pub type Par = Int where min_par <= it <= max_par
 
+pub data BadPar {}
+
+// Reads what's typed for a par, where a blank means the usual one.
+pub fn par_in(typed: Str) -> Par? {
+  if typed.is_blank() { return none }
+  number = typed.trim().to_int() else fail BadPar {}
+  Par.of(number) else fail BadPar {}
+}
+
 // A text field can't hold a line break, so a link can't either.
 fn is_short_line(name: Str) -> Bool {
   name.char_count() <= max_name_length and not name.has('\n') and not name.has('\r')

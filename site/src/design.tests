@@ -38,6 +38,14 @@ test "a name has up to 30 characters, however many bytes they take" {
   expect Design().with_name("a".repeat(31)) fails Fault.long_name
 }
 
+test "a par is typed as whole meters from 1 to 99, or left blank" {
+  for meters in 1..=99 { expect par_in("{meters}") == Par.of(meters) }
+  expect par_in(" 20 ") == 20 and par_in("") is none and par_in("  ") is none
+  for typed in ["0", "100", "-5", "12.5", "12,5", "1e1", "ten", "-", "2 0", "9".repeat(30)] {
+    expect par_in(typed) fails BadPar {}
+  }
+}
+
 test "riding and other edits leave the par as it was, even if it's shorter than the ride" {
   design = corner().with_par(5)
   expect design.ride() == corner().ride() and design.with_par(none) == corner()

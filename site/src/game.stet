@@ -206,7 +206,7 @@ fn snapshot() -> Snapshot { Snapshot { ride: @ride, design: @design } }
 fn restore(take wanted: Snapshot) {
   @ride = take wanted.ride
   @design = take wanted.design
-  if @is_in_workshop { @level = levels.workshop(@ride.yard) }
+  if @design is some(edited) { @level = levels.workshop(edited) }
   settle()
 }
 
@@ -226,7 +226,7 @@ pub fn enter(chosen: Level) {
 pub fn enter_workshop() {
   if @is_in_workshop { return }
   @kept_work = @work
-  enter(levels.workshop(@kept_work.layout.yard()))
+  enter(levels.workshop(@kept_work))
   restore(Snapshot { ride: @kept_work.ride(), design: @kept_work })
 }
 

@@ -1,4 +1,5 @@
 // Every level, in the order of the story.
+import ./design { Design }
 import ./level { Level }
 import ./levels/bicycle
 import ./levels/reversing
@@ -29,15 +30,15 @@ pub fn after(level: Level) -> Level? {
 }
 
 // The workshop's stars are what keeping asks of a test ride.
-pub fn workshop(yard: Yard) -> Level {
+pub fn workshop(design: Design) -> Level {
   Level {
     id: "workshop",
     title: "The Workshop",
     story: "Put them wherever you like. I’ll still cut the corners.",
     tip: "Ride out of the gate, and then lay lumps on the tracks.",
     glaze_hue: 0,
-    par_meters: max_meters,
-    yard,
+    par_meters: min(design.par else max_meters, max_meters),
+    yard: design.layout.yard(),
     route: [],
   }
 }

@@ -126,10 +126,12 @@ pub fn work_in(tab: BrowserTab) -> Design {
   json.decode<Design>(tab.stored(:local, "workshop") else panic("the work has been saved"))
 }
 
-pub fn set(tab: BrowserTab, field: Str, amount: Int) {
-  tab.type(field, "{amount}")
+pub fn enter(tab: BrowserTab, field: Str, text: Str) {
+  tab.type(field, text)
   tab.press("tab")
 }
+
+pub fn set(tab: BrowserTab, field: Str, amount: Int) { enter(tab, field, "{amount}") }
 
 pub fn lay(tab: BrowserTab, tool: Str, x: Int, y: Int) {
   tab.click(tool)

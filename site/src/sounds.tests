@@ -2,7 +2,7 @@ import json
 import test_tabs { open_blank_tab, open_tab }
 import ./draft { Draft, draft_of }
 import ./levels
-import ./made_helpers { corner, lay, open_workshop, set }
+import ./made_helpers { corner, enter, lay, open_workshop, set }
 import ./page_helpers { clean_line, distance, draw, scores }
 import ./route { ride_along }
 
@@ -80,6 +80,8 @@ test "an edit is silent, and so are its Undo and Redo, but a test ride isn't" {
   tab = open_workshop(corner())
   set(tab, "Gate", 400)
   tab.click("Undo")
+  for par in ["20", "0", "5", ""] { enter(tab, "Par", par) }
+  for button in ["Undo", "Redo"] { tab.click(button) }
   for (tool, x, y) in [("Bowl", 416, 380), ("Lump", 600, 600), ("Lump", 250, 620)] {
     lay(tab, tool, x, y)
     for button in ["Undo", "Redo", "Undo"] { tab.click(button) }

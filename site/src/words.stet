@@ -1,5 +1,5 @@
 // How the page puts a ride into words.
-import ./design { max_name_length }
+import ./design { max_name_length, max_par, min_par }
 import ./layout { Fault, Kind }
 import ./made { Need, max_meters }
 import ./ride { Status, Stop, max_steps, step_length }
@@ -59,6 +59,8 @@ pub fn reason_against(fault: Fault) -> Text {
     :under_wheel(wheel) => "The {wheel_name(wheel)} would start on a piece."
   }
 }
+
+pub const par_limits = "Par has to be a whole number of meters from {min_par} to {max_par}, or blank."
 
 pub fn need_name(need: Need, status: Status) -> Text {
   match (need, status) {

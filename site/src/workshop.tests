@@ -8,7 +8,8 @@ with test_tabs
 test "the workshop begins empty" {
   tab = open_tab("/")
   tab.click("Make a yard")
-  expect ["Name", "Entrance", "Gate"].map(field => tab.value(field)) == ["", "400", "400"]
+  expect ["Name", "Par", "Entrance", "Gate"].map(field => tab.value(field))
+    == ["", "", "400", "400"]
   expect tab.attribute("Bicycle", "aria-pressed") == "true" and not tab.is_checked("Reversing")
   expect distance(tab) == "0.0 m" and notice(tab) == "" and tab.is_disabled("Hint")
 }

@@ -1,7 +1,7 @@
 // The workshop's controls, which stand beside the yard.
 import icons { Icon }
 import ./controls { RigChoice }
-import ./design { Design }
+import ./design { Design, Par }
 import ./game
 import ./layout { Kind, Layout, Piece }
 import ./made { Need }
@@ -15,10 +15,30 @@ pub view WorkshopView(design: Design) {
   <div class="workshop">
     <Tools/>
     <Settings layout={design.layout}/>
-    <label>"Name" <input value={design.name} on.input={workshop.rename(value)}/></label>
+    <div class="fields">
+      <label class="name">"Name" <input value={design.name} on.input={workshop.rename(value)}/></label>
+      <ParField par={design.par}/>
+    </div>
     <Scorecard level={game.level} ride={game.ride}/>
     <Keep design={design}/>
   </div>
+}
+
+// This is a text field, since a number field gives a blank for whatever it can't read.
+view ParField(par: Par?) {
+  <label>
+    "Par"
+    <span class="input">
+      <input
+        inputmode="numeric"
+        aria-label="Par"
+        placeholder="Usual"
+        value={if par is some(meters) { "{meters}" } else { "" }}
+        on.change={workshop.set_par(value)}
+      />
+      <small>"m"</small>
+    </span>
+  </label>
 }
 
 view Keep(design: Design) {
