@@ -1,4 +1,5 @@
-import ./made_helpers { bowl, corner, delivery, lump, with_piece }
+import test_tabs { open_tab }
+import ./made_helpers { bowl, corner, delivery, everything_saved, lump, shelved, with_piece }
 
 test "a design comes back from its link" {
   design = each(corner(), delivery(), with_piece(Design(), bowl(600, 600, 20)))
@@ -56,6 +57,16 @@ test "a well-formed link with a par of 0 or 100, or of an unknown version, is re
   (at, byte) = each((3, 0), (3, 100), (2, 1), (1, 3))
   bytes[at] = u8(byte)
   expect design_in(sealed(bytes)) is none
+}
+
+test "the page gives a par of 100 the message for a bad link, and changes nothing" with test_tabs {
+  var bytes = bytes_of(corner().with_par(99))
+  tab = open_tab("/#{sealed(bytes)}")
+  before = everything_saved(tab)
+  bytes[3] = 100
+  tab.visit("/#{sealed(bytes)}")
+  expect tab.is_visible("This link can’t be opened") and shelved(tab) == ["My Corner"]
+  expect everything_saved(tab) == before
 }
 
 test "a well-formed link is read without a panic, whatever its numbers" (

@@ -149,3 +149,14 @@ pub fn toast(tab: BrowserTab) -> Text {
 
 pub fn shelved(tab: BrowserTab) -> List<Text> { tab.texts(css(".shelf .plain small")) }
 pub fn link_to(design: Design) -> Text { "/#{fragment_for(design)}" }
+
+pub fn copied_fragment(tab: BrowserTab) -> Text {
+  tab.click("Copy link")
+  link = tab.value("Link")
+  expect tab.copied() == link and link.starts_with("http") and link.size <= 8000
+  link.cut('#').1 else panic("a link has a fragment")
+}
+
+pub fn everything_saved(tab: BrowserTab) -> List<(Text, Text?)> {
+  tab.stored_keys(:local).map(key => (key, tab.stored(:local, key)))
+}

@@ -5,23 +5,12 @@ import ./design { Design }
 import ./levels
 import ./link { design_in }
 import ./made_helpers {
-  bowl, corner, delivery, full_shelf, kept, largest, lay, link_to, lump, open_workshop, set,
-  shelved, toast, with_piece, work_in,
+  bowl, copied_fragment, corner, delivery, everything_saved, full_shelf, kept, largest, lay,
+  link_to, lump, open_workshop, set, shelved, toast, with_piece, work_in,
 }
 import ./page_helpers { clean_line, distance, draw, hint_lines, pixels_per_centimeter, scene }
 
 with test_tabs
-
-fn everything_saved(tab: BrowserTab) -> List<(Text, Text?)> {
-  tab.stored_keys(:local).map(key => (key, tab.stored(:local, key)))
-}
-
-fn copied_fragment(tab: BrowserTab) -> Text {
-  tab.click("Copy link")
-  link = tab.value("Link")
-  expect tab.copied() == link and link.starts_with("http") and link.size <= 8000
-  link.cut('#').1 else panic("a link has a fragment")
-}
 
 // Like `draw`, but with a finger, which reports whole pixels.
 fn swipe(tab: BrowserTab, places: [(F64, F64)]) {
@@ -93,6 +82,7 @@ test "a bad link gets a message, and changes nothing" {
     links.push(link_to(with_piece(corner(), piece)))
   }
 
+  links.push(link_to(corner().with_par(9)))
   tab = open_workshop(corner())
   tab.visit(link_to(delivery()))
   tab.press("up")

@@ -60,7 +60,8 @@ pub fn reason_against(fault: Fault) -> Text {
   }
 }
 
-pub const par_limits = "Par has to be a whole number of meters from {min_par} to {max_par}, or blank."
+pub const par_limits =
+  "Par has to be a whole number of meters from {min_par} to {max_par}, or blank."
 
 pub fn need_name(need: Need, status: Status) -> Text {
   match (need, status) {

@@ -16,7 +16,9 @@ pub view WorkshopView(design: Design) {
     <Tools/>
     <Settings layout={design.layout}/>
     <div class="fields">
-      <label class="name">"Name" <input value={design.name} on.input={workshop.rename(value)}/></label>
+      <label class="name">
+        "Name" <input value={design.name} on.input={workshop.rename(value)}/>
+      </label>
       <ParField par={design.par}/>
     </div>
     <Scorecard level={game.level} ride={game.ride}/>
