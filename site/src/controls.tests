@@ -94,6 +94,18 @@ test "the help explains making, keeping and sharing a yard" {
   }
 }
 
+test "the help explains the Par field" {
+  tab = open_tab("/")
+  tab.click("Help")
+  for words in [
+    "whole meters from 1 to 99",
+    "blank for the usual par",
+    "shorter than its test ride",
+  ] {
+    expect tab.has_text(css("dialog"), words)
+  }
+}
+
 test "the keys don't ride while the help is open" {
   tab = open_tab("/")
   tab.click("Help")

@@ -1,7 +1,7 @@
 // The rules, as a player is told them. The children are the list of keys.
 import icons { Icon }
 import widgets/dialog
-import ./design { max_name_length }
+import ./design { max_name_length, max_par, min_par }
 import ./layout
 import ./made { max_meters }
 import ./rig { steering_limit }
@@ -70,7 +70,13 @@ view MakingHelp() {
     <li>
       <b>"Keep this yard "</b>
       "needs a name, a lump, and a test ride that finishes within {max_meters} m with no smudge. "
-      "That ride becomes the hint, and par is a tenth more, rounded up."
+      "That ride becomes the hint."
+    </li>
+    <li>
+      <b>"Par "</b>
+      "is the longest ride that earns the star for a short one. Type whole meters from {min_par} to "
+      "{max_par}, or leave it blank for the usual par, which is your test ride plus a tenth, rounded "
+      "up. A yard can’t be kept with a par that’s shorter than its test ride."
     </li>
     <li>
       <b>"Your shelf holds {shelf_size} yards, "</b>
