@@ -1,5 +1,6 @@
 import ./design { Par }
 import ./layout { Layout }
+import ./link { design_in }
 import ./made_helpers { corner, delivery, kept, largest, lump, ridden_for, with_piece }
 import ./rig { Rig }
 import ./route { ride_along, stretches_of }
@@ -46,6 +47,15 @@ test "no par lets a test ride be over 40 m" {
 test "typing the usual par makes the same yard as leaving it blank" {
   expect kept(corner().with_par(11)) == kept(corner())
   expect kept(ridden_for(4000).with_par(44)) == kept(ridden_for(4000))
+}
+
+test "a kept yard comes back the same from its link, whatever its par" {
+  design = corner()
+  for meters in 10..=99 {
+    made = kept(design.with_par(Par.of(meters)))
+    opened = kept(design_in(fragment_for(made.design)) else panic("the link is whole"))
+    expect opened == made and opened.level.par_meters == meters
+  }
 }
 
 test "steps beyond the gate don't make another yard" {
