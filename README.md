@@ -24,8 +24,9 @@ turn back. **Help** lists the keys.
 **Make a yard** opens the workshop. There, **Ride** is for a test ride, and **Lump** and **Bowl** lay
 a piece where you press, or at a place that you type. Drag a piece to move it, or choose it under
 **Move**. The arrow keys move the ringed piece by 1 cm, or 10 with Shift, and Delete or the bin
-removes it. **Keep this yard** puts it on your shelf, below the wall. Open a yard there for **Copy
-link**, **Edit a copy** and **Remove**.
+removes it. Type a **Par** to make the star for a short ride harder or easier to earn, or leave it
+blank for the usual one. **Keep this yard** puts it on your shelf, below the wall. Open a yard there
+for **Copy link**, **Edit a copy** and **Remove**.
 
 ## The rules
 
@@ -174,11 +175,14 @@ These hold for made yards. The claims take the limits from site/src/layout_rules
 - A layout is accepted just if it's within all the limits, whether it comes from an edit, a link or a
   save. No ride there starts with a wheel over a lump or hitting a bowl.
 - Changing the layout keeps every step of the test ride, except that a new rig or entrance clears it.
+- Setting or clearing the par keeps the name, the layout and the test ride. Changing any of those
+  keeps the par. Reading the field, and that the page makes its edits this way, are only tested.
 - A yard can be kept just if it has a name and a lump, and its test ride finishes there with no
-  smudge within 40 m. Its par is that ride plus a tenth, rounded up.
-- Every yard on the shelf has a ride that earns a gilded tile there.
-- The shelf has at most 24 yards, and no two with the same name, layout and ride. It refuses a yard
-  just if it's full and that one is new. A new yard has no tile, and adding it changes no other.
+  smudge, within 40 m and within any par that was set. Its par is the one that was set, or else that
+  ride plus a tenth, rounded up. A kept yard records its par just if that isn't the usual one.
+- Every yard on the shelf has a ride that earns a gilded tile there, whatever its par.
+- The shelf has at most 24 yards, and no two with the same name, layout, ride and par. It refuses a
+  yard just if it's full and that one is new. A new yard has no tile, and adding it changes no other.
 - Removing a yard, or hanging its tile, changes no yard or tile that has another id, and the better
   tile is kept. An id is 128 bits of a SHA-256, and it's assumed that two yards' differ.
 - The page removes a yard only after a question has been answered with yes.
@@ -203,8 +207,13 @@ about panics in the rest of the page.
 - When the offer to replace a tile shows, that it waits for its button, where the focus is, and that
   the page changes the saved wall in no other way.
 - That the test ride that's shown is exactly the one that's saved, kept and shared.
-- That a yard comes back from its link and its save, that a damaged link is noticed, and that the
-  largest yard takes under 6,000 characters of a link. The rest is left for the page's address.
+- That a yard comes back from its link and its save, with its par, that a damaged link is noticed,
+  and that the largest yard takes under 6,000 characters of a link. The rest is left for the page's
+  address.
+- That a yard from before par could be chosen keeps its par, tile, unfinished ride and link. The test
+  opens what that version saved and shared, which is in site/src/before_par.
+- What **Par** accepts, that typing the usual par makes the very same yard as a blank, and that
+  **Edit a copy** brings the par along.
 - That drawing through every point of a made yard's hint repeats its maker's ride.
 - That making, opening and removing a yard leave the wall, the workshop and other yards' unfinished
   rides alone, and that a removed yard's ride goes with it.
