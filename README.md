@@ -132,66 +132,85 @@ The tickets left these open.
 
 ## What's proved
 
+The proofs cover the rules, which work on the ride, the wall and the shelf that one tab holds. That
+the page uses those rules, shows their answers, and saves and loads them is only tested, unless a
+line below says otherwise. So no proof says that saved work is safe, and REVIEWS.md has a case where
+yards are lost.
+
+### Rides
+
 A ride is a list of steps. These hold for every ride, in any yard, including a made one. The claims
 measure distances, angles and contact by site/src/rules.stet, which has its own numbers and calls
 none of the game's code.
 
 - The wheels are a frame length apart, and a trailer is a tow bar behind, to a millionth of a
   centimeter.
-- The back wheel and the trailer move only along the way that they point at the end of the step, to
-  within a millionth of a centimeter. That includes reversing.
+- The back wheel and the trailer never slide sideways, even in reverse. In each step they move only
+  along the way that they point at its end, to a millionth of a centimeter.
 - A step moves the front wheel 2 cm, and no other wheel more than 2.01 cm.
 - No step is beyond the steering limit. Asking for one stops the ride where it stands, and a ride
   that has ended rolls no further.
 - No step puts a wheel in a bowl or the wall, folds the trailer past a right angle, or reverses
-  where that isn't allowed. Until the clay dries, a step that nothing forbids is taken.
+  where that isn't allowed. Any other step is taken, up to the limit of 150 m.
 - A ride finishes when, and only when, its front wheel is steered into the gateway with every lump
   pressed.
-- The reason for a stop is true of the step that was refused, down to which wheel and which bowl.
-  If several are true, it's one of them.
-- Each count that the scorecard is given is the number of a wheel's own lumps that it has been over.
-  A lump is smudged just if another wheel has been over it.
-- Following a line always comes to an end, and changes none of the track that's already there.
-  Unless the ride ends, the wheel comes within 16 cm of the last point that it was asked to follow.
-- A press within 48 cm of a rolling front wheel keeps all of its track. If one further away winds
-  the ride back, it's to a place within 22 cm of the press.
-- A ride that's resumed from a save keeps all these rules. It's in its level's own yard, has a
-  puzzle's own rig, and isn't finished.
+- The reason for a stop is true, down to which wheel and which bowl. If several are true, it's one of
+  them.
+- A lump counts once, when its own wheel has been over it. It's smudged when, and only when, another
+  wheel has.
+- Following a drawn line always comes to an end, and changes none of the earlier track. Unless the
+  ride ends first, the front wheel gets within 16 cm of the line's end. The way that it takes there
+  is only tested.
+- A press within 48 cm of the front wheel costs no track, unless the ride has stopped. If a press
+  further away winds the ride back, it's to a place within 22 cm of that press.
+- Whatever a save says, a resumed ride keeps all these rules, isn't finished, and can't change a
+  puzzle's layout or rig.
 
-These hold for the tiles.
+### Tiles
 
 - Only a finished ride makes a tile. It has that ride's length, and each wheel's place at the start,
   at every third step and at the end, to the millimeter.
-- It has one star just if nothing was smudged, and the other just if it's within its level's par.
-  Those decide whether it's terracotta, glazed or gilded.
+- A tile has one star if nothing was smudged, and one if the ride is within par, and gets them no
+  other way. Its stars decide whether it's terracotta, glazed or gilded.
 - Hanging a puzzle's tile keeps the one with more stars, and then the shorter, so it never costs the
   wall a tile or a star. A ride in the open yard hangs its tile only if that place is bare. Neither
   touches another yard's tile.
-- Asking the wall to replace a tile changes the open yard's and no other. No part of the page asks
-  but the offer that has the button **Hang this one instead**.
+- **Hang this one instead** replaces the open yard's tile and no other. Only the part of the page
+  that has that button can ask for this.
 
-These hold for made yards. The claims take the limits from site/src/layout_rules.stet.
+### Made yards
 
-- A layout is accepted just if it's within all the limits, whether it comes from an edit, a link or a
-  save. No ride there starts with a wheel over a lump or hitting a bowl.
-- Changing the layout keeps every step of the test ride, except that a new rig or entrance clears it.
+The claims take the limits from site/src/layout_rules.stet. A test ride is stored as a list of steps,
+and is ridden again from those. That this gives the ride that its maker drew is only tested.
+
+- No edit, link or save can give a yard a layout that breaks the limits, or that starts a wheel over a
+  lump or hitting a bowl. A new layout that's within the limits is always accepted in the workshop.
+- Changing the layout keeps every stored step of the test ride, except that a new rig or entrance
+  clears it.
 - Setting or clearing the par keeps the name, the layout and the test ride. Changing any of those
-  keeps the par. Reading the field, and that the page makes its edits this way, are only tested.
-- A yard can be kept just if it has a name and a lump, and its test ride finishes there with no
-  smudge, within 40 m and within any par that was set. Its par is the one that was set, or else that
-  ride plus a tenth, rounded up. A kept yard records its par just if that isn't the usual one.
-- Every yard on the shelf has a ride that earns a gilded tile there, whatever its par.
-- The shelf has at most 24 yards, and no two with the same name, layout, ride and par. It refuses a
-  yard just if it's full and that one is new. A new yard has no tile, and adding it changes no other.
-- Removing a yard, or hanging its tile, changes no yard or tile that has another id, and the better
-  tile is kept. An id is 128 bits of a SHA-256, and it's assumed that two yards' differ.
-- The page removes a yard only after a question has been answered with yes.
+  keeps the par.
+- A yard can be kept when, and only when, it has a name and a lump, and its test ride finishes with no
+  smudge, within 40 m and within any par that was set.
+- A kept yard's par is the one that was set, or else its test ride plus a tenth, rounded up. Typing
+  the usual par stores the same par as leaving it blank.
+- Every yard on the shelf has a ride that earns a gilded tile, whatever its par. That doesn't mean
+  that a hand can repeat it, since it may pass a bowl with no room to spare.
+- The shelf has at most 24 yards, and no two with the same name, layout, stored steps and par. It
+  refuses a yard only when it's full and that yard is new. A new yard has no tile, and adding it
+  changes no other.
+- A made yard keeps its better tile. Hanging that tile, or removing the yard, changes no other yard or
+  tile, as long as their ids differ. That different yards get different ids is only tested. An id is
+  128 bits of a SHA-256 of the yard's link.
+- The page's **Remove** acts only after a question has been answered with yes. That it asks about
+  the right yard, and that no yard leaves the shelf in another way, aren't proved.
 
-Starting a ride, following a line, taking a step, winding back to one of its steps and pressing a
-tile can't panic, with one exception. The prover can't follow a sine or a cosine, so it's checked on
-every step that a heading gives a direction of length 1. Only a huge angle is known to fail that,
-and a save that has one is refused. The proofs say nothing about a call that fails the check, or
-about panics in the rest of the page.
+### Panics
+
+Starting a ride, following a line, taking a step, winding back and pressing a tile can't panic, with
+one exception. The prover can't follow a sine or a cosine, so every step checks that its heading
+gives a direction of length 1, and panics if it doesn't. Only a huge angle is known to fail that, and
+a save that has one is refused. Nothing is proved about a step that fails the check, or about panics
+in the rest of the page.
 
 ## What's only tested
 
