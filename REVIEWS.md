@@ -74,3 +74,67 @@ README.md allows each of these, but they could hurt a player. The worst is first
   reversing, earned a gilded tile.
 
 Not tried: other browsers, a real phone, and sound.
+
+## 2027-01-08, a second look, at 9094f97
+
+One more bug was found. This review looked where the one above didn't, in the released site, in
+Chromium 156. The code is the same, so that review's bug is still open.
+
+### Bug: a key that's held in a number field floods Undo, and can lose the test ride for good
+
+**Input.** Click **Make a yard**, and drag the front wheel straight out of the gate, which is a 6.1 m
+test ride. Click in **Entrance**, and hold Up until it goes from 400 to 505. That's 3.5 s at 30
+repeats a second. Then click **Undo**.
+
+**The right answer.** One Undo brings back the entrance at 400, and the test ride. README.md says
+that "a run of typing, or a held key, is one Undo step", and Help says that "Undo covers edits too".
+Holding the mouse on that field's little arrow does work this way, and so does holding a key to move
+the ringed piece.
+
+**What it did.** Each repeat of the key was its own step, so one Undo went back 1 cm. Undo keeps 100
+steps, so that one press pushed out all that came before it. After 100 Undos the button was
+disabled, with the entrance at 405 and no test ride. A reload showed the same.
+
+It happens in the other number fields that were tried, too. These began with the ticket's My Corner.
+
+| Field | Key held | Then | What was left |
+|-|-|-|-|
+| Entrance | Down, from 620 to 615 | one Undo | 616, and no test ride |
+| Entrance | Down, from 620 to 500 | every Undo | 600, and no test ride |
+| Gate | Up, from 140 to 150 | one Undo | 149 |
+| Gate, after deleting a lump | Up, from 140 to 260 | every Undo | 160, and the lump still gone |
+| Across | Up, from 364 to 374 | one Undo | 373 |
+
+The keys were sent through Chromium's DevTools protocol, as one press and its repeats.
+
+### For the owner to decide
+
+1. **The yard and the tiles go blank if the browser's graphics restart,** as they may after a
+   driver's reset. This was forced by DevTools' `Browser.crashGpuProcess`. Ten seconds later, the
+   whole yard was still empty. A move brought back the bicycle, its tracks and the lumps, but not the
+   ground, the wall around it or the shelf's tile. Should the page paint them again by itself?
+2. **Looking at a tile can clear the ride that's under way.** In a made yard, **See tile** opens with
+   the focus on **Ride it again**. So Enter, and then Enter again to dismiss it, took a 2.9 m ride to
+   nothing. Undo brings it back, but Undo steps aren't saved. Should **Close** have the focus there?
+
+### What else was tried, and held
+
+- **Going away and coming back.** A page that Back restored, and a frozen tab that woke, both had the
+  yards that were shelved meanwhile. On the restored page, **Edit a copy** asked about newer work.
+- **A tab of the version before par,** left open beside this one. It said that it couldn't save, and
+  changed no yard, par or tile.
+- **Storage that's blocked.** Riding, links and keeping all worked, with a warning.
+- **Undo and reloads.** Six runs of 70 random clicks, drags and keys in the workshop, with some keys
+  in mid-drag. Undoing all gave the first save, redoing all gave the last, and a reload agreed.
+- **Doing it twice.** Double clicks and taps on **Keep this yard**, **Edit a copy** and **Remove**,
+  even where **Remove it** opens under the finger. Holding Enter on **Remove**.
+- **Keys and pointers.** Down and Backspace behind Help with a piece ringed, keys after the focused
+  button has gone, and letting go of the wheel or a piece outside the yard.
+- **Text.** Names typed by an input method, up to the limit. Links with a query, `index.html`, `%3D`
+  or a broken escape. **Save picture** for names with slashes, dots, emoji and control characters.
+- **Size.** A 149 m test ride with a trailer and 32 pieces took under 0.1 s an edit. Hints that begin
+  in reverse, or turn back 1,600 times, were painted with no panic.
+- **Sound,** by counting the notes that the browser started. Edits, their Undo and Redo, keeping, and
+  a ride with Sound off started none, and a ride with it on did.
+
+Not tried: other browsers, a real phone, a screen reader, and how the notes sound.
