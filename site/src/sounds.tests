@@ -1,5 +1,6 @@
 import json
 import test_tabs { open_blank_tab, open_tab }
+import ./design { Design }
 import ./draft { Draft, draft_of }
 import ./levels
 import ./made_helpers { corner, enter, lay, open_workshop, set }
@@ -88,6 +89,15 @@ test "an edit is silent, and so are its Undo and Redo, but a test ride isn't" {
   }
 
   for button in ["Tandem", "Undo", "Ride"] { tab.click(button) }
+  expect distance(tab) == "9.9 m" and heard() == []
+  tab.click("Start over")
+  draw(tab, clean_line)
+  expect heard() == [:squelch(1), :squelch(2), :ring]
+}
+
+test "another tab's work arrives silently, even if only its test ride is new" {
+  tab = open_workshop(Design().with_layout(corner().layout))
+  tab.store(:local, "workshop", json.encode(corner()))
   expect distance(tab) == "9.9 m" and heard() == []
   tab.click("Start over")
   draw(tab, clean_line)
