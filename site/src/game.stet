@@ -50,6 +50,11 @@ tested claim @ride.yard.rig == @level.yard.rig or @level.is_open_yard()
 // The test ride that's shown is exactly the one that would be saved, kept and shared.
 tested claim if @design is some(work) { work.ride() == @ride }
 
+// Between moves, the workshop shows exactly the work that's saved, whichever tab saved it.
+tested claim if @design is some(shown) and not @is_drawing and not @has_line_to_ride {
+  shown == @work
+}
+
 // How far the handlebars are turned, in degrees clockwise.
 pub var bars = 0.0
 

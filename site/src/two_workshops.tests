@@ -1,8 +1,9 @@
 // The workshop, when it's open in more than one tab.
-import test_tabs { BrowserTab, css, open_tab }
+import json
+import test_tabs { BrowserTab, css, open_tab, wait }
 import ./design { Design }
-import ./made_helpers { corner, lay, open_workshop, set, shelved, work_in }
-import ./page_helpers { clean_line, distance, draw, scores }
+import ./made_helpers { corner, delivery, link_to, lay, open_workshop, set, shelved, work_in }
+import ./page_helpers { clean_line, distance, draw, point_at, scores }
 
 with test_tabs
 
@@ -56,4 +57,68 @@ test "two tabs that take turns keep each other's edits, and keeping the yard emp
   second.click("Keep this yard")
   expect summary(first) == ["", "", "400", "0.0 m"] and first.is_disabled("Undo")
   expect shelved(first) == ["Ours"] and work_in(first) == Design()
+}
+
+// Each way that the workshop has of changing its work.
+const moves: List<Text> = [
+  "pedal", "rub out", "draw", "lay", "drag", "nudge", "delete", "Gate", "Par", "Name", "Tandem",
+  "Reversing", "Start over", "Undo", "Redo",
+]
+
+fn make(tab: BrowserTab, move: Str) {
+  match move {
+    "pedal" | "nudge" => tab.press_in("Help", "up")
+    "rub out" => tab.press_in("Help", "backspace")
+    "draw" => draw(tab, [(250.0, 620.0), (300.0, 620.0)])
+    "lay" => lay(tab, "Bowl", 600, 600)
+    "drag" => draw(tab, [(496.0, 191.0), (600.0, 191.0)])
+    "delete" => tab.click("Remove piece")
+    "Gate" => set(tab, move, 150)
+    "Par" | "Name" => {
+      tab.paste(move, "20")
+      tab.press("tab")
+    }
+    else => tab.click(move)
+  }
+}
+
+// A tab that's frozen, or is only a moment behind, hasn't heard of the other's save.
+test "no move replaces saved work that its tab hasn't shown, and the tab then shows it" {
+  set_time_limit(4m)
+  tab = open_workshop(corner())
+  tab.resize(1400, 904)
+  tab.click("Start over")
+  draw(tab, clean_line[..2])
+  for key in ["up", "ctrl+z"] { tab.press(key) }
+
+  move = moves[each(0..moves.size)]
+  if move is "drag" | "nudge" | "delete" {
+    tab.click("Move")
+    tab.type("Piece", "Lump for the back wheel at 496, 191")
+  }
+
+  theirs = corner().with_name("Theirs")
+  tab.store(:local, "workshop", json.encode(theirs), is_heard: false)
+  make(tab, move)
+  expect work_in(tab) == theirs and summary(tab) == ["Theirs", "", "140", "9.9 m"]
+  expect tab.is_disabled("Undo") and tab.is_disabled("Redo")
+}
+
+test "work that arrives in the middle of a line ends that line, and stays as it is" {
+  tab = open_workshop(Design())
+  point_at(tab, 156.0, 400.0)
+  tab.pointer_down()
+  point_at(tab, 300.0, 400.0)
+  tab.store(:local, "workshop", json.encode(corner()), is_heard: each(true, false))
+  point_at(tab, 400.0, 400.0)
+  tab.pointer_up()
+  wait(400ms)
+  expect work_in(tab) == corner() and summary(tab) == ["My Corner", "", "140", "9.9 m"]
+}
+
+test "Edit a copy asks about work that its tab hasn't heard of" {
+  tab = open_tab(link_to(corner()))
+  tab.store(:local, "workshop", json.encode(delivery()), is_heard: false)
+  for button in ["Edit a copy", "Cancel"] { tab.click(button) }
+  expect work_in(tab) == delivery()
 }
