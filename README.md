@@ -56,8 +56,8 @@ The spec left these open.
   instead**, which is offered with any other tile there, and doesn't have the focus when the dialog
   opens.
 - Each yard's unfinished ride is saved after every move, and is there again on coming back. Its Undo
-  steps, up to 100 of them, aren't saved. If two tabs ride one yard, the one that moved last is
-  kept.
+  steps, up to 100 of them, aren't saved. If two tabs ride one yard outside the workshop, the one
+  that moved last is kept.
 - If a yard's lumps or bowls have moved since a save, its tile keeps its tracks and stars, but is
   stamped with today's lumps and bowls. Its unfinished ride opens as far as any bowl that's in its
   way.
@@ -86,6 +86,9 @@ These are from the tickets.
 - After each edit, the test ride is judged again from its start, silently. If it's stopped early,
   clearing the way before riding on brings back the rest. A new rig or entrance clears it. It hangs
   no tile.
+- A move in the workshop never replaces saved work that its tab hasn't shown. When another tab changes
+  the work, this one shows that, silently, and its older Undo steps go. Only if two tabs save at the
+  same moment does the last one win.
 - Keeping needs a name, a lump, and a test ride that finishes with no smudge within 40 m. It opens the
   yard for play, and empties the workshop.
 - **Par** takes whole meters from 1 to 99, and refuses anything else, with the reason. Blank means the
@@ -120,9 +123,11 @@ The tickets left these open.
   ridden, so that a link holds the ride exactly. The twelve yards' aren't rounded.
 - A dragged piece is judged where it's put down. A run of typing, or a held key, is one Undo step.
   Undoing or redoing an edit is silent too. Winding a stopped test ride back counts as riding on.
-- A reload opens one of the twelve yards, and **Make a yard** goes back to the work. If two tabs edit
-  it, the one that moved last is kept. Keeping a yard doesn't empty the workshop if another tab has
-  since saved other work there, or if the shelf couldn't be saved.
+- A reload opens one of the twelve yards, and **Make a yard** goes back to the work. Keeping a yard
+  doesn't empty the workshop if another tab has since saved other work there, or if the shelf couldn't
+  be saved.
+- A move that's under way when another tab's work arrives is dropped, and so is one that's made just
+  before its tab hears of that work.
 - A link is taken out of the address once it's opened. Removing the yard that's open, in any tab,
   goes back to the twelve.
 - A saved yard that couldn't have been kept is left off the shelf, with no message, and the others
@@ -226,6 +231,7 @@ in the rest of the page.
 - When the offer to replace a tile shows, that it waits for its button, where the focus is, and that
   the page changes the saved wall in no other way.
 - That the test ride that's shown is exactly the one that's saved, kept and shared.
+- That the workshop shows the saved work between moves, and that no move replaces another tab's.
 - That a yard comes back from its link and its save, with its par, that a damaged link is noticed,
   and that the largest yard takes under 6,000 characters of a link. The rest is left for the page's
   address.

@@ -25,13 +25,16 @@ pub live wall = @saved_wall.value
 live saved_drafts = storage.slot("drafts", Map<Text, Draft>())
 
 live saved_work = storage.slot("workshop", Design())
-pub live work = @saved_work.value
+live work = @saved_work.value
 
 live first_unwon = levels.all.first_where(other => not @wall.tiles.has(other.id)) else levels.all[0]
 
 pub var level = @first_unwon
 pub var ride = ride_left_in(@level)
 pub var line: Line? = none
+
+// This goes up whenever a yard is opened, or the workshop shows work from its save.
+pub var opening_count = 0
 
 // The work in the workshop, while that's open. The ride is then its test ride.
 pub var design: Design? = none
@@ -224,15 +227,32 @@ pub fn enter(chosen: Level) {
   @ride = ride_left_in(chosen)
   @kept_draft = draft_of(@ride)
   @wants_hint = false
-  @history.clear()
-  settle()
+  begin_afresh()
 }
 
 pub fn enter_workshop() {
   if @is_in_workshop { return }
+  enter(levels.workshop(newest_work()))
+  show_saved_work()
+}
+
+fn show_saved_work() {
   @kept_work = @work
-  enter(levels.workshop(@kept_work))
   restore(Snapshot { ride: @kept_work.ride(), design: @kept_work })
+  begin_afresh()
+}
+
+// The Undo steps go too, since they would bring back what came before the other tab's work.
+task follow_other_tabs {
+  run while @is_in_workshop and @work != @kept_work
+
+  show_saved_work()
+}
+
+// This includes a save that this tab hasn't yet heard of.
+pub fn newest_work() -> Design {
+  @saved_work.read_again()
+  @work
 }
 
 pub fn replace_work(wanted: Design) {
@@ -323,10 +343,18 @@ fn save_draft() {
   @kept_draft = latest
 }
 
+// If another tab has saved since, its work stays, and is shown in place of this move.
 fn save_work(work: Design) {
-  if work == @kept_work { return }
-  @saved_work.set(work)
-  @kept_work = work
+  shown = @kept_work
+  if work == shown { return }
+  @saved_work.change(it => if it == shown { it = copy work })
+  if @work == work { @kept_work = work }
+}
+
+fn begin_afresh() {
+  @opening_count += 1
+  @history.clear()
+  settle()
 }
 
 // Ends whatever move was under way, after the ride has been swapped for another.

@@ -62,7 +62,8 @@ pub fn hang(id: Str, tile: Tile) { @saved_shelf.change(it => it.hang(id, tile)) 
 pub action edit_copy(made: Made) {
   skip if running
 
-  if game.work != Design() and game.work != made.design {
+  work = game.newest_work()
+  if work != Design() and work != made.design {
     detail = "The workshop has other work, which a copy of “{made.design.name}” would replace."
     if not await dialog.confirm(
       "Replace your work?",

@@ -67,9 +67,11 @@ test "a full shelf refuses to keep a yard, and the work stays" {
 }
 
 test "two tabs each keep a yard, and neither empties the other's work" {
-  (first, second) = (open_workshop(corner()), open_workshop(corner()))
-  second.type("Name", "Ours")
+  first = open_workshop(corner())
+  first.store(:local, "workshop", json.encode(corner().with_name("Ours")), is_heard: false)
   first.click("Keep this yard")
+  second = open_tab("/")
+  second.click("Make a yard")
   expect work_in(second).name == "Ours"
   second.click("Keep this yard")
   first.reload()

@@ -17,10 +17,10 @@ pub live is_on = @saved_choice.value
 
 var audio: AudioContext? = none
 
-data Progress { level_id: Text, yard: Yard, pressed: Int, status: Status }
+data Progress { opening: Int, yard: Yard, pressed: Int, status: Status }
 
 live progress = Progress {
-  level_id: game.level.id,
+  opening: game.opening_count,
   yard: game.level.yard,
   pressed: game.ride.pressed_count(),
   status: game.ride.status,
@@ -47,7 +47,7 @@ task hear_ride {
   before = replace(edit @last_heard, @progress)
 
   // A yard that has just been opened or edited has a different ride, to which nothing has happened.
-  if @progress.level_id != before.level_id or @progress.yard != before.yard { return }
+  if @progress.opening != before.opening or @progress.yard != before.yard { return }
   if @progress.pressed > before.pressed { sound(:squelch(@progress.pressed)) }
   if @progress.status == before.status { return }
   match @progress.status {
