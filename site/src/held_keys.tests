@@ -1,7 +1,8 @@
 // Keys that are held down in the workshop.
 import test_tabs { BrowserTab }
 import ./design { Design }
-import ./made_helpers { bowl, corner, lay, open_workshop, with_piece, work_in }
+import ./layout { Layout, Piece }
+import ./made_helpers { bowl, corner, lay, lump, open_workshop, set, with_piece, work_in }
 import ./page_helpers { distance, draw }
 
 with test_tabs
@@ -47,4 +48,55 @@ test "a key that's held in each of four fields takes four Undos, and three press
     tab.click("Undo")
     expect tab.value("Gate") == gate
   }
+}
+
+// The controls are found on the page, so one that's added later is tried too.
+test "whichever control has the focus, a held arrow is at most one step, and a step of its own" {
+  set_time_limit(4m)
+  pieces: List<Piece> = [lump(:front, 400, 200), bowl(600, 500, 30)]
+  tab = open_workshop(Design().with_layout(Layout { rig: :bicycle_and_trailer, pieces }))
+  set(tab, "Par", 20)
+  tab.click("Move")
+  piece = each("Lump for the front wheel at 400, 200", "Bowl at 600, 500")
+  tab.type("Piece", piece)
+
+  before = work_in(tab)
+  var changes = 0
+  tab.focus("Move")
+  while not tab.is_focused("Par") {
+    tab.key_down("down")
+    for _ in 0..3 { tab.key_repeat("down") }
+    tab.key_up("down")
+    if work_in(tab) != before {
+      changes += 1
+      tab.fire_event("Undo", "click")
+      expect work_in(tab) == before
+    }
+
+    if tab.is_focused("Piece") { tab.type("Piece", piece) }
+    tab.press("tab")
+  }
+
+  // These are the piece's three fields, Entrance and Gate, and the seven that pass it to the piece.
+  expect changes == 12
+}
+
+test "a held key whose first step is refused doesn't join the edit before it" {
+  tab = open_workshop(corner())
+  set(tab, "Par", 20)
+  tab.type("Gate", "50")
+  hold(tab, "Gate", "up", 4)
+  expect tab.value("Gate") == "143"
+  tab.click("Undo")
+  expect work_in(tab) == corner().with_par(20)
+}
+
+test "a click that follows a held key is a step of its own, even if the key's release is missed" {
+  tab = open_workshop(corner())
+  tab.focus("Gate")
+  tab.key_down("up")
+  tab.key_repeat("up")
+  if each(true, false) { tab.key_up("up") }
+  for button in ["Reversing", "Undo"] { tab.click(button) }
+  expect tab.value("Gate") == "142" and not tab.is_checked("Reversing")
 }
