@@ -89,6 +89,7 @@ These are from the tickets.
 - A move in the workshop never replaces saved work that its tab hasn't shown. When another tab changes
   the work, this one shows that, silently, and its older Undo steps go. Only if two tabs save at the
   same moment does the last one win.
+- A held arrow key is one Undo step, on the yard or in any field. Separate presses are separate steps.
 - Keeping needs a name, a lump, and a test ride that finishes with no smudge within 40 m. It opens the
   yard for play, and empties the workshop.
 - **Par** takes whole meters from 1 to 99, and refuses anything else, with the reason. Blank means the
@@ -121,8 +122,8 @@ The tickets left these open.
   several. Two layouts are the same only if their pieces were laid in the same order.
 - In the workshop and in made yards, each step's heading is rounded by under 0.003° before it's
   ridden, so that a link holds the ride exactly. The twelve yards' aren't rounded.
-- A dragged piece is judged where it's put down. A run of typing, or a held key, is one Undo step.
-  Undoing or redoing an edit is silent too. Winding a stopped test ride back counts as riding on.
+- A dragged piece is judged where it's put down. A run of typing is one Undo step. Undoing or redoing
+  an edit is silent too. Winding a stopped test ride back counts as riding on.
 - A reload opens one of the twelve yards, and **Make a yard** goes back to the work. Keeping a yard
   doesn't empty the workshop if another tab has since saved other work there, or if the shelf couldn't
   be saved.

@@ -32,11 +32,14 @@ view Page() {
     on.keydown={
       sounds.wake()
       game.catch_up()
+      game.note_key(event)
       if game.shown_tile is none { controls.press_key(event) }
     }
+    on.keyup={game.end_key_repeat()}
     on.pointerdown={
       if not event.touch { sounds.wake() }
       game.catch_up()
+      game.end_key_repeat()
     }
     on.pointerup={sounds.wake()}
   >

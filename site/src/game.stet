@@ -93,11 +93,11 @@ var history = History<Snapshot>.new(max_steps: 100)
 var before_move: Ride? = none
 var is_key_move = false
 
-// A `repeated` edit comes from a key that's held down.
-pub type Edit = single | repeated | typed
+pub type Edit = single | typed
 
-// The last move, if that was an edit.
+// The last move, if that was an edit which the next may carry on.
 var last_edit: Edit? = none
+var is_arrow_repeating = false
 
 pub live can_undo = @history.can_undo()
 pub live can_redo = @history.can_redo()
@@ -188,10 +188,19 @@ pub fn choose_rig(rig: Rig) {
   note_change()
 }
 
+// The page reports every key before it acts, so no control has to know whether its key is held.
+pub fn note_key(event: KeyEvent) {
+  is_arrow = event.key.starts_with("Arrow")
+  @is_arrow_repeating = is_arrow and event.repeat
+  if is_arrow and not event.repeat and @last_edit == :single { @last_edit = none }
+}
+
+pub fn end_key_repeat() { @is_arrow_repeating = false }
+
 // An edit in the workshop. A run of typing makes one move, and so does a held key.
 pub fn redesign(edited: Design, kind: Edit) {
   if @design == edited { return }
-  carries_on = (@last_edit, kind) is (some(:typed), :typed) | (some(:single | :repeated), :repeated)
+  carries_on = @last_edit == kind and (kind == :typed or @is_arrow_repeating)
   if not carries_on { @history.record(snapshot()) }
   restore(Snapshot { ride: edited.ride(), design: edited })
   @last_edit = kind

@@ -77,8 +77,8 @@ test "whichever control has the focus, a held arrow is at most one step, and a s
     tab.press("tab")
   }
 
-  // These are the piece's three fields, Entrance and Gate, and the seven that pass it to the piece.
-  expect changes == 12
+  // The fields are the piece's three, Entrance and Gate. Six buttons leave the key to the piece.
+  expect changes == 5 + 6
 }
 
 test "a held key whose first step is refused doesn't join the edit before it" {

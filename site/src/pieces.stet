@@ -1,5 +1,5 @@
 // Laying, moving and removing the workshop's lumps and bowls.
-import ./game { Edit }
+import ./game
 import ./layout { Kind, Piece, max_radius, min_radius }
 import ./rig { Wheel }
 import ./vector { Vector }
@@ -103,7 +103,7 @@ pub fn press_key(event: KeyEvent) {
   }
 
   event.prevent_default()
-  put(piece, @chosen_index, kind: if event.repeat { :repeated } else { :single })
+  put(piece, @chosen_index)
 }
 
 pub fn remove_chosen() {
@@ -113,10 +113,10 @@ pub fn remove_chosen() {
 }
 
 // Puts the piece in place of the one at `index`, or else adds it.
-pub fn put(piece: Piece, index: Int?, kind: Edit = :single) {
+pub fn put(piece: Piece, index: Int?) {
   var changed = copy @all
   if index is some(at) { changed[at] = piece } else { changed.push(piece) }
-  if rearrange(it => it.pieces = changed, kind: kind) { @chosen_index = changed.find(piece) }
+  if rearrange(it => it.pieces = changed) { @chosen_index = changed.find(piece) }
 }
 
 fn gap(piece: Piece, place: Vector) -> F64 {

@@ -1,7 +1,7 @@
 // The edits that a player can make in the workshop. The game holds the work, and rides it.
 import widgets/toasts
 import ./design { BadPar, par_in }
-import ./game { Edit }
+import ./game
 import ./layout { Fault, Layout }
 import ./words { par_limits, reason_against }
 
@@ -17,12 +17,12 @@ pub fn set_par(typed: Str) {
 }
 
 // Returns false if the edit is refused.
-pub fn rearrange(change: fn(edit Layout), kind: Edit = :single) -> ignorable Bool {
+pub fn rearrange(change: fn(edit Layout)) -> ignorable Bool {
   game.catch_up()
   design = game.design else return false
   var layout = copy design.layout
   change(edit layout)
-  game.redesign(design.with_layout(layout), kind) catch fault {
+  game.redesign(design.with_layout(layout), :single) catch fault {
     refuse(fault)
     return false
   }
