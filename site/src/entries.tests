@@ -1,7 +1,8 @@
 // Numbers that are typed in the workshop, and the press that comes straight after.
-import test_tabs { BrowserTab, css }
+import test_tabs { BrowserTab, css, role, wait }
 import ./design { Design }
-import ./made_helpers { corner, lump, open_workshop, shelved, toast, work_in }
+import ./made_helpers { corner, everything_saved, lump, open_workshop, shelved, toast, work_in }
+import ./page_helpers { draw, pixels_per_centimeter, scene }
 
 with test_tabs
 
@@ -55,4 +56,90 @@ test "a fraction in Across lays nothing, and a whole number lays the lump at one
   tab.type("Across", "300")
   press(tab, hand, "Lay it here")
   expect work_in(tab).layout.pieces == [lump(:back, 300, 200)]
+}
+
+// The fields are found on the page, so one that's added later is tried too.
+test "no button acts straight from an entry that its field can't take, and each gives one reason" {
+  set_time_limit(6m)
+  (tab, hand) = (open_workshop(corner()), each(Hand.mouse, Hand.finger))
+  tab.resize(1280, 1000)
+  tab.click("Bowl")
+  before = everything_saved(tab)
+  labels = tab.texts(css(".fields label:has(small)"))
+  expect labels.size == 6
+
+  button = each("Keep this yard", "Lay it here")
+  for label in labels {
+    field = label.cut(' ').0
+    shown = tab.value(field)
+    for typed in ["50.5", "1e", if field == "Par" { "0" } else { "" }] {
+      tab.type(field, typed)
+      press(tab, hand, button)
+      expect everything_saved(tab) == before and tab.value(field) == shown
+      expect tab.count(css(".toast")) == 1 and toast(tab).contains(field)
+      expect tab.count(role(:button, "Dismiss")) == 0
+    }
+  }
+}
+
+fn press_yard(tab: BrowserTab, hand: Hand) {
+  if hand == :mouse { return draw(tab, [(600.0, 600.0)]) }
+  scale = pixels_per_centimeter(tab)
+  tab.finger_down(scene(), 600.0 * scale, 600.0 * scale)
+  tab.finger_up()
+}
+
+test "a refused radius lays no bowl, by the button or on the yard, until the next press" {
+  set_time_limit(2m)
+  (tab, hand) = (open_workshop(Design()), each(Hand.mouse, Hand.finger))
+  is_on_yard = each(true, false)
+  tab.click("Bowl")
+  var radii = List<List<Int>>()
+  for typed in [some("61"), none, some("50")] {
+    if typed is some(radius) { tab.type("Radius", radius) }
+    if is_on_yard { press_yard(tab, hand) } else { press(tab, hand, "Lay it here") }
+    radii.push(work_in(tab).layout.pieces.map(piece => piece.radius()))
+    if tab.is_enabled("Undo") { tab.click("Undo") }
+  }
+
+  expect radii == [[], [30], [50]]
+}
+
+test "a refusal that came before the press doesn't cost that press" {
+  set_time_limit(4m)
+  tab = open_workshop(Design())
+  tab.click("Lump")
+  for way_out in ["enter", "tab", "click", "blur"] {
+    for way_in in ["click", "tap", "enter", "space"] {
+      tab.type("Across", "300.5")
+      match way_out {
+        "click" => tab.click(css("h2"))
+        "blur" => tab.focus("Help")
+        else => tab.press(way_out)
+      }
+
+      expect tab.count(css(".toast")) > 0
+      match way_in {
+        "click" => tab.click("Lay it here")
+        "tap" => tab.tap("Lay it here")
+        else => tab.press_in("Lay it here", way_in)
+      }
+
+      expect work_in(tab).layout.pieces == [lump(:back, 400, 200)]
+      tab.click("Undo")
+    }
+  }
+}
+
+// A screen reader may click a button without moving the focus to it.
+test "a click that leaves the focus in a field still counts that field's entry first" {
+  tab = open_workshop(corner())
+  for (typed, count) in [("10.5", 0), ("20", 1)] {
+    tab.type("Par", typed)
+    tab.fire_event("Keep this yard", "click")
+    wait(100ms)
+    expect shelved(tab).size == count
+  }
+
+  expect tab.is_visible("No longer than 20 m")
 }
