@@ -95,6 +95,10 @@ These are from the tickets.
 - **Par** takes whole meters from 1 to 99, and refuses anything else, with the reason. Blank means the
   usual par, which is the maker's ride plus a tenth, rounded up to whole meters. Setting or clearing
   it is an edit that keeps the test ride. Riding and other edits leave it as it was typed.
+- A fraction or a blank in a field of centimeters is refused, with the reason.
+- A yard is never kept, nor a piece laid, with another number than the one in its field when the button
+  was pressed. A click or a tap on **Keep this yard** or **Lay it here**, straight from a refused entry,
+  only gives the reason. The next one acts on what the fields then show.
 - A yard has the same par for everyone who opens its link. One that was kept or shared before par
   could be chosen has the same par, tile, unfinished ride and link as it had.
 - Hint shows how to draw the maker's ride. The promises about tracing, above, cover only the twelve
@@ -118,6 +122,8 @@ The tickets left these open.
   A link or a save that has one counts as a yard that couldn't have been kept. The workshop's
   scorecard measures the test ride against the typed par, if that's under 40 m.
 - A par counts on Enter or on leaving its field, as the other numbers do. Spaces around it are ignored.
+  A refused entry goes back to what it was. A press on the yard that comes straight from one lays no
+  bowl, since that takes its radius from a field.
 - A name is kept as it's typed, and its characters are Unicode code points, so some emoji count as
   several. Two layouts are the same only if their pieces were laid in the same order.
 - In the workshop and in made yards, each step's heading is rounded by under 0.003° before it's
@@ -243,6 +249,7 @@ in the rest of the page.
 - That drawing through every point of a made yard's hint repeats its maker's ride.
 - That making, opening and removing a yard leave the wall, the workshop and other yards' unfinished
   rides alone, and that a removed yard's ride goes with it.
+- That a press which comes straight from a refused entry keeps and lays nothing.
 - Which reason is given for a refusal, and when **Edit a copy** asks.
 - The rest of the page: drawing, touch, the keys, Undo, saving, two tabs, what the scorecard and the
   notices show, and sample pixels of the yard, the hint and the tile.

@@ -70,6 +70,8 @@ pub fn press(pointer: Int, place: Vector) {
     @chosen_index = @all.find(piece)
     @grip = Grip { pointer, index: @chosen_index, piece, offset: piece.center() - place }
   } else if @next_kind is some(kind) {
+    // A new bowl takes its radius from a field.
+    if kind is :bowl(_) and workshop.is_press_refused { return }
     @grip = Grip { pointer, index: none, piece: piece_at(kind, place), offset: Vector {} }
   }
 }

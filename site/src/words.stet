@@ -63,6 +63,10 @@ pub fn reason_against(fault: Fault) -> Text {
 pub const par_limits =
   "Par has to be a whole number of meters from {min_par} to {max_par}, or blank."
 
+pub fn needs_centimeters(field: Str) -> Text {
+  "“{field}” has to be a whole number of centimeters."
+}
+
 pub fn need_name(need: Need, status: Status) -> Text {
   match (need, status) {
     (:name, _) => "a name"

@@ -1,9 +1,30 @@
 // The edits that a player can make in the workshop. The game holds the work, and rides it.
+import browser
 import widgets/toasts
 import ./design { BadPar, par_in }
 import ./game
 import ./layout { Fault, Layout }
-import ./words { par_limits, reason_against }
+import ./words { needs_centimeters, par_limits, reason_against }
+
+// Whether anything has been refused since the latest press began. A press that takes the focus from
+// a field is what ends its entry, and the player meant it for that number, not for the old one.
+pub var is_press_refused = false
+
+// These listen at the window, since an entry ends before any of the page's handlers hears the
+// press. A finger's begins as it comes over the page, which is when the yard takes the focus.
+task hear_presses {
+  window.on_pointerdown(
+    event => if event.pointer_type != "touch" { forget_refusal() },
+    capture: true,
+  )
+  window.on_pointerover(
+    event => if event.pointer_type == "touch" { forget_refusal() },
+    capture: true,
+  )
+  await until false
+}
+
+pub fn forget_refusal() { @is_press_refused = false }
 
 pub fn rename(name: Str) {
   design = game.design else return
@@ -13,7 +34,14 @@ pub fn rename(name: Str) {
 pub fn set_par(typed: Str) {
   game.catch_up()
   design = game.design else return
-  game.redesign(design.with_par(par_in(typed)), :single) catch BadPar(_) { toasts.show(par_limits) }
+  game.redesign(design.with_par(par_in(typed)), :single) catch BadPar(_) { give_reason(par_limits) }
+}
+
+// Returns none if the entry is refused.
+pub fn centimeters_in(typed: Str, field: Str) -> Int? {
+  amount = typed.to_int()
+  if amount is none { give_reason(needs_centimeters(field)) }
+  amount
 }
 
 // Returns false if the edit is refused.
@@ -30,4 +58,9 @@ pub fn rearrange(change: fn(edit Layout)) -> ignorable Bool {
   true
 }
 
-pub fn refuse(fault: Fault) { toasts.show(reason_against(fault)) }
+pub fn refuse(fault: Fault) { give_reason(reason_against(fault)) }
+
+fn give_reason(reason: Str) {
+  toasts.show(reason)
+  @is_press_refused = true
+}

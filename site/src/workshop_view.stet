@@ -1,4 +1,5 @@
 // The workshop's controls, which stand beside the yard.
+import browser
 import icons { Icon }
 import ./controls { RigChoice }
 import ./design { Design, Par }
@@ -43,12 +44,28 @@ view ParField(par: Par?) {
   </label>
 }
 
+// A button that acts on what the fields show, unless its press ended an entry that was refused.
+view EntryButton(children: view(), on.press, ...button) {
+  <button
+    ...
+    on.click={
+      // A click by a key or a screen reader has no pointer, and may leave the focus in a field.
+      if event.click_count == 0 { workshop.forget_refusal() }
+      document.query_selector("input:focus")?.as<HTMLElement>()?.blur()
+      await next_draw()
+      if workshop.is_press_refused { workshop.forget_refusal() } else { await on.press() }
+    }
+  >
+    children()
+  </button>
+}
+
 view Keep(design: Design) {
   live unmet = Need.all.filter(need => not need.is_met(design, game.ride))
 
-  <button class="primary" disabled={not @unmet.is_empty()} on.click={shelving.keep()}>
+  <EntryButton class="primary" disabled={not @unmet.is_empty()} on.press={shelving.keep()}>
     "Keep this yard"
-  </button>
+  </EntryButton>
   <div class="needs" role="status">
     if not @unmet.is_empty() {
       "To be kept, it still needs:"
@@ -101,7 +118,9 @@ view NewPiece(kind: Kind) {
   />
   <div class="row">
     <small>"Press on the yard, or"</small>
-    <button on.click={pieces.put(Piece { kind, x: @x, y: @y }, none)}>"Lay it here"</button>
+    <EntryButton on.press={pieces.put(Piece { kind, x: @x, y: @y }, none)}>
+      "Lay it here"
+    </EntryButton>
   </div>
 }
 
@@ -163,7 +182,12 @@ view Centimeters(label: Str, amount: Int, on.set: Int) {
   <label>
     {label}
     <span class="input">
-      <input type="number" aria-label={label} value={amount} on.change={on.set(value)}/>
+      <input
+        type="number"
+        aria-label={label}
+        value={"{amount}"}
+        on.change={on.set(workshop.centimeters_in(value, label) else return)}
+      />
       <small>"cm"</small>
     </span>
   </label>
