@@ -162,6 +162,7 @@ h2 { font-size: 2rem; font-weight: 500; line-height: 1.15 }
 .needs { font-size: 0.9rem; color: var(--faded) }
 .needs ul { margin: 0; padding-inline-start: 1.2rem }
 .needs li { margin: 0 }
+main:has([data-at-foot="true"]) .toasts { --toasts-inset: 1rem 1rem auto auto }
 .fields input { width: 100%; min-width: 0 }
 
 .tile { display: block; width: 100%; aspect-ratio: 1 }

@@ -143,3 +143,15 @@ test "a click that leaves the focus in a field still counts that field's entry f
 
   expect tab.is_visible("No longer than 20 m")
 }
+
+test "the reason doesn't cover a button that's at the foot of a phone's window" {
+  (tab, hand) = (open_workshop(corner()), each(Hand.mouse, Hand.finger))
+  tab.resize(390, 820)
+  tab.type("Par", "10.5")
+  press(tab, hand, "Keep this yard")
+  wait(500ms)
+  button = tab.bounding_box("Keep this yard")
+  expect button.y > 750.0 and not tab.bounding_box(css(".toast")).overlaps(button)
+  press(tab, hand, "Keep this yard")
+  expect shelved(tab) == ["My Corner"]
+}

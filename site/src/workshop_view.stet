@@ -12,6 +12,9 @@ import ./shelving
 import ./words { kind_name, need_name, wheel_name }
 import ./workshop { rearrange }
 
+// Two toasts take this many pixels.
+const toast_room = 140
+
 pub view WorkshopView(design: Design) {
   <div class="workshop">
     <Tools/>
@@ -46,8 +49,13 @@ view ParField(par: Par?) {
 
 // A button that acts on what the fields show, unless its press ended an entry that was refused.
 view EntryButton(children: view(), on.press, ...button) {
+  // Toasts come up at the foot of the window, where a reason would cover it and take the next press.
+  var is_at_foot = false
+
   <button
     ...
+    data-at-foot={@is_at_foot}
+    on.pointerdown={@is_at_foot = event.client_y > F64(Window.size().1 - toast_room)}
     on.click={
       // A click by a key or a screen reader has no pointer, and may leave the focus in a field.
       if event.click_count == 0 { workshop.forget_refusal() }
