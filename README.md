@@ -11,6 +11,7 @@ It's written in Stet, whose pages are experimental. It has only been tried in Ch
     stet run --watch    # serves the page, and prints its address
     stet prove          # proves the claims
     stet test           # runs the tests, many of which need Chromium
+    stet test --scripts # also opens links side by side, in the built site
     stet release        # writes the site to site/dist
 
 ## How to play
@@ -112,6 +113,9 @@ These are from the tickets.
   is never shelved twice. Typing the usual par makes the same yard as leaving it blank.
 - A link has at most 8,000 characters. Opening it shelves its yard and opens that, with Hint off. One
   that's damaged, or whose yard couldn't have been kept, gets a message and changes nothing.
+- Every link that's opened ends with its yard on the shelf, or a message that says why not. That goes
+  for links that are opened together in several tabs too. If the shelf fills, any of them may take the
+  last places.
 - A hung tile shows its yard's number on the wall, and its name on the shelf. Made yards have no
   puddles.
 
@@ -135,8 +139,10 @@ The tickets left these open.
   be saved.
 - A move that's under way when another tab's work arrives is dropped, and so is one that's made just
   before its tab hears of that work.
-- A link is taken out of the address once it's opened. Removing the yard that's open, in any tab,
-  goes back to the twelve.
+- A link is taken out of the address once it's been shelved or refused. Removing the yard that's open,
+  in any tab, goes back to the twelve.
+- Tabs take turns to change the shelf. That needs the browser's locks, so serve the page by https or
+  from localhost. Over plain http, links that are opened together can still lose a yard.
 - A saved yard that couldn't have been kept is left off the shelf, with no message, and the others
   stay.
 - A browser gives the page about 5 MB. A full shelf with 40 m tiles and rides takes about 2. Rides
@@ -146,8 +152,7 @@ The tickets left these open.
 
 The proofs cover the rules, which work on the ride, the wall and the shelf that one tab holds. That
 the page uses those rules, shows their answers, and saves and loads them is only tested, unless a
-line below says otherwise. So no proof says that saved work is safe, and REVIEWS.md has a case where
-yards are lost.
+line below says otherwise. So no proof says that saved work is safe.
 
 ### Rides
 
@@ -246,6 +251,8 @@ in the rest of the page.
   opens what that version saved and shared, which is in site/src/before_par.
 - What **Par** accepts, that typing the usual par makes the very same yard as a blank, and that
   **Edit a copy** brings the par along.
+- That links which are opened together each end with their yard or a message. test/links_together.mjs
+  opens them in real tabs.
 - That drawing through every point of a made yard's hint repeats its maker's ride.
 - That making, opening and removing a yard leave the wall, the workshop and other yards' unfinished
   rides alone, and that a removed yard's ride goes with it.
@@ -258,7 +265,7 @@ The tests check which sounds are made and when, but not how they sound.
 
 ## The code
 
-Everything is in site/src.
+The page is in site/src, and test/ has the one test that's a script.
 
 | Part | Files |
 |-|-|
@@ -266,7 +273,7 @@ Everything is in site/src.
 | The rules of made yards | layout, notch, design, made, link, shelf |
 | What the claims measure by, and lemmas | rules, layout_rules, trailing_lemmas |
 | The yards and their hints | levels, levels/, route |
-| The state | game, sounds, workshop, pieces, shelving |
+| The state | game, sounds, workshop, pieces, shelving, turns |
 | The views | app, yard_view, tile_view, wall_view, workshop_view, shelf_view, scorecard, controls, help, words |
 | Painting on the canvas | paint/, sharpness |
 

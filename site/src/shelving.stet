@@ -8,8 +8,12 @@ import ./link { design_in }
 import ./made { Made }
 import ./shelf { Shelf, ShelfIsFull, shelf_from }
 import ./tile { Tile }
+import ./turns { take_turn }
 
-live saved_shelf = storage.slot("shelf", Shelf(), from_text: shelf_from)
+const shelf_key = "shelf"
+
+// Every change to this is made in a turn, since links may open in several tabs at once.
+live saved_shelf = storage.slot(shelf_key, Shelf(), from_text: shelf_from)
 pub live shelf = @saved_shelf.value
 
 // Why the last yard wasn't shelved, until the player has read that.
@@ -18,28 +22,43 @@ pub var refusal: Refusal? = none
 
 pub fn dismiss_refusal() { @refusal = none }
 
-pub fn keep() {
+pub action keep() {
+  skip if running
+
   work = game.design else return
   made = Made.of(work) else return
 
-  // If the shelf couldn't be saved, the workshop has the only copy that will outlast this tab.
-  if shelve_and_open(made) and not @saved_shelf.has_failed { game.clear_work(work) }
+  await take_turn(shelf_key, () => {
+    // If the shelf couldn't be saved, the workshop has the only copy that will outlast this tab.
+    if shelve_and_open(made) and not @saved_shelf.has_failed { game.clear_work(work) }
+  })
 }
 
 // The page has no other use for a fragment, so any that isn't a yard is a damaged link.
-task open_link {
+task hear_links {
   restart on router.fragment()
 
-  fragment = router.fragment()
-  if fragment.is_empty() { return }
+  if not router.fragment().is_empty() { open_link(router.fragment()) }
+}
 
-  // If the link stayed in the address, a reload would bring back a yard that had been removed.
-  router.replace("/")
+action open_link(fragment: Text) {
+  queue if running
+
   if design_in(fragment) is some(design) and Made.of(design) is some(made) {
-    _ = shelve_and_open(made)
+    await take_turn(shelf_key, () => {
+      _ = shelve_and_open(made)
+      take_from_address(fragment)
+    })
   } else {
     @refusal = :bad_link
+    take_from_address(fragment)
   }
+}
+
+// A link stays there while it waits, so that a reload tries it again. If it stayed any longer, a
+// reload would bring back a yard that had been removed.
+fn take_from_address(fragment: Str) {
+  if router.fragment() == fragment { router.replace("/") }
 }
 
 fn shelve_and_open(made: Made) -> Bool {
@@ -57,7 +76,11 @@ fn shelve_and_open(made: Made) -> Bool {
   true
 }
 
-pub fn hang(id: Str, tile: Tile) { @saved_shelf.change(it => it.hang(id, tile)) }
+pub action hang(id: Text, tile: Tile) {
+  queue if running
+
+  await take_turn(shelf_key, () => @saved_shelf.change(it => it.hang(id, tile)))
+}
 
 pub action edit_copy(made: Made) {
   skip if running
@@ -89,11 +112,13 @@ pub action ask_to_remove(made: Made) {
     accept: "Remove it",
     is_destructive: true,
   ) {
-    remove(made.level.id)
+    await remove(made.level.id)
   }
 }
 
 pub fn remove(id: Str) {
-  @saved_shelf.change(it => it.remove(id))
-  game.forget_ride(id)
+  await take_turn(shelf_key, () => {
+    @saved_shelf.change(it => it.remove(id))
+    game.forget_ride(id)
+  })
 }

@@ -49,7 +49,8 @@ view ParField(par: Par?) {
 
 // A button that acts on what the fields show, unless its press ended an entry that was refused.
 view EntryButton(children: view(), on.press, ...button) {
-  // Toasts come up at the foot of the window, where a reason would cover it and take the next press.
+  // Toasts come up at the foot of the window, where a reason would cover it and take the next
+  // press.
   var is_at_foot = false
 
   <button
