@@ -62,6 +62,9 @@ The spec left these open.
 - If a yard's lumps or bowls have moved since a save, its tile keeps its tracks and stars, but is
   stamped with today's lumps and bowls. Its unfinished ride opens as far as any bowl that's in its
   way.
+- A notice never covers the yard, which doesn't move when one comes or goes. It stands in for the
+  story, or on a phone for the tip if the story has been scrolled away. While it shows, no label hides
+  a lump or the front wheel.
 - Opening a yard is silent. An Undo or a Redo that presses a lump or ends the ride makes that sound.
 - The front wheel aims at the line 16 cm ahead of it, so that a shaky hand isn't a sharp turn.
 - Tracing any yard's hint exactly earns both stars, in one line or letting go wherever it turns
@@ -239,6 +242,7 @@ in the rest of the page.
 - Which way a drawn line or a key sends the front wheel, and that a press finds the nearest track.
 - That an unfinished ride is saved, and comes back exactly as it was.
 - That the yard and the tile are in view and sharp, in windows from 320 by 480 or 568 by 280 up.
+- That a notice is off the yard, and in view whenever the whole yard is.
 - That the page keeps a ride with its own level, and hangs its tile when it finishes.
 - When the offer to replace a tile shows, that it waits for its button, where the focus is, and that
   the page changes the saved wall in no other way.
@@ -274,13 +278,13 @@ The page is in site/src, and test/ has the one test that's a script.
 | What the claims measure by, and lemmas | rules, layout_rules, trailing_lemmas |
 | The yards and their hints | levels, levels/, route |
 | The state | game, sounds, workshop, pieces, shelving, turns |
-| The views | app, yard_view, tile_view, wall_view, workshop_view, shelf_view, scorecard, controls, help, words |
+| The views | app, yard_view, notice, tile_view, wall_view, workshop_view, shelf_view, scorecard, controls, help, words |
 | Painting on the canvas | paint/, sharpness |
 
 It uses Stet's look, icons, dialog, toasts, shortcuts and extra/undo. It leaves these parts out.
 
 - **toasts** for the reason for a stop, since that has to stay up until it's dealt with, and keep
-  clear of the wheel.
+  clear of the yard.
 - **tabs,** since the wall is a grid, and the arrow keys ride the bicycle.
 - **zoomable,** since the whole yard is always in view, and a drag draws.
 - **tooltips** and **menus,** since the few buttons are all in sight, and say what they do.

@@ -22,6 +22,7 @@ main {
   --panel-width: min(22.5rem, 44vw);
   --yard-height: min(max(100dvh - 6.5rem, 17rem), 100dvh - 1.75rem);
   --yard-size: min(var(--yard-height), 100vw - var(--panel-width) - 4.5rem, 62rem);
+  position: relative;
   display: grid;
   grid-template: "stage header" auto "stage panel" 1fr / var(--yard-size) var(--panel-width);
   gap: 0.9rem 2rem;
@@ -38,7 +39,7 @@ h1, h2, h3, p { margin: 0 }
 h1, h2, h3 { font-family: var(--font-heading) }
 h1 { font-size: 1rem; letter-spacing: 0.14em; text-transform: uppercase; color: var(--gold) }
 h2 { font-size: 2rem; font-weight: 500; line-height: 1.15 }
-.story { font: italic 1.1rem/1.35 var(--font-heading); color: var(--faded) }
+.story { min-height: 2.7em; font: italic 1.1rem/1.35 var(--font-heading); color: var(--faded) }
 
 .stage { grid-area: stage; container-type: inline-size }
 
@@ -110,25 +111,32 @@ h2 { font-size: 2rem; font-weight: 500; line-height: 1.15 }
 
 .chosen.high span { inset: calc(100% + 1.25rem) auto auto 50% }
 
+/* The notice takes no room of its own, so nothing moves when it comes or goes. It's at the foot of
+   the header, or of the window if a long name pushes that out of view. */
 .notice {
+  grid-area: header;
   position: absolute;
-  inset: 1% 2% auto;
-  display: grid;
-  justify-items: center;
+  inset: auto 0 max(-0.4rem, 100% + 1.5rem - 100dvh);
+  display: flex;
+  align-items: center;
+  justify-content: center;
+  gap: 0.5rem;
+  border-radius: var(--radius);
+  line-height: 1.25;
+  text-align: center;
+  background: #140d0a;
   pointer-events: none;
 }
 
-.notice.low { inset: auto 2% 1% }
-
-.notice p {
-  padding: 0.4rem 1rem;
-  border-radius: var(--radius);
-  text-align: center;
-  background: #241914e6;
-}
-
+.notice:has(p) { min-height: 2.4rem; padding: 0.4rem; box-shadow: inset 0 0 0 1px #ffb59c66 }
 .notice b { display: block; color: #ffb59c }
-.notice button { margin-top: 0.25rem; pointer-events: auto }
+.notice button { flex: none; pointer-events: auto }
+
+main:has(.notice:not(.low) p) .story { opacity: 0 }
+
+/* While it shows, no label hides a lump or the wheel either. */
+main:has(.notice p) .handle span { display: none }
+main:has(.notice p) .yard:has(.chosen) #scene { z-index: 1 }
 
 .panel { grid-area: panel; display: flex; flex-direction: column; gap: 0.9rem }
 
@@ -309,6 +317,11 @@ dialog.help { width: min(34rem, 100vw - 1rem); color: var(--cream); background: 
   .wall .plain small { display: none }
 }
 
+/* A narrow panel wraps the notice, so the story leaves more room for it. */
+@media (max-width: 51rem) {
+  .story { min-height: 4.05em }
+}
+
 /* On a phone that's held sideways, the verdict narrows so as to stay beside the tile. */
 @media (max-height: 27rem) and (orientation: landscape) {
   .verdict { width: clamp(14rem, 100vw - 76vmin - 7rem, 20rem) }
@@ -326,8 +339,13 @@ dialog.help { width: min(34rem, 100vw - 1rem); color: var(--cream); background: 
 
   h1 { font-size: 0.8rem }
   h2 { font-size: 1.6rem }
-  .story { font-size: 1rem }
-  .notice { font-size: 0.8rem }
+  .story { min-height: 0; font-size: 1rem }
+  .notice { inset: auto -0.35rem -0.7rem; font-size: 0.8rem }
+  .notice:has(p) { padding: 0.2rem 0.35rem }
+
+  /* Once the story has been scrolled away, the notice stands in for the tip, below the toolbar. */
+  .notice.low { grid-area: panel; inset-block: -0.7rem auto }
+  main:has(.notice.low p) .tip { opacity: 0 }
 }
 
 @media (prefers-reduced-motion: reduce) {

@@ -3,6 +3,7 @@ import widgets/dialog
 import widgets/toasts
 import ./controls { RigChoice, Toolbar }
 import ./game
+import ./notice { Notice }
 import ./scorecard { Scorecard }
 import ./shelf { Shelf }
 import ./shelf_view { MadeYardButtons, RefusalDialog, ShelfView }
@@ -43,14 +44,15 @@ view Page() {
     }
     on.pointerup={sounds.wake()}
   >
-    <header>
+    <header id="heading">
       <h1>"The Back Wheel’s Story"</h1>
       <h2>{level.title}</h2>
       <p class="story">"“{level.story}”"</p>
     </header>
+    <Notice/>
     <div class="stage"><YardView/><Toolbar/></div>
     <div class="panel">
-      <p>{level.tip}</p>
+      <p class="tip">{level.tip}</p>
       if game.design is some(design) {
         <WorkshopView design={design}/>
       } else if level.is_open_yard() {

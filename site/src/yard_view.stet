@@ -8,7 +8,6 @@ import ./paint/scene { paint_scene }
 import ./pieces
 import ./sharpness
 import ./vector { Vector }
-import ./words { reason_for }
 import ./yard { Yard, yard_size }
 
 fn place_of(event: PointerEvent) -> Vector { Vector(event.x, event.y) * (yard_size / event.width) }
@@ -88,7 +87,6 @@ pub view YardView() {
     } else if not game.is_drawing and game.ride.status is not :finished {
       <Handle/>
     }
-    <Notice/>
   </div>
 }
 
@@ -113,30 +111,5 @@ view ChosenPiece() {
     style.width="{percent(2.0 * F64(piece.radius()))}%"
   >
     <span>"{piece.x}, {piece.y}"</span>
-  </div>
-}
-
-// The notice keeps to the half of the yard that the front wheel isn't in.
-view Notice() {
-  <div class="notice" class.low={game.ride.pose().front.y < yard_size / 2.0} role="status">
-    if game.ride.status is :stopped(stop) {
-      <p>
-        <b>"{reason_for(stop)} "</b>
-        if not pieces.is_arranging { "Drag from anywhere on the blue track to try again." }
-      </p>
-    } else if game.has_missed and not pieces.is_arranging {
-      <p>"Start your line at the blue front wheel, or on its track."</p>
-    } else if game.is_in_workshop {
-      if game.ride.status is :finished and not pieces.is_arranging {
-        <p>"The test ride is finished. Start over to ride another."</p>
-      }
-    } else if game.ride.status is :finished {
-      <p>"This ride is finished. Start over to make another tile."</p>
-      <button class="primary small" on.click={game.show_ridden_tile()}>
-        "See this ride’s tile"
-      </button>
-    } else if game.ride.is_gate_open() and not game.level.is_open_yard() {
-      <p>"The gate is open. Ride out to make your tile."</p>
-    }
   </div>
 }
