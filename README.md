@@ -57,8 +57,7 @@ The spec left these open.
   instead**, which is offered with any other tile there, and doesn't have the focus when the dialog
   opens.
 - Each yard's unfinished ride is saved after every move, and is there again on coming back. Its Undo
-  steps, up to 100 of them, aren't saved. If two tabs ride one yard outside the workshop, the one
-  that moved last is kept.
+  steps, up to 100 of them, aren't saved.
 - If a yard's lumps or bowls have moved since a save, its tile keeps its tracks and stars, but is
   stamped with today's lumps and bowls. Its unfinished ride opens as far as any bowl that's in its
   way.
@@ -71,9 +70,6 @@ The spec left these open.
   back. So do at least 9 in 10 shaky tracings, which are off by a 2 cm sine wave along each axis.
 - Yards 9 to 11 each have a lump in a bay of bowls, and a hint that reverses for at least 1.5 m.
 - The 60° limit is on the handlebars, so a drawn corner of up to 78° is rounded off.
-- A save that's been damaged by hand isn't salvaged. One bad tile makes the whole wall show as bare,
-  with no message, and the next tile moves the old text to the key "wall.unread". Unfinished rides
-  and the workshop's work go the same way.
 
 ## The rules of made yards
 
@@ -144,12 +140,24 @@ The tickets left these open.
   before its tab hears of that work.
 - A link is taken out of the address once it's been shelved or refused. Removing the yard that's open,
   in any tab, goes back to the twelve.
-- Tabs take turns to change the shelf. That needs the browser's locks, so serve the page by https or
-  from localhost. Over plain http, links that are opened together can still lose a yard.
 - A saved yard that couldn't have been kept is left off the shelf, with no message, and the others
   stay.
 - A browser gives the page about 5 MB. A full shelf with 40 m tiles and rides takes about 2. Rides
   of nearly 150 m all over it wouldn't fit, and the page says so when it can't save.
+
+## Limits
+
+- If two tabs ride one yard outside the workshop, the one that moved last is kept.
+- A made yard may be too tight for a hand.
+- A link that a full shelf refused has to be opened again.
+- An open-yard tile that wasn't hung goes with a reload.
+- A save that's damaged by hand isn't salvaged. One bad tile makes the whole wall show as bare, with no
+  message, and the next tile moves the old text to the key "wall.unread". Unfinished rides and the
+  workshop's work go the same way.
+- If the browser's graphics restart, the page needs a reload.
+- Enter on a made yard's tile starts the ride over, which Undo takes back.
+- Tabs take turns at the shelf by the browser's locks, so serve the page by https or from localhost.
+  Over plain http, links that are opened together can still lose a yard.
 
 ## What's proved
 
