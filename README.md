@@ -126,7 +126,8 @@ The tickets left these open.
   scorecard measures the test ride against the typed par, if that's under 40 m.
 - A par counts on Enter or on leaving its field, as the other numbers do. Spaces around it are ignored.
   A refused entry goes back to what it was. A press on the yard that comes straight from one lays no
-  bowl, since that takes its radius from a field.
+  bowl, since that takes its radius from a field. Reasons come up at the top of the window if they
+  would cover the button that was just pressed.
 - A name is kept as it's typed, and its characters are Unicode code points, so some emoji count as
   several. Two layouts are the same only if their pieces were laid in the same order.
 - In the workshop and in made yards, each step's heading is rounded by under 0.003° before it's

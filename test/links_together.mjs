@@ -103,16 +103,18 @@ await withChromium(async freshBrowser => {
   const below = limit => (seed = seed * 48271 % 2147483647) % limit
 
   // Whatever the mix, the shelf has to be what taking the tabs one at a time would leave.
-  for (let round = 0; round < Number(process.env.ROUNDS ?? 8); round++) {
+  for (let round = 0; round < 8; round++) {
     const already = copies("Old", [1, 3, 21, 23][round % 4])
     const names = Array.from({ length: 2 + below(5) }, () => `New ${below(6)}`)
     const [gap, removed] = [[0, 0, 5, 30][below(4)], already.length < 18 ? "Old 0" : undefined]
     const { shown, shelf } = await openTogether(already, names, gap, removed)
 
-    const [left, added] = [already.filter(name => name !== removed), shelf.filter(name => links.has(name))]
+    const left = already.filter(name => name !== removed)
+    const added = shelf.filter(name => links.has(name))
+    const expected = names.map(name => added.includes(name) ? name : "Your shelf is full")
     const drawn = JSON.stringify({ already: already.length, names, gap, removed, shown, shelf })
     assert.deepEqual(shelf, [...left, ...new Set(added)], drawn)
     assert.equal(added.length, Math.min(new Set(names).size, 24 - left.length), drawn)
-    assert.deepEqual(shown, names.map(name => added.includes(name) ? name : "Your shelf is full"), drawn)
+    assert.deepEqual(shown, expected, drawn)
   }
 })
