@@ -31,134 +31,156 @@ for **Copy link**, **Edit a copy** and **Remove**.
 
 ## The rules
 
-These are from SPEC.md.
+### From SPEC.md
 
 - The wheels stay one frame length apart, which is 110 cm, or 170 cm on the tandem.
 - The back wheel never slides sideways.
-- Each lump counts once, and only for the wheel that it's marked for.
-- A turn beyond the steering limit, which is 60°, stops the ride at that point.
+- Each lump counts once, and only for the wheel that it's marked for. Any other wheel smudges it, but
+  the right one can still press it.
+- A turn beyond the steering limit stops the ride at that point. The limit is 60°, and it's on the
+  handlebars, so a drawn corner of up to 78° is rounded off.
 
-The spec left these open.
+### Riding
 
-- A ride also stops at a bowl, the wall or a shut gate, if it reverses where that isn't allowed, if
-  its trailer folds past a right angle, or after 150 m. It can then be wound back and tried again.
-- A wheel touches things only where it meets the ground. The frame passes over bowls. A wheel is
-  over a lump within 20 cm of its middle, and hits a bowl under 4 cm from its rim.
-- A yard is 8 m square, and the wall keeps each wheel 36 cm from its edge. The gate is 120 cm wide,
+- A yard is 8 m square, and its wall keeps each wheel 36 cm from the edge. The gate is 120 cm wide,
   and opens once every lump is pressed.
-- The step that ends a ride isn't taken. So the one into the gateway presses and hits nothing.
-- The wrong wheel smudges a lump, but the right one can still press it.
+- The front wheel aims at the line 16 cm ahead of it, so that a shaky hand isn't a sharp turn.
+- A wheel touches things only where it meets the ground, so the frame passes over bowls. A wheel is
+  over a lump within 20 cm of its middle, and hits a bowl under 4 cm from its rim.
+- A ride stops at a bowl, the wall or a shut gate, if it reverses where that isn't allowed, if its
+  trailer folds past a right angle, or after 150 m. It can then be wound back and tried again.
+- The step that ends a ride isn't taken, so the one into the gateway presses and hits nothing.
+- In the workshop and in made yards, each step's heading is rounded by under 0.003° before it's
+  ridden, so that a link holds the ride exactly. In the twelve yards it isn't rounded.
+
+### Yards and hints
+
+- No yard is locked. The page opens on one of the twelve, even after a reload in a made yard or the
+  workshop.
+- Yards 9 to 11 each have a lump in a bay of bowls, and a hint that reverses for at least 1.5 m.
+- In the twelve yards, tracing the hint exactly earns both stars, in one line or letting go wherever
+  it turns back. So do at least 9 in 10 shaky tracings, which are off by a 2 cm sine wave along each
+  axis.
+- A made yard's hint shows how to draw its maker's ride, but the yard may be too tight for a hand.
+- Made yards have no puddles.
+
+### Tiles
+
 - A ride earns one star for no smudges, and one for being no longer than par. No stars make a
   terracotta tile, one a glazed tile, and two a gilded one. The open yard's is always gilded.
-- The wall keeps each puzzle's best tile. It's saved in the browser. A finished ride can show its
-  own tile, hung or not, until its yard is left. Undo and Redo don't open that tile. No yard is
-  locked.
+- Each puzzle keeps its best tile. The twelve yards' tiles hang on the wall and show their numbers,
+  and a made yard's hangs on the shelf and shows its name.
 - The open yard's first tile hangs by itself. After that, it changes only by **Hang this one
   instead**, which is offered with any other tile there, and doesn't have the focus when the dialog
-  opens.
-- Each yard's unfinished ride is saved after every move, and is there again on coming back. Its Undo
-  steps, up to 100 of them, aren't saved.
-- If a yard's lumps or bowls have moved since a save, its tile keeps its tracks and stars, but is
-  stamped with today's lumps and bowls. Its unfinished ride opens as far as any bowl that's in its
-  way.
-- A notice never covers the yard, which doesn't move when one comes or goes. It stands in for the
-  story, or on a phone for the tip if the story has been scrolled away. While it shows, no label hides
-  a lump or the front wheel.
-- Opening a yard is silent. An Undo or a Redo that presses a lump or ends the ride makes that sound.
-- The front wheel aims at the line 16 cm ahead of it, so that a shaky hand isn't a sharp turn.
-- Tracing any yard's hint exactly earns both stars, in one line or letting go wherever it turns
-  back. So do at least 9 in 10 shaky tracings, which are off by a 2 cm sine wave along each axis.
-- Yards 9 to 11 each have a lump in a bay of bowls, and a hint that reverses for at least 1.5 m.
-- The 60° limit is on the handlebars, so a drawn corner of up to 78° is rounded off.
+  opens. A tile that wasn't hung goes with a reload.
+- A finished ride can show its own tile, hung or not, until its yard is left. Undo and Redo don't
+  open that tile.
+- Enter on a made yard's tile starts the ride over, which Undo takes back.
 
-## The rules of made yards
+### Undo
 
-These are from the tickets.
+- Undo keeps up to 100 steps, of riding and of edits alike. They aren't saved.
+- A run of typing is one step. So is a held arrow key, on the yard or in any field, and so is a held
+  Backspace. Separate presses are separate steps.
+
+### The workshop
 
 - The workshop begins with a bicycle, no reversing, no pieces, a blank **Par**, and the entrance and
-  gate 400 cm down.
-- A name has 1 to 30 characters, and spaces alone are no name. The entrance and the gate are each 100
-  to 700 cm down.
-- Pieces lie on whole centimeters. There are up to 12 lumps, each for one of the rig's wheels, and 20
-  bowls, of radius 20 to 60 cm. A piece lies wholly 36 cm or more from the yard's edge, and overlaps
-  no other. No wheel starts over a lump or hitting a bowl. An edit that would break a limit is
-  refused, with the reason, and changes nothing.
-- After each edit, the test ride is judged again from its start, silently. If it's stopped early,
-  clearing the way before riding on brings back the rest. A new rig or entrance clears it. It hangs
-  no tile.
+  gate 400 cm down. After that, **Make a yard** goes back to the work that was left there.
+- A name has 1 to 30 characters, and spaces alone are no name. It's kept as it's typed, and its
+  characters are Unicode code points, so some emoji count as several.
+- The entrance and the gate are each 100 to 700 cm down.
+- There are up to 12 lumps, each for one of the rig's wheels, and up to 20 bowls, of radius 20 to
+  60 cm. A piece lies on whole centimeters, wholly 36 cm or more from the yard's edge, and overlaps no
+  other. No wheel starts over a lump or hitting a bowl. A dragged piece is judged where it's put down.
+- After each edit, the test ride is judged again from its start. If it's stopped early, clearing the
+  way brings back the rest, unless it has since been ridden on or wound back. A new rig or entrance
+  clears it. It hangs no tile.
+- Keeping a yard needs a name, a lump, and a test ride that finishes with no smudge, within 40 m and
+  within its par. It opens the yard for play, and empties the workshop, unless the shelf couldn't be
+  saved or another tab has since saved other work there.
+
+### Par
+
+- **Par** takes whole meters from 1 to 99, and ignores spaces around them. A blank means the usual
+  par, which is the maker's ride plus a tenth, rounded up to whole meters. Typing the usual par makes
+  the same yard as leaving it blank.
+- Setting or clearing it is an edit that keeps the test ride. Riding and other edits leave it as it
+  was typed. **Edit a copy** brings it along, or leaves the field blank if it's the usual one.
+- The field takes a par that's shorter than the test ride, but the yard can't be kept with it, since
+  its maker's ride has to earn both stars. The page asks for a shorter ride or a higher par. A link
+  or a save that has such a par counts as a yard that couldn't have been kept.
+- The workshop's scorecard measures the test ride against the typed par, if that's under 40 m.
+- A yard has the same par for everyone who opens its link.
+
+### Refused edits and entries
+
+- A typed number counts on Enter, or on leaving its field.
+- An edit that would break one of the workshop's limits is refused, and so is a par that **Par**
+  doesn't take, and a fraction or a blank in a field of centimeters. The page gives the reason,
+  nothing changes, and the field goes back to what it was.
+- A yard is never kept, nor a piece laid, with another number than the one in its field when the press
+  began. So a click or a tap on **Keep this yard** or **Lay it here**, straight from a refused entry,
+  only gives the reason. Such a press on the yard lays a lump, but not a bowl, which takes its radius
+  from a field. The next press acts on what the fields then show.
+
+### The shelf
+
+- The shelf holds 24 yards, and drops nothing to make room.
+- A yard with the same name, layout, ride and par is never shelved twice. Two layouts are the same
+  only if their pieces were laid in the same order.
+- Every yard on the shelf can be won, whatever a link or a save says, since its maker's ride earns
+  both stars there. A saved yard that couldn't have been kept is left off the shelf, with no message,
+  and the others stay.
+- A kept yard never changes, and has its own best tile and unfinished ride. Making, opening or
+  removing one changes no other.
+- **Remove** asks first, and takes the yard's tile and ride. Any tab that has the yard open goes back
+  to the twelve.
+- **Edit a copy** asks if it would replace other work.
+
+### Links
+
+- A link has at most 8,000 characters.
+- Opening a link shelves its yard and opens that, with Hint off, or else gives a message that says
+  why not. A link that's damaged, or whose yard couldn't have been kept, changes nothing.
+- That goes for links that are opened together in several tabs too. If the shelf fills, any of them
+  may take the last places. The tabs take turns by the browser's locks, so the page needs https or
+  localhost. Over plain http, links that are opened together can still lose a yard.
+- A link is taken out of the address once it's been shelved or refused, so one that a full shelf
+  refused has to be opened again.
+
+### Two tabs
+
 - A move in the workshop never replaces saved work that its tab hasn't shown. When another tab changes
-  the work, this one shows that, silently, and its older Undo steps go. Only if two tabs save at the
-  same moment does the last one win.
-- A held arrow key is one Undo step, on the yard or in any field. Separate presses are separate steps.
-- Keeping needs a name, a lump, and a test ride that finishes with no smudge within 40 m. It opens the
-  yard for play, and empties the workshop.
-- **Par** takes whole meters from 1 to 99, and refuses anything else, with the reason. Blank means the
-  usual par, which is the maker's ride plus a tenth, rounded up to whole meters. Setting or clearing
-  it is an edit that keeps the test ride. Riding and other edits leave it as it was typed.
-- A fraction or a blank in a field of centimeters is refused, with the reason.
-- A yard is never kept, nor a piece laid, with another number than the one in its field when the button
-  was pressed. A click or a tap on **Keep this yard** or **Lay it here**, straight from a refused entry,
-  only gives the reason. The next one acts on what the fields then show.
-- A yard has the same par for everyone who opens its link. One that was kept or shared before par
-  could be chosen has the same par, tile, unfinished ride and link as it had.
-- Hint shows how to draw the maker's ride. The promises about tracing, above, cover only the twelve
-  yards.
-- Every yard on the shelf can be won, whatever a link or a save says: its maker's ride earns both
-  stars there. A kept yard never changes, and has its own best tile and unfinished ride. Making,
-  opening or removing one changes no other.
-- **Remove** asks first, and takes the yard's tile and ride. **Edit a copy** asks if it would replace
-  other work. It brings the par along, or leaves the field blank if that's the usual one.
-- The shelf holds 24, and drops nothing to make room. A yard with the same name, layout, ride and par
-  is never shelved twice. Typing the usual par makes the same yard as leaving it blank.
-- A link has at most 8,000 characters. Opening it shelves its yard and opens that, with Hint off. One
-  that's damaged, or whose yard couldn't have been kept, gets a message and changes nothing.
-- Every link that's opened ends with its yard on the shelf, or a message that says why not. That goes
-  for links that are opened together in several tabs too. If the shelf fills, any of them may take the
-  last places.
-- A hung tile shows its yard's number on the wall, and its name on the shelf. Made yards have no
-  puddles.
-
-The tickets left these open.
-
-- **A yard can't be kept with a par that's shorter than its test ride,** since its maker's ride has to
-  earn both stars. The field takes such a par, and the page asks for a shorter ride or a higher par.
-  A link or a save that has one counts as a yard that couldn't have been kept. The workshop's
-  scorecard measures the test ride against the typed par, if that's under 40 m.
-- A par counts on Enter or on leaving its field, as the other numbers do. Spaces around it are ignored.
-  A refused entry goes back to what it was. A press on the yard that comes straight from one lays no
-  bowl, since that takes its radius from a field. Reasons come up at the top of the window if they
-  would cover the button that was just pressed.
-- A name is kept as it's typed, and its characters are Unicode code points, so some emoji count as
-  several. Two layouts are the same only if their pieces were laid in the same order.
-- In the workshop and in made yards, each step's heading is rounded by under 0.003° before it's
-  ridden, so that a link holds the ride exactly. The twelve yards' aren't rounded.
-- A dragged piece is judged where it's put down. A run of typing is one Undo step. Undoing or redoing
-  an edit is silent too. Winding a stopped test ride back counts as riding on.
-- A reload opens one of the twelve yards, and **Make a yard** goes back to the work. Keeping a yard
-  doesn't empty the workshop if another tab has since saved other work there, or if the shelf couldn't
-  be saved.
-- A move that's under way when another tab's work arrives is dropped, and so is one that's made just
-  before its tab hears of that work.
-- A link is taken out of the address once it's been shelved or refused. Removing the yard that's open,
-  in any tab, goes back to the twelve.
-- A saved yard that couldn't have been kept is left off the shelf, with no message, and the others
-  stay.
-- A browser gives the page about 5 MB. A full shelf with 40 m tiles and rides takes about 2. Rides
-  of nearly 150 m all over it wouldn't fit, and the page says so when it can't save.
-
-## Limits
-
+  the work, this one shows that, and its older Undo steps go. A move that's under way when the work
+  arrives is dropped, and so is one that's made just before its tab hears of it. Only if two tabs save
+  at the same moment does the last one win.
 - If two tabs ride one yard outside the workshop, the one that moved last is kept.
-- A made yard may be too tight for a hand.
-- A link that a full shelf refused has to be opened again.
-- An open-yard tile that wasn't hung goes with a reload.
+
+### Saves
+
+- The browser saves the wall, the shelf, the workshop's work and each yard's unfinished ride. That
+  ride is saved after every move, and is there again on coming back.
+- Earlier saves and links still open. A yard that was kept or shared before par could be chosen has
+  the same par, tile, unfinished ride and link as it had. If a yard's lumps or bowls have moved since
+  a save, its tile keeps its tracks and stars, but is stamped with today's lumps and bowls, and its
+  unfinished ride opens as far as any bowl that's in its way.
+- A browser gives the page about 5 MB. A full shelf with 40 m tiles and rides takes about 2 MB. Rides
+  of nearly 150 m all over it wouldn't fit, and the page says so when it can't save.
 - A save that's damaged by hand isn't salvaged. One bad tile makes the whole wall show as bare, with no
   message, and the next tile moves the old text to the key "wall.unread". Unfinished rides and the
   workshop's work go the same way.
+
+### The screen and the sounds
+
+- A notice never covers the yard, which doesn't move when one comes or goes. It stands in for the
+  story, or on a phone for the tip if the story has been scrolled away. While it shows, no label hides
+  a lump or the front wheel.
+- The reason for a refusal is a toast, which comes up at the top of the window if it would otherwise
+  cover the button that was just pressed. A toast may briefly cover part of a small phone's yard.
 - If the browser's graphics restart, the page needs a reload.
-- Enter on a made yard's tile starts the ride over, which Undo takes back.
-- Tabs take turns at the shelf by the browser's locks, so serve the page by https or from localhost.
-  Over plain http, links that are opened together can still lose a yard.
+- Opening a yard is silent. So are an edit, its Undo and its Redo, and the arrival of another tab's
+  work. Any other Undo or Redo that presses a lump or ends the ride makes that sound.
 
 ## What's proved
 
