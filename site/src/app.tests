@@ -177,3 +177,20 @@ test "every canvas has a pixel for each of the screen's, after any resize or zoo
 
   expect stale == []
 }
+
+test "on the smallest phone, each way into the workshop or a made yard brings it into view" {
+  set_time_limit(2m)
+  tab = open_tab(link_to(corner()))
+  tab.resize(320, 480)
+  for (button, title) in [
+    ("Make a yard", "The Workshop"),
+    ("My Corner", "My Corner"),
+    ("Edit a copy", "The Workshop"),
+    ("Keep this yard", "My Corner"),
+  ] {
+    tab.scroll_by(css("html"), 0.0, 5000.0)
+    expect not is_in_view(tab, css(".yard"), 320, 480)
+    tab.click(button)
+    expect tab.texts(css("h2")) == [title] and is_in_view(tab, css(".yard"), 320, 480)
+  }
+}

@@ -1,5 +1,5 @@
 import test_tabs { BrowserTab, css, open_tab, wait }
-import ./page_helpers { distance, draw, notice, pixels_per_centimeter, point_at, scores }
+import ./page_helpers { distance, draw, hold, notice, pixels_per_centimeter, point_at, scores }
 
 with test_tabs
 
@@ -45,9 +45,7 @@ test "the keys steer left onto the first lump" {
 test "the keys can't steer beyond the limit, and a held key is one move" {
   tab = open_tab("/")
   for _ in 0..15 { tab.press("left") }
-  tab.key_down("up")
-  for _ in 0..4 { tab.key_repeat("up") }
-  tab.key_up("up")
+  hold(tab, "up", 5)
   expect distance(tab) == "0.5 m" and notice(tab) == ""
   tab.click("Undo")
   expect distance(tab) == "0.0 m"

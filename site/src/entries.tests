@@ -1,7 +1,7 @@
 // Numbers that are typed in the workshop, and the press that comes straight after.
 import test_tabs { BrowserTab, css, role, wait }
 import ./design { Design }
-import ./made_helpers { corner, everything_saved, lump, open_workshop, shelved, toast, work_in }
+import ./made_helpers { corner, everything_saved, lump, open_workshop, shelved, toast, with_piece, work_in }
 import ./page_helpers { draw, pixels_per_centimeter, scene }
 
 with test_tabs
@@ -154,4 +154,29 @@ test "the reason doesn't cover a button that's at the foot of a phone's window" 
   expect button.y > 750.0 and not tab.bounding_box(css(".toast")).overlaps(button)
   press(tab, hand, "Keep this yard")
   expect shelved(tab) == ["My Corner"]
+}
+
+test "a press on the yard, straight from a refused entry, lays a lump but no bowl" {
+  set_time_limit(2m)
+  (tab, tool) = (open_workshop(corner()), each("Lump", "Bowl"))
+  tab.resize(1400, 904)
+  tab.click(tool)
+  tab.type("Gate", "50")
+  press_yard(tab, :mouse)
+  expect toast(tab) == bad_opening and tab.value("Gate") == "140"
+  expect work_in(tab)
+    == if tool == "Lump" { with_piece(corner(), lump(:back, 600, 600)) } else { corner() }
+}
+
+test "Keep, straight from an entry that spoils the test ride, keeps nothing until that's undone" {
+  tab = open_workshop(corner())
+  tab.type("Gate", "400")
+  tab.click("Keep this yard")
+  expect shelved(tab) == [] and toast(tab) == "" and tab.value("Gate") == "400"
+  expect tab.is_disabled("Keep this yard")
+  expect tab.texts(css(".needs li"))
+    == ["a test ride that leaves by the gate. The front wheel reached the edge of the yard."]
+
+  for button in ["Undo", "Keep this yard"] { tab.click(button) }
+  expect shelved(tab) == ["My Corner"] and tab.is_visible("No longer than 11 m")
 }

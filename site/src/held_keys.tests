@@ -1,24 +1,17 @@
-// Keys that are held down in the workshop.
-import test_tabs { BrowserTab }
+// Keys that are held down.
+import test_tabs { open_tab }
 import ./design { Design }
 import ./layout { Layout, Piece }
 import ./made_helpers { bowl, corner, lay, lump, open_workshop, set, with_piece, work_in }
-import ./page_helpers { distance, draw }
+import ./page_helpers { distance, draw, hold, hold_in, notice }
 
 with test_tabs
-
-fn hold(tab: BrowserTab, target: Str, key: Str, steps: Int) {
-  tab.focus(target)
-  tab.key_down(key)
-  for _ in 1..steps { tab.key_repeat(key) }
-  tab.key_up(key)
-}
 
 test "one Undo takes back a key that was held in Entrance, and brings back the test ride" {
   set_time_limit(2m)
   tab = open_workshop(Design())
   draw(tab, [(156.0, 400.0), (795.0, 400.0)])
-  hold(tab, "Entrance", "up", 105)
+  hold_in(tab, "Entrance", "up", 105)
   tab.click("Undo")
   expect tab.value("Entrance") == "400" and distance(tab) == "6.1 m"
   tab.click("Redo")
@@ -32,7 +25,7 @@ test "a key that's held in each of four fields takes four Undos, and three press
   tab.click("Move")
   tab.type("Piece", "Bowl at 600, 500")
   fields: List<Text> = ["Radius", "Across", "Down", "Gate"]
-  for field in fields { hold(tab, field, "up", 10) }
+  for field in fields { hold_in(tab, field, "up", 10) }
 
   var seen = List<Text>()
   for _ in 0..4 {
@@ -64,9 +57,7 @@ test "whichever control has the focus, a held arrow is at most one step, and a s
   var changes = 0
   tab.focus("Move")
   while not tab.is_focused("Par") {
-    tab.key_down("down")
-    for _ in 0..3 { tab.key_repeat("down") }
-    tab.key_up("down")
+    hold(tab, "down", 4)
     if work_in(tab) != before {
       changes += 1
       tab.fire_event("Undo", "click")
@@ -85,7 +76,7 @@ test "a held key whose first step is refused doesn't join the edit before it" {
   tab = open_workshop(corner())
   set(tab, "Par", 20)
   tab.type("Gate", "50")
-  hold(tab, "Gate", "up", 4)
+  hold_in(tab, "Gate", "up", 4)
   expect tab.value("Gate") == "143"
   tab.click("Undo")
   expect work_in(tab) == corner().with_par(20)
@@ -99,4 +90,54 @@ test "a click that follows a held key is a step of its own, even if the key's re
   if each(true, false) { tab.key_up("up") }
   for button in ["Reversing", "Undo"] { tab.click(button) }
   expect tab.value("Gate") == "142" and not tab.is_checked("Reversing")
+}
+
+test "a held Backspace is one step, and the next press is another" {
+  tab = open_tab("/")
+  draw(tab, [(156.0, 620.0), (467.0, 620.0)])
+  hold(tab, "backspace", 5)
+  tab.press("backspace")
+  expect distance(tab) == "2.4 m"
+  for length in ["2.5 m", "3.0 m", "0.0 m"] {
+    tab.click("Undo")
+    expect distance(tab) == length
+  }
+
+  expect tab.is_disabled("Undo")
+}
+
+test "a key that's held in a field, on the yard and in the field again makes three steps" {
+  tab = open_workshop(Design())
+  hold_in(tab, "Gate", "up", 5)
+  tab.click("Ride")
+  hold(tab, "up", 5)
+  hold_in(tab, "Gate", "up", 5)
+  expect tab.value("Gate") == "410" and distance(tab) == "0.5 m"
+  for (gate, length) in [("405", "0.5 m"), ("405", "0.0 m"), ("400", "0.0 m")] {
+    tab.click("Undo")
+    expect tab.value("Gate") == gate and distance(tab) == length
+  }
+
+  expect tab.is_disabled("Undo")
+}
+
+test "separate presses are separate steps, and Undo keeps the last 100" {
+  set_time_limit(6m)
+  tab = open_workshop(Design())
+  tab.focus("Gate")
+  for _ in 0..101 { tab.press("up") }
+  expect tab.value("Gate") == "501"
+  for _ in 0..100 { tab.click("Undo") }
+  expect tab.value("Gate") == "401" and tab.is_disabled("Undo")
+}
+
+test "steering doesn't break a held pedal into two steps" {
+  tab = open_tab("/")
+  tab.key_down("up")
+  tab.press("left")
+  tab.key_repeat("up")
+  tab.key_up("up")
+  expect distance(tab) == "0.2 m" and notice(tab) == ""
+  tab.click("Undo")
+  expect distance(tab) == "0.0 m" and tab.is_disabled("Undo")
 }

@@ -35,6 +35,18 @@ pub fn draw(tab: BrowserTab, places: [(F64, F64)]) {
   wait(400ms)
 }
 
+// Holds a key down for this many steps, which are its press and then its repeats.
+pub fn hold(tab: BrowserTab, key: Str, steps: Int) {
+  tab.key_down(key)
+  for _ in 1..steps { tab.key_repeat(key) }
+  tab.key_up(key)
+}
+
+pub fn hold_in(tab: BrowserTab, target: Str, key: Str, steps: Int) {
+  tab.focus(target)
+  hold(tab, key, steps)
+}
+
 // What a hand does where the hint turns back.
 pub type Grip = keeps_hold | presses_same_spot | presses_wheel
 

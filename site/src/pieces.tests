@@ -4,7 +4,7 @@ import ./layout { Layout }
 import ./made_helpers {
   bowl, bowls, corner, lump, lumps, open_workshop, set, toast, with_piece, work_in,
 }
-import ./page_helpers { distance, draw, pixels_per_centimeter, point_at, scene }
+import ./page_helpers { distance, draw, hold, pixels_per_centimeter, point_at, scene }
 
 with test_tabs
 
@@ -133,9 +133,7 @@ test "the keys lay, move and remove pieces without riding, and a held key is one
   expect toast(tab) == "One piece can’t overlap another."
   expect pieces_in(tab)[1] == lump(:back, 351, 210) and distance(tab) == "0.0 m"
 
-  tab.key_down("down")
-  for _ in 0..3 { tab.key_repeat("down") }
-  tab.key_up("down")
+  hold(tab, "down", 4)
   expect pieces_in(tab)[1] == lump(:back, 351, 214)
   tab.press("ctrl+z")
 

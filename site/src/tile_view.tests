@@ -1,4 +1,5 @@
 import test_tabs { BrowserTab, TestColor, css, open_tab, role, wait }
+import ./made_helpers { corner, link_to }
 import ./page_helpers {
   clean_line, color_at, colors_from, distance, draw, is_ivory, notice, point_at, smudging_line,
 }
@@ -136,4 +137,15 @@ test "whichever finished ride Undo or Redo brings back, it has the picture that 
     expect tab.has_text(role(:dialog), "It hangs on your wall") == (button == "Undo")
     expect saved_picture(tab) == pictures[i]
   }
+}
+
+test "a made yard's picture has its name, and its tile is seen from its own buttons alone" {
+  set_time_limit(2m)
+  tab = open_tab(link_to(corner()))
+  draw(tab, clean_line)
+  expect tab.texts(css("dialog h3")) == ["Gilded tile"]
+  _ = saved_picture(tab)
+  expect tab.downloads().map(file => file.name) == ["My Corner-tile.png"]
+  expect tab.is_visible("0 of 12 tiles") and tab.count(role(:button, "See tile")) == 1
+  expect tab.texts(css(".made button")) == ["Copy link", "Edit a copy", "Remove", "See tile"]
 }

@@ -122,3 +122,21 @@ test "Edit a copy asks about work that its tab hasn't heard of" {
   for button in ["Edit a copy", "Cancel"] { tab.click(button) }
   expect work_in(tab) == delivery()
 }
+
+test "a tab that rides and one that edits keep their own Undo steps, even as a yard is removed" {
+  set_time_limit(2m)
+  first = open_tab("/")
+  draw(first, [(156.0, 620.0), (467.0, 620.0)])
+  second = open_tab(link_to(corner()))
+  second.click("Edit a copy")
+  second.type("Name", "Ours")
+  expect first.texts(css("h2")) == ["The First Corner"] and distance(first) == "3.0 m"
+  first.click("Undo")
+  expect distance(first) == "0.0 m"
+
+  for button in ["My Corner", "Remove", "Remove it"] { first.click(button) }
+  expect second.texts(css("h2")) == ["The Workshop"] and shelved(second) == []
+  expect second.value("Name") == "Ours" and distance(second) == "9.9 m"
+  second.click("Undo")
+  expect second.value("Name") == "My Corner"
+}
