@@ -1,49 +1,33 @@
 // The ride that's under way, and everything that a player can do to it.
-import storage
 import extra/undo { History }
 import ./design { Design }
-import ./draft { Draft, draft_of }
 import ./level { Level }
 import ./levels
 import ./line { Line, steps_kept }
 import ./ride { Ride }
 import ./rig { Gear, Rig, steering_limit }
+import ./saved_drafts
+import ./saved_wall
+import ./saved_work
 import ./shelving
 import ./tile { Tile, pressed_from }
 import ./vector { Vector }
-import ./wall { Wall }
 import ./yard { Yard }
 
 // What one press of a key does.
 const steps_per_key = 5
 const degrees_per_key = 5
 
-live saved_wall = storage.slot("wall", Wall())
-pub live wall = @saved_wall.value
-
-// Each yard's unfinished ride, by its level's id.
-live saved_drafts = storage.slot("drafts", Map<Text, Draft>())
-
-live saved_work = storage.slot("workshop", Design())
-live work = @saved_work.value
-
-live first_unwon = levels.all.first_where(other => not @wall.tiles.has(other.id)) else levels.all[0]
-
-pub var level = @first_unwon
-pub var ride = ride_left_in(@level)
+pub var level = saved_wall.first_unwon
+pub var ride = saved_drafts.last_synced
 pub var line: Line? = none
 
 // This goes up whenever a yard is opened, or the workshop shows work from its save.
 pub var opening_count = 0
 
-// The work in the workshop, while that's open. The ride is then its test ride.
+// The design that the workshop shows, while that's open. The ride is then its test ride.
 pub var design: Design? = none
 pub live is_in_workshop = @design is not none
-
-// The ride and the work as this tab last loaded or saved them. Only a change is saved, so that a
-// tab that's idle never replaces another's work.
-var kept_draft = draft_of(@ride)
-var kept_work = Design()
 
 // A tile takes its par and its place on the wall from the level, so the ride has to be in that
 // yard.
@@ -51,11 +35,11 @@ tested claim Yard { ..@ride.yard, rig: @level.yard.rig } == @level.yard
 tested claim @ride.yard.rig == @level.yard.rig or @level.is_open_yard()
 
 // The test ride that's shown is exactly the one that would be saved, kept and shared.
-tested claim if @design is some(work) { work.ride() == @ride }
+tested claim if @design is some(shown) { shown.ride() == @ride }
 
 // Between moves, the workshop shows exactly the work that's saved, whichever tab saved it.
 tested claim if @design is some(shown) and not @is_drawing and not @has_line_to_ride {
-  shown == @work
+  shown == saved_work.work
 }
 
 // How far the handlebars are turned, in degrees clockwise.
@@ -65,7 +49,7 @@ pub var bars = 0.0
 pub var has_missed = false
 
 // A newcomer is shown the way through the first yard.
-var wants_hint = @wall.tiles.is_empty()
+var wants_hint = saved_wall.wall.tiles.is_empty()
 
 // A route is only known to work for the rig that it was made for.
 pub live has_hint = @ride.yard.rig == @level.yard.rig and not @is_in_workshop
@@ -75,7 +59,7 @@ pub live shows_hint = @wants_hint and @has_hint
 pub live hung_tile: Tile? = if @level.yard.is_made {
   shelving.shelf.get(@level.id)?.tile
 } else {
-  @wall.tiles.get(@level.id)
+  saved_wall.wall.tiles.get(@level.id)
 }
 
 // The tile that's being looked at close up.
@@ -230,48 +214,32 @@ fn restore(take wanted: Snapshot) {
 pub fn enter(chosen: Level) {
   put_tile_away()
   if chosen == @level { return }
-  save_draft()
+  save_progress()
   @level = chosen
   @design = none
-  @ride = ride_left_in(chosen)
-  @kept_draft = draft_of(@ride)
+  @ride = saved_drafts.load(chosen)
   @wants_hint = false
   begin_afresh()
 }
 
 pub fn enter_workshop() {
   if @is_in_workshop { return }
-  enter(levels.workshop(newest_work()))
+  saved_work.read_again()
+  enter(levels.workshop(saved_work.work))
   show_saved_work()
 }
 
 fn show_saved_work() {
-  @kept_work = @work
-  restore(Snapshot { ride: @kept_work.ride(), design: @kept_work })
+  work = saved_work.load()
+  restore(Snapshot { ride: work.ride(), design: work })
   begin_afresh()
 }
 
 // The Undo steps go too, since they would bring back what came before the other tab's work.
 task follow_other_tabs {
-  run while @is_in_workshop and @work != @kept_work
+  run while @is_in_workshop and saved_work.has_news
 
   show_saved_work()
-}
-
-// This includes a save that this tab hasn't yet heard of.
-pub fn newest_work() -> Design {
-  @saved_work.read_again()
-  @work
-}
-
-pub fn replace_work(wanted: Design) {
-  @saved_work.set(wanted)
-  enter_workshop()
-}
-
-// Empties the workshop once it has been left, unless another tab has since saved other work there.
-pub fn clear_work(done: Design) {
-  @saved_work.change(it => if it == done { it = Design() })
 }
 
 pub fn toggle_hint() { @wants_hint = not @wants_hint }
@@ -279,11 +247,6 @@ pub fn hide_hint() { @wants_hint = false }
 pub fn show_hung_tile() { @shown_tile = @hung_tile }
 pub fn show_ridden_tile() { @shown_tile = pressed_from(@ride, @level) }
 pub fn put_tile_away() { @shown_tile = none }
-
-pub fn hang_instead(tile: Tile) {
-  ridden = @level
-  @saved_wall.change(it => it.hang_instead(ridden, tile))
-}
 
 fn begin_move() {
   end_move()
@@ -302,9 +265,9 @@ fn note_change() {
   }
 
   @bars = @ride.last_steering()
-  if @design is some(work) {
+  if @design is some(shown) {
     // A move that changes nothing doesn't cost the steps beyond a stop.
-    if @before_move is none { @design = work.with_ride(@ride) }
+    if @before_move is none { @design = shown.with_ride(@ride) }
     if @ride.status is :finished { end_move() }
   } else if pressed_from(@ride, @level) is some(tile) {
     end_move()
@@ -315,16 +278,7 @@ fn note_change() {
 
 fn hang(tile: Tile) {
   if @level.yard.is_made { return shelving.hang(@level.id, tile) }
-  ridden = @level
-  @saved_wall.change(it => it.hang(ridden, tile))
-}
-
-fn ride_left_in(chosen: Level) -> Ride {
-  @saved_drafts.value.get(chosen.id)?.resumed_in(chosen) else Ride(chosen.yard)
-}
-
-pub fn forget_ride(id: Str) {
-  @saved_drafts.change(it => it.retain((other, _) => other != id))
+  saved_wall.hang(@level, tile)
 }
 
 // This tab or another may remove the yard that's open.
@@ -334,30 +288,22 @@ live is_removed =
 task leave_removed_yard {
   run while @is_removed
 
-  enter(@first_unwon)
+  enter(saved_wall.first_unwon)
 }
 
 task save_between_moves {
   run while not @is_drawing and not @has_line_to_ride
   restart on @ride, @design
 
-  save_draft()
+  save_progress()
 }
 
-fn save_draft() {
-  if @design is some(work) { return save_work(work) }
-  (id, latest) = (@level.id, draft_of(@ride))
-  if latest == @kept_draft or @is_removed { return }
-  @saved_drafts.change(it => it[id] = latest)
-  @kept_draft = latest
-}
-
-// If another tab has saved since, its work stays, and is shown in place of this move.
-fn save_work(work: Design) {
-  shown = @kept_work
-  if work == shown { return }
-  @saved_work.change(it => if it == shown { it = copy work })
-  if @work == work { @kept_work = work }
+fn save_progress() {
+  if @design is some(shown) {
+    saved_work.save(shown)
+  } else if not @is_removed {
+    saved_drafts.save(@level.id, @ride)
+  }
 }
 
 fn begin_afresh() {

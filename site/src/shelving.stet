@@ -6,6 +6,8 @@ import ./design { Design }
 import ./game
 import ./link { design_in }
 import ./made { Made }
+import ./saved_drafts
+import ./saved_work
 import ./shelf { Shelf, ShelfIsFull, shelf_from }
 import ./tile { Tile }
 import ./turns { take_turn }
@@ -25,12 +27,12 @@ pub fn dismiss_refusal() { @refusal = none }
 pub action keep() {
   skip if running
 
-  work = game.design else return
-  made = Made.of(work) else return
+  design = game.design else return
+  made = Made.of(design) else return
 
   await take_turn(shelf_key, () => {
     // If the shelf couldn't be saved, the workshop has the only copy that will outlast this tab.
-    if shelve_and_open(made) and not @saved_shelf.has_failed { game.clear_work(work) }
+    if shelve_and_open(made) and not @saved_shelf.has_failed { saved_work.clear(design) }
   })
 }
 
@@ -68,7 +70,7 @@ fn shelve_and_open(made: Made) -> Bool {
   }
 
   // A tab that hadn't heard of this yard's removal may have saved a ride there since.
-  if is_new { game.forget_ride(made.level.id) }
+  if is_new { saved_drafts.forget(made.level.id) }
   @refusal = none
   game.enter(made.level)
   game.hide_hint()
@@ -85,8 +87,8 @@ pub action hang(id: Text, tile: Tile) {
 pub action edit_copy(made: Made) {
   skip if running
 
-  work = game.newest_work()
-  if work != Design() and work != made.design {
+  saved_work.read_again()
+  if saved_work.work != Design() and saved_work.work != made.design {
     detail = "The workshop has other work, which a copy of “{made.design.name}” would replace."
     if not await dialog.confirm(
       "Replace your work?",
@@ -98,7 +100,8 @@ pub action edit_copy(made: Made) {
     }
   }
 
-  game.replace_work(made.design)
+  saved_work.replace_with(made.design)
+  game.enter_workshop()
   Window.scroll_to("top")
 }
 
@@ -119,6 +122,6 @@ pub action ask_to_remove(made: Made) {
 pub fn remove(id: Str) {
   await take_turn(shelf_key, () => {
     @saved_shelf.change(it => it.remove(id))
-    game.forget_ride(id)
+    saved_drafts.forget(id)
   })
 }

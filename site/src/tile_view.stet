@@ -7,6 +7,7 @@ import ./level { Level }
 import ./levels
 import ./paint/brush { fresh_pen, pen_at_size }
 import ./paint/ceramic { paint_tile }
+import ./saved_wall
 import ./scorecard { Stars }
 import ./sharpness
 import ./tile { Tile }
@@ -61,7 +62,7 @@ pub view TileDialog(tile: Tile, level: Level) {
     <TilePicture tile={tile} level={level}/>
     <div class="verdict">
       <h3>"{tile.finish().title} tile"</h3>
-      if level.is_open_yard() and game.wall.tiles.get(level.id) != tile {
+      if level.is_open_yard() and saved_wall.wall.tiles.get(level.id) != tile {
         <HangOffer tile={tile}/>
       } else if level.is_open_yard() {
         <p>"There’s no other like it. It hangs on your wall until you choose to hang another."</p>
@@ -103,7 +104,7 @@ pub view HangOffer(tile: Tile) {
   <p>"This tile isn’t on your wall. Hanging it would replace the one that’s there."</p>
   <button
     on.click={
-      game.hang_instead(tile)
+      saved_wall.hang_instead(game.level, tile)
       Window.focus("close-tile")
     }
   >

@@ -3,15 +3,16 @@ import icons { Icon }
 import ./game
 import ./level { Level }
 import ./levels
+import ./saved_wall
 import ./tile_view { TilePicture }
 
 pub view WallView() {
-  live hung = levels.all.count(level => game.wall.tiles.has(level.id))
+  live hung = levels.all.count(level => saved_wall.wall.tiles.has(level.id))
 
   <nav class="rack wall" aria-label="Yards">
     <header>
       <h3>"Your wall " <small>"{@hung} of {levels.all.size} tiles"</small></h3>
-      if game.wall.tiles.has(game.level.id) {
+      if saved_wall.wall.tiles.has(game.level.id) {
         <button class="ghost small" on.click={game.show_hung_tile()}>
           <Icon name={icons.zoom_in}/>"See tile"
         </button>
@@ -24,7 +25,7 @@ pub view WallView() {
 }
 
 view Place(number: Int, level: Level) {
-  live tile = game.wall.tiles.get(level.id)
+  live tile = saved_wall.wall.tiles.get(level.id)
 
   <button
     class="plain"
