@@ -10,6 +10,7 @@ import ./shelf_view { MadeYardButtons, RefusalDialog, ShelfView }
 import ./shelving
 import ./sounds { Speaker, WebAudio }
 import ./tile_view { HangOffer, TileDialog }
+import ./tiles
 import ./wall { Wall }
 import ./wall_view { WallView }
 import ./workshop_view { WorkshopView }
@@ -34,7 +35,7 @@ view Page() {
       sounds.wake()
       game.catch_up()
       game.note_key(event)
-      if game.shown_tile is none { controls.press_key(event) }
+      if tiles.shown is none { controls.press_key(event) }
     }
     on.keyup={game.end_key_repeat()}
     on.pointerdown={
@@ -66,7 +67,7 @@ view Page() {
       <WallView/>
       <ShelfView/>
     </div>
-    if game.shown_tile is some(tile) { <TileDialog tile={tile} level={level}/> }
+    if tiles.shown is some(tile) { <TileDialog tile={tile} level={level}/> }
     if shelving.refusal is some(refusal) { <RefusalDialog refusal={refusal}/> }
     <dialog.ConfirmDialog/>
     <toasts.ToastList/>

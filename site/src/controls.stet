@@ -3,6 +3,7 @@ import icons { Icon }
 import widgets/shortcuts { Command }
 import ./game
 import ./help { Help }
+import ./hints
 import ./pieces
 import ./rig { Rig }
 import ./sounds
@@ -40,7 +41,7 @@ fn applies(order: Order) -> Bool {
   is_riding = game.ride.status is not :finished and not pieces.is_arranging
   match order {
     :undo | :redo | :start_over => true
-    :hint => game.has_hint
+    :hint => hints.is_offered
     :reverse => is_riding and game.ride.yard.allows_reversing
     else => is_riding
   }
@@ -57,7 +58,7 @@ pub fn press_key(event: KeyEvent) {
     :undo => game.undo()
     :redo => game.redo()
     :start_over => game.start_over()
-    :hint => game.toggle_hint()
+    :hint => hints.toggle()
   }
 }
 
@@ -76,9 +77,9 @@ pub view Toolbar() {
     </button>
     <button
       class="ghost"
-      disabled={not game.has_hint}
-      aria-pressed={game.shows_hint}
-      on.click={game.toggle_hint()}
+      disabled={not hints.is_offered}
+      aria-pressed={hints.is_shown}
+      on.click={hints.toggle()}
     >
       <Icon name={icons.route}/>"Hint"
     </button>

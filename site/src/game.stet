@@ -8,9 +8,7 @@ import ./ride { Ride }
 import ./rig { Gear, Rig, steering_limit }
 import ./saved_drafts
 import ./saved_wall
-import ./saved_work
-import ./shelving
-import ./tile { Tile, pressed_from }
+import ./tiles
 import ./vector { Vector }
 import ./yard { Yard }
 
@@ -21,9 +19,6 @@ const degrees_per_key = 5
 pub var level = saved_wall.first_unwon
 pub var ride = saved_drafts.last_synced
 pub var line: Line? = none
-
-// This goes up whenever a yard is opened, or the workshop shows work from its save.
-pub var opening_count = 0
 
 // The design that the workshop shows, while that's open. The ride is then its test ride.
 pub var design: Design? = none
@@ -37,33 +32,11 @@ tested claim @ride.yard.rig == @level.yard.rig or @level.is_open_yard()
 // The test ride that's shown is exactly the one that would be saved, kept and shared.
 tested claim if @design is some(shown) { shown.ride() == @ride }
 
-// Between moves, the workshop shows exactly the work that's saved, whichever tab saved it.
-tested claim if @design is some(shown) and not @is_drawing and not @has_line_to_ride {
-  shown == saved_work.work
-}
-
 // How far the handlebars are turned, in degrees clockwise.
 pub var bars = 0.0
 
 // Whether the last press was on neither the front wheel nor its track.
 pub var has_missed = false
-
-// A newcomer is shown the way through the first yard.
-var wants_hint = saved_wall.wall.tiles.is_empty()
-
-// A route is only known to work for the rig that it was made for.
-pub live has_hint = @ride.yard.rig == @level.yard.rig and not @is_in_workshop
-pub live shows_hint = @wants_hint and @has_hint
-
-// This yard's tile, from the wall or the shelf.
-pub live hung_tile: Tile? = if @level.yard.is_made {
-  shelving.shelf.get(@level.id)?.tile
-} else {
-  saved_wall.wall.tiles.get(@level.id)
-}
-
-// The tile that's being looked at close up.
-pub var shown_tile: Tile? = none
 
 // The pointer that's drawing. Any other finger is ignored until it lifts.
 var drawing_pointer: Int? = none
@@ -88,6 +61,7 @@ pub live can_redo = @history.can_redo()
 pub live has_begun = @ride.steps() > 0 or @ride.status is not :rolling
 pub live is_drawing = @drawing_pointer is not none
 live has_line_to_ride = @ride.status is :rolling and (@line?.ahead.size else 0) > 0
+pub live is_between_moves = not @is_drawing and not @has_line_to_ride
 
 pub fn press(pointer: Int, place: Vector) {
   if @is_drawing and @drawing_pointer != pointer { return }
@@ -159,7 +133,7 @@ pub fn rub_out(is_repeat: Bool) {
 }
 
 pub fn start_over() {
-  put_tile_away()
+  tiles.put_away()
   begin_move()
   @ride.wind_back(0)
   note_change()
@@ -186,7 +160,7 @@ pub fn redesign(edited: Design, kind: Edit) {
   if @design == edited { return }
   carries_on = @last_edit == kind and (kind == :typed or @is_arrow_repeating)
   if not carries_on { @history.record(snapshot()) }
-  restore(Snapshot { ride: edited.ride(), design: edited })
+  show_design(edited)
   @last_edit = kind
 }
 
@@ -211,42 +185,14 @@ fn restore(take wanted: Snapshot) {
   settle()
 }
 
-pub fn enter(chosen: Level) {
-  put_tile_away()
-  if chosen == @level { return }
-  save_progress()
+pub fn show_yard(chosen: Level, take resumed: Ride) {
   @level = chosen
-  @design = none
-  @ride = saved_drafts.load(chosen)
-  @wants_hint = false
-  begin_afresh()
+  restore(Snapshot { ride: resumed, design: none })
 }
 
-pub fn enter_workshop() {
-  if @is_in_workshop { return }
-  saved_work.read_again()
-  enter(levels.workshop(saved_work.work))
-  show_saved_work()
-}
+pub fn show_design(design: Design) { restore(Snapshot { ride: design.ride(), design }) }
 
-fn show_saved_work() {
-  work = saved_work.load()
-  restore(Snapshot { ride: work.ride(), design: work })
-  begin_afresh()
-}
-
-// The Undo steps go too, since they would bring back what came before the other tab's work.
-task follow_other_tabs {
-  run while @is_in_workshop and saved_work.has_news
-
-  show_saved_work()
-}
-
-pub fn toggle_hint() { @wants_hint = not @wants_hint }
-pub fn hide_hint() { @wants_hint = false }
-pub fn show_hung_tile() { @shown_tile = @hung_tile }
-pub fn show_ridden_tile() { @shown_tile = pressed_from(@ride, @level) }
-pub fn put_tile_away() { @shown_tile = none }
+pub fn forget_moves() { @history.clear() }
 
 fn begin_move() {
   end_move()
@@ -268,48 +214,12 @@ fn note_change() {
   if @design is some(shown) {
     // A move that changes nothing doesn't cost the steps beyond a stop.
     if @before_move is none { @design = shown.with_ride(@ride) }
-    if @ride.status is :finished { end_move() }
-  } else if pressed_from(@ride, @level) is some(tile) {
+  }
+
+  if @ride.status is :finished {
     end_move()
-    hang(tile)
-    @shown_tile = tile
+    if not @is_in_workshop { tiles.hang_and_show_ridden() }
   }
-}
-
-fn hang(tile: Tile) {
-  if @level.yard.is_made { return shelving.hang(@level.id, tile) }
-  saved_wall.hang(@level, tile)
-}
-
-// This tab or another may remove the yard that's open.
-live is_removed =
-  @level.yard.is_made and not @is_in_workshop and shelving.shelf.get(@level.id) is none
-
-task leave_removed_yard {
-  run while @is_removed
-
-  enter(saved_wall.first_unwon)
-}
-
-task save_between_moves {
-  run while not @is_drawing and not @has_line_to_ride
-  restart on @ride, @design
-
-  save_progress()
-}
-
-fn save_progress() {
-  if @design is some(shown) {
-    saved_work.save(shown)
-  } else if not @is_removed {
-    saved_drafts.save(@level.id, @ride)
-  }
-}
-
-fn begin_afresh() {
-  @opening_count += 1
-  @history.clear()
-  settle()
 }
 
 // Ends whatever move was under way, after the ride has been swapped for another.

@@ -3,6 +3,7 @@
 import browser
 import ./game
 import ./pieces
+import ./tiles
 import ./words { reason_for }
 
 pub view Notice() {
@@ -36,9 +37,7 @@ pub view Notice() {
       }
     } else if game.ride.status is :finished {
       <p>"This ride is finished. Start over to make another tile."</p>
-      <button class="primary small" on.click={game.show_ridden_tile()}>
-        "See this ride’s tile"
-      </button>
+      <button class="primary small" on.click={tiles.show_ridden()}>"See this ride’s tile"</button>
     } else if game.ride.is_gate_open() and not game.level.is_open_yard() {
       <p>"The gate is open. Ride out to make your tile."</p>
     }

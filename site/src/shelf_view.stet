@@ -11,18 +11,14 @@ import ./shelf { shelf_size }
 import ./shelving { Refusal }
 import ./tile { Tile }
 import ./tile_view { TilePicture }
+import ./tiles
+import ./yards
 
 pub view ShelfView() {
   <nav class="rack shelf" aria-label="Made yards">
     <header>
       <h3>"Your shelf " <small>"{shelving.shelf.places.size} of {shelf_size} yards"</small></h3>
-      <button
-        class="small"
-        on.click={
-          game.enter_workshop()
-          Window.scroll_to("top")
-        }
-      >
+      <button class="small" on.click={yards.open_workshop()}>
         <Icon name={icons.plus}/>"Make a yard"
       </button>
     </header>
@@ -40,10 +36,7 @@ view Place(level: Level, tile: Tile?) {
     aria-label={level.title}
     aria-description={tile?.finish().title}
     aria-current={level.id == game.level.id}
-    on.click={
-      game.enter(level)
-      Window.scroll_to("top")
-    }
+    on.click={yards.open(level)}
   >
     if tile is some(hung) { <TilePicture tile={hung} level={level}/> }
     <small>{level.title}</small>
@@ -73,8 +66,8 @@ pub view MadeYardButtons(made: Made) {
     <button class="small primary" on.click={copy_link()}>"Copy link"</button>
     <button class="small" on.click={shelving.edit_copy(made)}>"Edit a copy"</button>
     <button class="small" on.click={shelving.ask_to_remove(made)}>"Remove"</button>
-    if game.hung_tile is not none {
-      <button class="small" on.click={game.show_hung_tile()}>"See tile"</button>
+    if tiles.hung is not none {
+      <button class="small" on.click={tiles.show_hung()}>"See tile"</button>
     }
   </div>
   if @shown_link is some(link) {

@@ -4,6 +4,7 @@ import storage
 import widgets/dialog
 import ./design { Design }
 import ./game
+import ./hints
 import ./link { design_in }
 import ./made { Made }
 import ./saved_drafts
@@ -11,6 +12,7 @@ import ./saved_work
 import ./shelf { Shelf, ShelfIsFull, shelf_from }
 import ./tile { Tile }
 import ./turns { take_turn }
+import ./yards
 
 const shelf_key = "shelf"
 
@@ -72,9 +74,8 @@ fn shelve_and_open(made: Made) -> Bool {
   // A tab that hadn't heard of this yard's removal may have saved a ride there since.
   if is_new { saved_drafts.forget(made.level.id) }
   @refusal = none
-  game.enter(made.level)
-  game.hide_hint()
-  Window.scroll_to("top")
+  yards.open(made.level)
+  hints.hide()
   true
 }
 
@@ -101,8 +102,7 @@ pub action edit_copy(made: Made) {
   }
 
   saved_work.replace_with(made.design)
-  game.enter_workshop()
-  Window.scroll_to("top")
+  yards.open_workshop()
 }
 
 pub action ask_to_remove(made: Made) {

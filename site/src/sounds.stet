@@ -4,6 +4,7 @@ import storage
 import ./game
 import ./ride { Status }
 import ./yard { Yard }
+import ./yards
 
 pub type Noise = squelch(pressed: Int) | clink | thud | ring
 
@@ -20,7 +21,7 @@ var audio: AudioContext? = none
 data Progress { opening: Int, yard: Yard, pressed: Int, status: Status }
 
 live progress = Progress {
-  opening: game.opening_count,
+  opening: yards.opening_count,
   yard: game.level.yard,
   pressed: game.ride.pressed_count(),
   status: game.ride.status,

@@ -11,9 +11,11 @@ import ./saved_wall
 import ./scorecard { Stars }
 import ./sharpness
 import ./tile { Tile }
+import ./tiles
 import ./wall { is_better }
 import ./words { advice_for, meters }
 import ./yard { yard_size }
+import ./yards
 
 const picture_pixels = 1600.0
 
@@ -58,7 +60,7 @@ pub view TileDialog(tile: Tile, level: Level) {
     Window.scroll("kiln", 0, 0)
   }
 
-  <dialog.Dialog id="kiln" class="kiln" aria-label="Your tile" on.close={game.put_tile_away()}>
+  <dialog.Dialog id="kiln" class="kiln" aria-label="Your tile" on.close={tiles.put_away()}>
     <TilePicture tile={tile} level={level}/>
     <div class="verdict">
       <h3>"{tile.finish().title} tile"</h3>
@@ -71,20 +73,14 @@ pub view TileDialog(tile: Tile, level: Level) {
         <ul class="scorecard" aria-label="Stars">
           <Stars level={level} marks={tile.marks} centimeters={tile.centimeters}/>
         </ul>
-        if game.hung_tile is some(hung) and is_better(hung, tile) {
+        if tiles.hung is some(hung) and is_better(hung, tile) {
           <p>
             "Your better tile stays on the {if level.yard.is_made { "shelf" } else { "wall" }}."
           </p>
         }
       }
       if levels.after(level) is some(next) {
-        <button
-          class="primary"
-          on.click={
-            game.enter(next)
-            Window.scroll_to("top")
-          }
-        >
+        <button class="primary" on.click={yards.open(next)}>
           "Next yard"<Icon name={icons.arrow_right}/>
         </button>
       }
@@ -95,7 +91,7 @@ pub view TileDialog(tile: Tile, level: Level) {
       <button on.click={save_picture(tile, level)}>
         <Icon name={icons.download}/>"Save picture"
       </button>
-      <button id="close-tile" class="ghost" on.click={game.put_tile_away()}>"Close"</button>
+      <button id="close-tile" class="ghost" on.click={tiles.put_away()}>"Close"</button>
     </div>
   </dialog.Dialog>
 }

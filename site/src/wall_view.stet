@@ -5,6 +5,8 @@ import ./level { Level }
 import ./levels
 import ./saved_wall
 import ./tile_view { TilePicture }
+import ./tiles
+import ./yards
 
 pub view WallView() {
   live hung = levels.all.count(level => saved_wall.wall.tiles.has(level.id))
@@ -13,7 +15,7 @@ pub view WallView() {
     <header>
       <h3>"Your wall " <small>"{@hung} of {levels.all.size} tiles"</small></h3>
       if saved_wall.wall.tiles.has(game.level.id) {
-        <button class="ghost small" on.click={game.show_hung_tile()}>
+        <button class="ghost small" on.click={tiles.show_hung()}>
           <Icon name={icons.zoom_in}/>"See tile"
         </button>
       }
@@ -32,10 +34,7 @@ view Place(number: Int, level: Level) {
     aria-label="Yard {number}: {level.title}"
     aria-description={@tile?.finish().title}
     aria-current={level.id == game.level.id}
-    on.click={
-      game.enter(level)
-      Window.scroll_to("top")
-    }
+    on.click={yards.open(level)}
   >
     if @tile is some(tile) {
       <TilePicture tile={tile} level={level}/>

@@ -1,6 +1,7 @@
 // The yard on the page, as a canvas each for the ground, for what moves on it, and for the hint.
 import browser
 import ./game
+import ./hints
 import ./paint/brush { fresh_pen }
 import ./paint/ground { paint_ground }
 import ./paint/hint { paint_hint }
@@ -37,11 +38,11 @@ pub view YardView() {
   }
 
   task repaint_hint {
-    restart on game.level, game.shows_hint, @watcher.width, sharpness.pixel_ratio
+    restart on game.level, hints.is_shown, @watcher.width, sharpness.pixel_ratio
 
     await next_draw()
     pen = fresh_pen(document.element("canvas#hint"), yard_size)
-    if game.shows_hint { paint_hint(pen, game.level) }
+    if hints.is_shown { paint_hint(pen, game.level) }
   }
 
   <div class="yard" on.mount={@watcher.watch(element)}>
