@@ -11,6 +11,7 @@ import ./shelving
 import ./sounds { Speaker, WebAudio }
 import ./tile_view { HangOffer, TileDialog }
 import ./tiles
+import ./undoing
 import ./wall { Wall }
 import ./wall_view { WallView }
 import ./workshop_view { WorkshopView }
@@ -34,14 +35,14 @@ view Page() {
     on.keydown={
       sounds.wake()
       game.catch_up()
-      game.note_key(event)
+      undoing.note_key(event)
       if tiles.shown is none { controls.press_key(event) }
     }
-    on.keyup={game.end_key_repeat()}
+    on.keyup={undoing.end_key_repeat()}
     on.pointerdown={
       if not event.touch { sounds.wake() }
       game.catch_up()
-      game.end_key_repeat()
+      undoing.end_key_repeat()
     }
     on.pointerup={sounds.wake()}
   >

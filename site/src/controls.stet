@@ -7,6 +7,7 @@ import ./hints
 import ./pieces
 import ./rig { Rig }
 import ./sounds
+import ./undoing
 import ./words { rig_name }
 
 pub type Order =
@@ -50,13 +51,13 @@ fn applies(order: Order) -> Bool {
 pub fn press_key(event: KeyEvent) {
   pieces.press_key(event)
   match @listener.press(event, @commands) else return {
-    :pedal => game.pedal(:forward, event.repeat)
-    :reverse => game.pedal(:backward, event.repeat)
+    :pedal => game.pedal(:forward)
+    :reverse => game.pedal(:backward)
     :steer_left => game.steer(-1)
     :steer_right => game.steer(1)
-    :rub_out => game.rub_out(event.repeat)
-    :undo => game.undo()
-    :redo => game.redo()
+    :rub_out => game.rub_out()
+    :undo => undoing.undo()
+    :redo => undoing.redo()
     :start_over => game.start_over()
     :hint => hints.toggle()
   }
@@ -66,10 +67,10 @@ pub view Toolbar() {
   var shows_help = false
 
   <div class="toolbar">
-    <button class="ghost" disabled={not game.can_undo} on.click={game.undo()}>
+    <button class="ghost" disabled={not undoing.can_undo} on.click={undoing.undo()}>
       <Icon name={icons.undo_2}/>"Undo"
     </button>
-    <button class="ghost" disabled={not game.can_redo} on.click={game.redo()}>
+    <button class="ghost" disabled={not undoing.can_redo} on.click={undoing.redo()}>
       <Icon name={icons.redo_2}/>"Redo"
     </button>
     <button class="ghost" disabled={not game.has_begun} on.click={game.start_over()}>

@@ -3,36 +3,6 @@ import ./page_helpers { distance, draw, hold, notice, pixels_per_centimeter, poi
 
 with test_tabs
 
-test "Undo and Redo go a line at a time, and starting over can be undone" {
-  tab = open_tab("/")
-  expect tab.is_disabled("Undo") and tab.is_disabled("Redo") and tab.is_disabled("Start over")
-  draw(tab, [(156.0, 620.0), (267.0, 620.0)])
-  draw(tab, [(252.0, 620.0), (300.0, 620.0), (367.0, 620.0)])
-  steps = [("Start over", "0.0 m"), ("Undo", "2.0 m"), ("Undo", "1.0 m"), ("Redo", "2.0 m")]
-  for (button, expected) in steps {
-    tab.click(button)
-    expect distance(tab) == expected
-  }
-}
-
-test "a tap on the wheel leaves nothing to undo" {
-  tab = open_tab("/")
-  draw(tab, [(156.0, 620.0), (160.0, 620.0)])
-  expect tab.is_disabled("Undo")
-}
-
-test "undoing in the middle of a line ends that line" {
-  tab = open_tab("/")
-  point_at(tab, 156.0, 620.0)
-  tab.pointer_down()
-  point_at(tab, 400.0, 620.0)
-  wait(50ms)
-  tab.press("ctrl+z")
-  point_at(tab, 450.0, 620.0)
-  wait(400ms)
-  expect distance(tab) == "0.0 m" and tab.is_enabled("Redo")
-}
-
 test "the keys steer left onto the first lump" {
   tab = open_tab("/")
   for _ in 0..4 { tab.press("left") }

@@ -1,9 +1,10 @@
-// The edits that a player can make in the workshop. The game holds the work, and rides it.
+// The edits that a player can make in the workshop. The game holds the design, and rides it.
 import browser
 import widgets/toasts
-import ./design { BadPar, par_in }
+import ./design { BadPar, Design, par_in }
 import ./game
 import ./layout { Fault, Layout }
+import ./undoing { Move }
 import ./words { needs_centimeters, par_limits, reason_against }
 
 // Whether anything has been refused since the latest press began. A press that takes the focus from
@@ -28,13 +29,13 @@ pub fn forget_refusal() { @is_press_refused = false }
 
 pub fn rename(name: Str) {
   design = game.design else return
-  game.redesign(design.with_name(name), :typed) catch fault { refuse(fault) }
+  redesign(design.with_name(name), :typing) catch fault { refuse(fault) }
 }
 
 pub fn set_par(typed: Str) {
   game.catch_up()
   design = game.design else return
-  game.redesign(design.with_par(par_in(typed)), :single) catch BadPar(_) { give_reason(par_limits) }
+  redesign(design.with_par(par_in(typed)), :editing) catch BadPar(_) { give_reason(par_limits) }
 }
 
 // Returns none if the entry is refused.
@@ -50,12 +51,19 @@ pub fn rearrange(change: fn(edit Layout)) -> ignorable Bool {
   design = game.design else return false
   var layout = copy design.layout
   change(edit layout)
-  game.redesign(design.with_layout(layout), :single) catch fault {
+  redesign(design.with_layout(layout), :editing) catch fault {
     refuse(fault)
     return false
   }
 
   true
+}
+
+fn redesign(edited: Design, move: Move) {
+  if game.design == edited { return }
+  undoing.begin_move(move)
+  game.show_design(edited)
+  undoing.record_move()
 }
 
 pub fn refuse(fault: Fault) { give_reason(reason_against(fault)) }

@@ -1,5 +1,4 @@
 import test_tabs { css, open_tab }
-import ./design { Design }
 import ./made_helpers { corner, open_workshop, set, toast, work_in }
 import ./page_helpers { clean_line, distance, draw, notice }
 
@@ -32,36 +31,6 @@ test "a test ride hangs no tile, and the work outlasts a reload and a visit to a
   }
 
   expect tab.stored_keys(:local) == ["workshop"]
-}
-
-test "Undo and Redo cover edits and riding, and a name is typed in one step" {
-  tab = open_workshop(corner())
-  tab.click("Tandem")
-  tab.press("up")
-  tab.type("Name", "Our")
-  tab.click("Reversing")
-
-  var seen = List<Text>()
-  for button in ["Undo", "Undo", "Undo", "Undo", "Redo", "Redo", "Redo", "Redo"] {
-    tab.click(button)
-    rig = work_in(tab).layout.rig.name
-    seen.push("{rig} {distance(tab)} {tab.value("Name")} {tab.is_checked("Reversing")}")
-  }
-
-  expect seen == [
-    "tandem 0.1 m Our false", "tandem 0.1 m My Corner false", "tandem 0.0 m My Corner false",
-    "bicycle 9.9 m My Corner false", "tandem 0.0 m My Corner false", "tandem 0.1 m My Corner false",
-    "tandem 0.1 m Our false", "tandem 0.1 m Our true",
-  ]
-}
-
-test "typing after a ride is a new step" {
-  tab = open_workshop(Design())
-  tab.type("Name", "One")
-  tab.press_in("Help", "up")
-  tab.type("Name", "Two")
-  tab.click("Undo")
-  expect tab.value("Name") == "One" and distance(tab) == "0.1 m"
 }
 
 test "a setting that's refused gives its reason, and changes nothing" {

@@ -7,6 +7,7 @@ import ./saved_wall
 import ./saved_work
 import ./shelving
 import ./tiles
+import ./undoing
 
 // This goes up whenever a yard is opened, or the workshop shows work from its save.
 pub var opening_count = 0
@@ -81,7 +82,7 @@ fn load_workshop() {
 // Nothing carries over from what was open before.
 fn begin_visit() {
   @opening_count += 1
-  game.forget_moves()
+  undoing.forget_all_moves()
   hints.hide()
   tiles.put_away()
 }

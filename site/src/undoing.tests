@@ -1,11 +1,70 @@
-// Keys that are held down.
-import test_tabs { open_tab }
+import test_tabs { open_tab, wait }
 import ./design { Design }
 import ./layout { Layout, Piece }
 import ./made_helpers { bowl, corner, lay, lump, open_workshop, set, with_piece, work_in }
-import ./page_helpers { distance, draw, hold, hold_in, notice }
+import ./page_helpers { distance, draw, hold, hold_in, notice, point_at }
 
 with test_tabs
+
+test "Undo and Redo go a line at a time, and starting over can be undone" {
+  tab = open_tab("/")
+  expect tab.is_disabled("Undo") and tab.is_disabled("Redo") and tab.is_disabled("Start over")
+  draw(tab, [(156.0, 620.0), (267.0, 620.0)])
+  draw(tab, [(252.0, 620.0), (300.0, 620.0), (367.0, 620.0)])
+  steps = [("Start over", "0.0 m"), ("Undo", "2.0 m"), ("Undo", "1.0 m"), ("Redo", "2.0 m")]
+  for (button, expected) in steps {
+    tab.click(button)
+    expect distance(tab) == expected
+  }
+}
+
+test "a tap on the wheel leaves nothing to undo" {
+  tab = open_tab("/")
+  draw(tab, [(156.0, 620.0), (160.0, 620.0)])
+  expect tab.is_disabled("Undo")
+}
+
+test "undoing in the middle of a line ends that line" {
+  tab = open_tab("/")
+  point_at(tab, 156.0, 620.0)
+  tab.pointer_down()
+  point_at(tab, 400.0, 620.0)
+  wait(50ms)
+  tab.press("ctrl+z")
+  point_at(tab, 450.0, 620.0)
+  wait(400ms)
+  expect distance(tab) == "0.0 m" and tab.is_enabled("Redo")
+}
+
+test "Undo and Redo cover edits and riding, and a name is typed in one step" {
+  tab = open_workshop(corner())
+  tab.click("Tandem")
+  tab.press("up")
+  tab.type("Name", "Our")
+  tab.click("Reversing")
+
+  var seen = List<Text>()
+  for button in ["Undo", "Undo", "Undo", "Undo", "Redo", "Redo", "Redo", "Redo"] {
+    tab.click(button)
+    rig = work_in(tab).layout.rig.name
+    seen.push("{rig} {distance(tab)} {tab.value("Name")} {tab.is_checked("Reversing")}")
+  }
+
+  expect seen == [
+    "tandem 0.1 m Our false", "tandem 0.1 m My Corner false", "tandem 0.0 m My Corner false",
+    "bicycle 9.9 m My Corner false", "tandem 0.0 m My Corner false", "tandem 0.1 m My Corner false",
+    "tandem 0.1 m Our false", "tandem 0.1 m Our true",
+  ]
+}
+
+test "typing after a ride is a new step" {
+  tab = open_workshop(Design())
+  tab.type("Name", "One")
+  tab.press_in("Help", "up")
+  tab.type("Name", "Two")
+  tab.click("Undo")
+  expect tab.value("Name") == "One" and distance(tab) == "0.1 m"
+}
 
 test "one Undo takes back a key that was held in Entrance, and brings back the test ride" {
   set_time_limit(2m)
