@@ -1,6 +1,7 @@
 // The work in the workshop, which is a name, a layout, a test ride and perhaps a par.
 import json { Json }
-import ./layout { Fault, Layout }
+import ./fault { Fault }
+import ./layout { Layout }
 import ./layout_rules { is_lawful }
 import ./notch { Notch, heading_of, notch_of }
 import ./ride { Ride }
@@ -12,13 +13,16 @@ pub const max_par = 99
 // In whole meters.
 pub type Par = Int where min_par <= it <= max_par
 
-pub data BadPar {}
-
 // Reads what's typed for a par, where a blank means the usual one.
 pub fn par_in(typed: Str) -> Par? {
   if typed.is_blank() { return none }
-  number = typed.trim().to_int() else fail BadPar {}
-  Par.of(number) else fail BadPar {}
+  number = typed.trim().to_int() else fail Fault.bad_par
+  Par.of(number) else fail Fault.bad_par
+}
+
+// Reads what's typed in the field of centimeters that has this label.
+pub fn centimeters_in(typed: Str, field: Str) -> Int {
+  typed.to_int() else fail Fault.not_centimeters(field)
 }
 
 // A text field can't hold a line break, so a link can't either.

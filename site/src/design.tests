@@ -42,7 +42,7 @@ test "a par is typed as whole meters from 1 to 99, or left blank" {
   for meters in 1..=99 { expect par_in("{meters}") == Par.of(meters) }
   expect par_in(" 20 ") == 20 and par_in("") is none and par_in("  ") is none
   for typed in ["0", "100", "-5", "12.5", "12,5", "1e1", "ten", "-", "2 0", "9".repeat(30)] {
-    expect par_in(typed) fails BadPar {}
+    expect par_in(typed) fails Fault.bad_par
   }
 }
 

@@ -1,5 +1,6 @@
 // What a player lays out in the workshop, in whole centimeters, and the limits on it.
 import json { Json }
+import ./fault { Fault }
 import ./layout_rules { is_lawful }
 import ./rig { Rig, Wheel }
 import ./rules
@@ -75,18 +76,6 @@ pub fn Layout.yard(self) -> Yard {
 
 pub fn Layout.lump_count(self) -> Int { @pieces.count(piece => piece.kind is :lump(_)) }
 pub fn Layout.bowl_count(self) -> Int { @pieces.count(piece => piece.kind is :bowl(_)) }
-
-// Why an edit is refused.
-pub type Fault =
-  | long_name
-  | bad_opening
-  | too_many_lumps
-  | too_many_bowls
-  | bad_radius
-  | no_trailer
-  | near_edge
-  | overlap
-  | under_wheel(Wheel)
 
 pub fn Layout.fault(self) -> Fault? {
   claim never panics

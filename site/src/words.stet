@@ -1,6 +1,7 @@
-// How the page puts a ride into words.
+// The page's words for rigs, rides and tiles, and for what the workshop refuses or still needs.
 import ./design { max_name_length, max_par, min_par }
-import ./layout { Fault, Kind }
+import ./fault { Fault }
+import ./layout { Kind }
 import ./made { Need, max_meters }
 import ./ride { Status, Stop, max_steps, step_length }
 import ./rig { Rig, Wheel, steering_limit }
@@ -48,6 +49,8 @@ pub fn reason_for(stop: Stop) -> Text {
 pub fn reason_against(fault: Fault) -> Text {
   match fault {
     :long_name => "A name can have up to {max_name_length} characters."
+    :bad_par => "Par has to be a whole number of meters from {min_par} to {max_par}, or blank."
+    :not_centimeters(field) => "“{field}” has to be a whole number of centimeters."
     :bad_opening =>
       "The entrance and the gate have to be {layout.min_opening} to {layout.max_opening} cm down."
     :too_many_lumps => "A yard can have up to {layout.max_lumps} lumps."
@@ -58,13 +61,6 @@ pub fn reason_against(fault: Fault) -> Text {
     :overlap => "One piece can’t overlap another."
     :under_wheel(wheel) => "The {wheel_name(wheel)} would start on a piece."
   }
-}
-
-pub const par_limits =
-  "Par has to be a whole number of meters from {min_par} to {max_par}, or blank."
-
-pub fn needs_centimeters(field: Str) -> Text {
-  "“{field}” has to be a whole number of centimeters."
 }
 
 pub fn need_name(need: Need, status: Status) -> Text {

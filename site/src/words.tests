@@ -9,3 +9,9 @@ test reason_for {
   :gate_shut                              => "The gate stays shut until every lump is pressed."
   :clay_dried                             => "After 150 m, the clay has dried."
 }
+
+test reason_against {
+  :bad_par                 => "Par has to be a whole number of meters from 1 to 99, or blank."
+  :not_centimeters("Gate") => "“Gate” has to be a whole number of centimeters."
+  :bad_opening             => "The entrance and the gate have to be 100 to 700 cm down."
+}

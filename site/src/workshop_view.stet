@@ -2,7 +2,7 @@
 import browser
 import icons { Icon }
 import ./controls { RigChoice }
-import ./design { Design, Par }
+import ./design { Design, Par, centimeters_in }
 import ./game
 import ./layout { Kind, Layout, Piece }
 import ./made { Need }
@@ -195,7 +195,7 @@ view Centimeters(label: Str, amount: Int, on.set: Int) {
         type="number"
         aria-label={label}
         value={"{amount}"}
-        on.change={on.set(workshop.centimeters_in(value, label) else return)}
+        on.change={on.set(centimeters_in(value, label)) catch fault { workshop.refuse(fault) }}
       />
       <small>"cm"</small>
     </span>
