@@ -170,8 +170,10 @@ main:has(.notice p) .yard:has(.chosen) #scene { z-index: 1 }
 .needs { font-size: 0.9rem; color: var(--faded) }
 .needs ul { margin: 0; padding-inline-start: 1.2rem }
 .needs li { margin: 0 }
-main:has([data-at-foot="true"]) .toasts { --toasts-inset: 1rem 1rem auto auto }
 .fields input { width: 100%; min-width: 0 }
+
+/* Toasts move to the top for a button that they would cover. uncovered_button.stet says when. */
+main:has([data-at-foot="true"]) .toasts { --toasts-inset: 1rem 1rem auto auto }
 
 .tile { display: block; width: 100%; aspect-ratio: 1 }
 

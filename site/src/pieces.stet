@@ -1,9 +1,10 @@
 // Laying, moving and removing the workshop's lumps and bowls.
+import ./entries
 import ./game
 import ./layout { Kind, Piece, max_radius, min_radius }
 import ./rig { Wheel }
 import ./vector { Vector }
-import ./workshop { rearrange, refuse }
+import ./workshop { rearrange }
 
 // What a press on the yard does. One that's within `reach` of a piece's rim picks that piece up.
 pub table Tool | label: Str | reach: F64 {
@@ -60,7 +61,7 @@ pub fn choose_next(kind: Kind) {
   match kind {
     :lump(wheel) => @next_wheel = wheel
     :bowl(radius) if min_radius <= radius <= max_radius => @next_radius = radius
-    :bowl(_) => refuse(:bad_radius)
+    :bowl(_) => entries.refuse(:bad_radius)
   }
 }
 
@@ -71,7 +72,7 @@ pub fn press(pointer: Int, place: Vector) {
     @grip = Grip { pointer, index: @chosen_index, piece, offset: piece.center() - place }
   } else if @next_kind is some(kind) {
     // A new bowl takes its radius from a field.
-    if kind is :bowl(_) and workshop.is_press_refused { return }
+    if kind is :bowl(_) and entries.is_press_refused { return }
     @grip = Grip { pointer, index: none, piece: piece_at(kind, place), offset: Vector {} }
   }
 }

@@ -1,8 +1,8 @@
 // The workshop's controls, which stand beside the yard.
-import browser
 import icons { Icon }
 import ./controls { RigChoice }
 import ./design { Design, Par, centimeters_in }
+import ./entries { EntryButton }
 import ./game
 import ./layout { Kind, Layout, Piece }
 import ./made { Need }
@@ -11,9 +11,6 @@ import ./scorecard { Scorecard }
 import ./shelving
 import ./words { kind_name, need_name, wheel_name }
 import ./workshop { rearrange }
-
-// Two toasts take this many pixels.
-const toast_room = 140
 
 pub view WorkshopView(design: Design) {
   <div class="workshop">
@@ -45,28 +42,6 @@ view ParField(par: Par?) {
       <small>"m"</small>
     </span>
   </label>
-}
-
-// A button that acts on what the fields show, unless its press ended an entry that was refused.
-view EntryButton(children: view(), on.press, ...button) {
-  // Toasts come up at the foot of the window, where a reason would cover it and take the next
-  // press.
-  var is_at_foot = false
-
-  <button
-    ...
-    data-at-foot={@is_at_foot}
-    on.pointerdown={@is_at_foot = event.client_y > F64(Window.size().1 - toast_room)}
-    on.click={
-      // A click by a key or a screen reader has no pointer, and may leave the focus in a field.
-      if event.click_count == 0 { workshop.forget_refusal() }
-      document.query_selector("input:focus")?.as<HTMLElement>()?.blur()
-      await next_draw()
-      if workshop.is_press_refused { workshop.forget_refusal() } else { await on.press() }
-    }
-  >
-    children()
-  </button>
 }
 
 view Keep(design: Design) {
@@ -195,7 +170,7 @@ view Centimeters(label: Str, amount: Int, on.set: Int) {
         type="number"
         aria-label={label}
         value={"{amount}"}
-        on.change={on.set(centimeters_in(value, label)) catch fault { workshop.refuse(fault) }}
+        on.change={on.set(centimeters_in(value, label)) catch fault { entries.refuse(fault) }}
       />
       <small>"cm"</small>
     </span>

@@ -1,5 +1,6 @@
 // The yard on the page, as a canvas each for the ground, for what moves on it, and for the hint.
 import browser
+import ./entries
 import ./game
 import ./hints
 import ./paint/brush { fresh_pen }
@@ -52,11 +53,9 @@ pub view YardView() {
       role="img"
       aria-label="The potter’s yard"
       tabindex="-1"
-      // Unlike a mouse, a finger leaves the focus in a field, whose entry would then count too
-      // late.
       on.pointerenter={
         if event.touch and game.is_in_workshop {
-          document.element("canvas#scene").focus(prevent_scroll: true)
+          entries.end_by_finger(document.element("canvas#scene"))
         }
       }
       on.pointerdown={
