@@ -1,6 +1,7 @@
 import test_tabs { BrowserTab, css, open_tab, wait }
 import ./levels
-import ./made_helpers { corner, link_to }
+import ./sample_yards { corner }
+import ./workshop_helpers { link_to }
 import ./page_helpers { Grip, clean_line, color_at, draw, hint_lines, is_red, is_white }
 import ./vector { Vector }
 

@@ -1,7 +1,7 @@
 // Yards that were kept or shared before a maker could choose the par. The files in before_par/ are
 // what that version of the page saved and copied, so they mustn't be written again.
 import test_tabs { css, open_blank_tab, open_tab }
-import ./made_helpers { shelved }
+import ./workshop_helpers { shelved }
 import ./page_helpers { distance }
 
 with test_tabs

@@ -1,4 +1,4 @@
-import ./made_helpers { bowl, corner, drawn, lump, with_piece }
+import ./sample_yards { bowl, corner, drawn, lump, with_piece }
 import ./page_helpers { clean_line }
 import ./rig { Rig }
 

@@ -1,9 +1,8 @@
 // Numbers that are typed in the workshop, and the press that comes straight after.
 import test_tabs { BrowserTab, css, role, wait }
 import ./design { Design }
-import ./made_helpers {
-  corner, everything_saved, lump, open_workshop, shelved, toast, with_piece, work_in,
-}
+import ./sample_yards { corner, lump, with_piece }
+import ./workshop_helpers { everything_saved, open_workshop, shelved, toast, work_in }
 import ./page_helpers { draw, pixels_per_centimeter, scene }
 
 with test_tabs

@@ -4,7 +4,8 @@ import test_tabs { BrowserTab, TestColor, css, open_blank_tab, open_tab }
 import ./draft { draft_of }
 import ./level { Level }
 import ./levels
-import ./made_helpers { delivery, kept, link_to }
+import ./sample_yards { delivery, kept }
+import ./workshop_helpers { link_to }
 import ./page_helpers { draw, hint_lines, pixels_per_centimeter }
 import ./route { ride_along, stretches_of }
 import ./vector { Vector }

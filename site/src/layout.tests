@@ -1,4 +1,4 @@
-import ./made_helpers { bowl, bowls, lump, lumps }
+import ./sample_yards { bowl, bowls, lump, lumps }
 
 fn fault_of(pieces: List<Piece>, rig: Rig = :bicycle) -> Fault? { Layout { rig, pieces }.fault() }
 

@@ -2,7 +2,7 @@ import math { tau }
 import random { Rng }
 import ./level { Marks }
 import ./line { Line }
-import ./made_helpers { corner, delivery, kept }
+import ./sample_yards { corner, delivery, kept }
 import ./page_helpers { Grip }
 import ./ride { Ride }
 import ./rig { Wheel }

@@ -1,5 +1,6 @@
 import test_tabs { open_tab }
-import ./made_helpers { bowl, corner, delivery, everything_saved, lump, shelved, with_piece }
+import ./sample_yards { bowl, corner, delivery, lump, with_piece }
+import ./workshop_helpers { everything_saved, shelved }
 
 test "a design comes back from its link" {
   design = each(corner(), delivery(), with_piece(Design(), bowl(600, 600, 20)))

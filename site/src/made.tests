@@ -1,7 +1,7 @@
 import ./design { Par }
 import ./layout { Layout }
 import ./link { design_in }
-import ./made_helpers { corner, delivery, kept, largest, lump, ridden_for, with_piece }
+import ./sample_yards { corner, delivery, kept, largest, lump, ridden_for, with_piece }
 import ./rig { Rig }
 import ./route { ride_along, stretches_of }
 

@@ -1,7 +1,8 @@
 // Where the notice stands.
 import test_tabs { BoundingBox, BrowserTab, css, open_tab, wait }
 import ./design { Design }
-import ./made_helpers { corner, link_to, lump, open_workshop, with_piece }
+import ./sample_yards { corner, lump, with_piece }
+import ./workshop_helpers { link_to, open_workshop }
 import ./page_helpers { clean_line, distance, draw, notice }
 import ./ride { Ride }
 

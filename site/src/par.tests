@@ -2,8 +2,9 @@
 import math { tau }
 import test_tabs { BrowserTab, css, open_tab }
 import ./design { Design }
-import ./made_helpers {
-  copied_fragment, corner, enter, largest, link_to, open_workshop, set, shelved, toast, work_in,
+import ./sample_yards { corner, largest }
+import ./workshop_helpers {
+  copied_fragment, enter, link_to, open_workshop, set, shelved, toast, work_in,
 }
 import ./page_helpers { clean_line, distance, draw }
 

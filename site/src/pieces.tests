@@ -1,9 +1,8 @@
 import test_tabs { BrowserTab, css, wait }
 import ./design { Design }
 import ./layout { Layout }
-import ./made_helpers {
-  bowl, bowls, corner, lump, lumps, open_workshop, set, toast, with_piece, work_in,
-}
+import ./sample_yards { bowl, bowls, corner, lump, lumps, with_piece }
+import ./workshop_helpers { open_workshop, set, toast, work_in }
 import ./page_helpers { distance, draw, hold, pixels_per_centimeter, point_at, scene }
 
 with test_tabs

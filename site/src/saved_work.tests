@@ -2,7 +2,8 @@
 import json
 import test_tabs { BrowserTab, css, open_tab, wait }
 import ./design { Design }
-import ./made_helpers { corner, delivery, link_to, lay, open_workshop, set, shelved, work_in }
+import ./sample_yards { corner, delivery }
+import ./workshop_helpers { link_to, lay, open_workshop, set, shelved, work_in }
 import ./page_helpers { clean_line, distance, draw, point_at, scores }
 
 with test_tabs

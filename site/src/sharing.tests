@@ -4,9 +4,9 @@ import test_tabs { BrowserTab, css, open_blank_tab, open_tab, wait }
 import ./design { Design }
 import ./levels
 import ./link { design_in }
-import ./made_helpers {
-  bowl, copied_fragment, corner, delivery, everything_saved, full_shelf, kept, largest, lay,
-  link_to, lump, open_workshop, set, shelved, toast, with_piece, work_in,
+import ./sample_yards { bowl, corner, delivery, full_shelf, kept, largest, lump, with_piece }
+import ./workshop_helpers {
+  copied_fragment, everything_saved, lay, link_to, open_workshop, set, shelved, toast, work_in,
 }
 import ./page_helpers { clean_line, distance, draw, hint_lines, pixels_per_centimeter, scene }
 

@@ -1,6 +1,6 @@
 import ./design { Design }
 import ./level { Marks }
-import ./made_helpers { bowl, corner, delivery, full_shelf, kept, with_piece }
+import ./sample_yards { bowl, corner, delivery, full_shelf, kept, with_piece }
 
 fn tile_of(is_clean: Bool, centimeters: Size) -> Tile {
   Tile { front: [], back: [], trailer: [], centimeters, marks: Marks { is_clean, is_short: true } }

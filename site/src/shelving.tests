@@ -1,7 +1,8 @@
 import json
 import test_tabs { css, open_tab }
 import ./design { Design }
-import ./made_helpers { corner, full_shelf, kept, lay, open_workshop, set, shelved, work_in }
+import ./sample_yards { corner, full_shelf, kept }
+import ./workshop_helpers { lay, open_workshop, set, shelved, work_in }
 import ./page_helpers { clean_line, distance, draw, smudging_line }
 
 with test_tabs

@@ -3,7 +3,8 @@ import test_tabs { open_blank_tab, open_tab }
 import ./design { Design }
 import ./draft { Draft, draft_of }
 import ./levels
-import ./made_helpers { corner, enter, lay, open_workshop, set }
+import ./sample_yards { corner }
+import ./workshop_helpers { enter, lay, open_workshop, set }
 import ./page_helpers { clean_line, distance, draw, scores }
 import ./route { ride_along }
 

@@ -1,5 +1,6 @@
 import test_tabs { BrowserTab, TestColor, css, open_tab, role, wait }
-import ./made_helpers { corner, link_to }
+import ./sample_yards { corner }
+import ./workshop_helpers { link_to }
 import ./page_helpers {
   clean_line, color_at, colors_from, distance, draw, is_ivory, notice, point_at, smudging_line,
 }

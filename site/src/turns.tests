@@ -1,6 +1,7 @@
 // Turns at the shelf. test/links_together.mjs has tabs that really act at the same moment.
 import test_tabs { BrowserTab, css, open_tab, wait }
-import ./made_helpers { corner, link_to, shelved }
+import ./sample_yards { corner }
+import ./workshop_helpers { link_to, shelved }
 import ./page_helpers { clean_line, draw }
 
 with test_tabs

@@ -1,7 +1,8 @@
 import test_tabs { open_tab, wait }
 import ./design { Design }
 import ./layout { Layout, Piece }
-import ./made_helpers { bowl, corner, lay, lump, open_workshop, set, with_piece, work_in }
+import ./sample_yards { bowl, corner, lump, with_piece }
+import ./workshop_helpers { lay, open_workshop, set, work_in }
 import ./page_helpers { distance, draw, hold, hold_in, notice, point_at }
 
 with test_tabs

@@ -1,5 +1,6 @@
 import test_tabs { css, open_tab }
-import ./made_helpers { corner, open_workshop, set, toast, work_in }
+import ./sample_yards { corner }
+import ./workshop_helpers { open_workshop, set, toast, work_in }
 import ./page_helpers { clean_line, distance, draw, notice }
 
 with test_tabs
