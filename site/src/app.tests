@@ -2,7 +2,7 @@ import test_tabs { BrowserTab, css, open_tab, wait }
 import ./levels
 import ./sample_yards { corner }
 import ./workshop_helpers { link_to }
-import ./page_helpers { Grip, clean_line, color_at, draw, hint_lines, is_red, is_white }
+import ./page_helpers { Grip, clean_line, color_at, draw, hint_lines, is_in_view, is_red, is_white }
 import ./vector { Vector }
 
 with test_tabs
@@ -88,14 +88,6 @@ fn window_sizes() -> List<(Int, Int)> {
   }
 
   sizes
-}
-
-// Whether all of it is in the window, and it's large enough to use.
-fn is_in_view(tab: BrowserTab, target: Str, width: Int, height: Int) -> Bool {
-  box = tab.bounding_box(target)
-  box.width >= 200.0
-    and 0.0 <= box.x <= F64(width) - box.width
-    and 0.0 <= box.y <= F64(height) - box.height
 }
 
 test "the whole yard is in view in a window of any shape" {

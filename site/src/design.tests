@@ -1,3 +1,4 @@
+import ./ride_helpers { pedal }
 import ./sample_yards { bowl, corner, drawn, lump, with_piece }
 import ./page_helpers { clean_line }
 import ./rig { Rig }
@@ -65,10 +66,7 @@ test "any test ride comes back exactly from its save" (rig: Rig, moves: List<(Bo
   var ride = design.ride()
   for _ in 0..100 { ride.roll(0.0) }
   for (is_backward, bars) in moves {
-    turn = F64(bars + 180 * Int(is_backward)).to_radians()
-    for _ in 0..15 {
-      ride.roll(ride.yard.heading_for(ride.pose().frame().angle() + turn))
-    }
+    pedal(edit ride, 15, degrees: F64(bars + 180 * Int(is_backward)))
   }
 
   expect json.decode<Design>(json.encode(design.with_ride(ride))).ride() == ride

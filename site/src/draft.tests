@@ -1,4 +1,5 @@
 import ./levels
+import ./ride_helpers { pedal }
 import ./route { ride_along }
 
 type Degrees = Int where -70 <= it <= 70
@@ -17,9 +18,7 @@ test "an unfinished ride comes back from its save exactly as it was" (rig: Rig, 
       }
     }
 
-    for _ in 0..15 {
-      ride.roll(ride.pose().frame().angle() + degrees.to_radians())
-    }
+    pedal(edit ride, 15, degrees: degrees)
   }
 
   resumed = json.decode<Draft>(json.encode(draft_of(ride))).resumed_in(level)

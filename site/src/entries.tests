@@ -3,11 +3,9 @@ import test_tabs { BrowserTab, css, role, wait }
 import ./design { Design }
 import ./sample_yards { corner, lump, with_piece }
 import ./workshop_helpers { everything_saved, open_workshop, shelved, toast, work_in }
-import ./page_helpers { draw, pixels_per_centimeter, scene }
+import ./page_helpers { Hand, draw }
 
 with test_tabs
-
-type Hand = mouse | finger
 
 fn press(tab: BrowserTab, hand: Hand, button: Str) {
   if hand == :mouse { tab.click(button) } else { tab.tap(button) }
@@ -83,13 +81,6 @@ test "no button acts straight from an entry that its field can't take, and each 
   }
 }
 
-fn press_yard(tab: BrowserTab, hand: Hand) {
-  if hand == :mouse { return draw(tab, [(600.0, 600.0)]) }
-  scale = pixels_per_centimeter(tab)
-  tab.finger_down(scene(), 600.0 * scale, 600.0 * scale)
-  tab.finger_up()
-}
-
 test "a refused radius lays no bowl, by the button or on the yard, until the next press" {
   set_time_limit(2m)
   (tab, hand) = (open_workshop(Design()), each(Hand.mouse, Hand.finger))
@@ -98,7 +89,12 @@ test "a refused radius lays no bowl, by the button or on the yard, until the nex
   var radii = List<List<Int>>()
   for typed in [some("61"), none, some("50")] {
     if typed is some(radius) { tab.type("Radius", radius) }
-    if is_on_yard { press_yard(tab, hand) } else { press(tab, hand, "Lay it here") }
+    if is_on_yard {
+      draw(tab, [(600.0, 600.0)], hand: hand)
+    } else {
+      press(tab, hand, "Lay it here")
+    }
+
     radii.push(work_in(tab).layout.pieces.map(piece => piece.radius()))
     if tab.is_enabled("Undo") { tab.click("Undo") }
   }
@@ -163,7 +159,7 @@ test "a press on the yard, straight from a refused entry, lays a lump but no bow
   tab.resize(1400, 904)
   tab.click(tool)
   tab.type("Gate", "50")
-  press_yard(tab, :mouse)
+  draw(tab, [(600.0, 600.0)])
   expect toast(tab) == bad_opening and tab.value("Gate") == "140"
   expect work_in(tab)
     == if tool == "Lump" { with_piece(corner(), lump(:back, 600, 600)) } else { corner() }

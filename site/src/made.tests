@@ -1,6 +1,7 @@
 import ./design { Par }
 import ./layout { Layout }
 import ./link { design_in }
+import ./ride_helpers { pedal }
 import ./sample_yards { corner, delivery, kept, largest, lump, ridden_for, with_piece }
 import ./rig { Rig }
 import ./route { ride_along, stretches_of }
@@ -85,10 +86,7 @@ test "drawing through all of a hint's points repeats any ride" (
   var ride = Ride(Layout { rig, allows_reversing: true }.yard())
   for _ in 0..100 { ride.roll(0.0) }
   for (is_backward, bars) in moves {
-    turn = F64(bars + 180 * Int(is_backward)).to_radians()
-    for _ in 0..=bars.abs() % 16 {
-      ride.roll(ride.yard.heading_for(ride.pose().frame().angle() + turn))
-    }
+    pedal(edit ride, bars.abs() % 16 + 1, degrees: F64(bars + 180 * Int(is_backward)))
   }
 
   expect ride_along(route_of(ride), ride.yard).headings[..ride.headings.size] == ride.headings

@@ -3,16 +3,12 @@ import test_tabs { BoundingBox, BrowserTab, css, open_tab, wait }
 import ./design { Design }
 import ./sample_yards { corner, lump, with_piece }
 import ./workshop_helpers { link_to, open_workshop }
-import ./page_helpers { clean_line, distance, draw, notice }
+import ./page_helpers { clean_line, distance, draw, is_in_window, notice }
 import ./ride { Ride }
 
 with test_tabs
 
 const small_and_large: List<(Int, Int)> = [(320, 480), (390, 800), (568, 280), (1280, 800)]
-
-fn is_in_window(box: BoundingBox, width: Int, height: Int) -> Bool {
-  0.0 <= box.x <= F64(width) - box.width and 0.0 <= box.y <= F64(height) - box.height
-}
 
 // Expects the whole notice to be in view, and clear of a lump or a wheel at each of these places.
 fn expect_plain(tab: BrowserTab, places: [(F64, F64)]) {

@@ -1,5 +1,5 @@
 // Steps and questions for page tests, in the yard's own centimeters.
-import test_tabs { BrowserTab, TestColor, css, wait }
+import test_tabs { BoundingBox, BrowserTab, TestColor, css, wait }
 import ./level { Level }
 import ./route { stretches_of }
 
@@ -23,15 +23,39 @@ pub fn point_at(tab: BrowserTab, x: F64, y: F64) {
   tab.point_at(scene(), x * scale, y * scale)
 }
 
+// Where a finger on this place is, since one reports whole pixels.
+fn pixel_under(tab: BrowserTab, x: F64, y: F64) -> (F64, F64) {
+  scale = pixels_per_centimeter(tab)
+  ((x * scale).round(), (y * scale).round())
+}
+
+pub fn touch(tab: BrowserTab, x: F64, y: F64, finger: Int = 1) {
+  (across, down) = pixel_under(tab, x, y)
+  tab.finger_down(scene(), across, down, finger: finger)
+}
+
+pub fn slide_to(tab: BrowserTab, x: F64, y: F64, finger: Int = 1) {
+  (across, down) = pixel_under(tab, x, y)
+  tab.finger_move(scene(), across, down, finger: finger)
+}
+
+pub type Hand = mouse | finger
+
 // Draws one line through these places, and waits for the wheel to catch up.
-pub fn draw(tab: BrowserTab, places: [(F64, F64)]) {
+pub fn draw(tab: BrowserTab, places: [(F64, F64)], hand: Hand = :mouse) {
   scale = pixels_per_centimeter(tab)
   for i, (x, y) in places {
-    tab.point_at(scene(), x * scale, y * scale)
-    if i == 0 { tab.pointer_down() }
+    if hand == :mouse {
+      tab.point_at(scene(), x * scale, y * scale)
+      if i == 0 { tab.pointer_down() }
+    } else if i == 0 {
+      touch(tab, x, y)
+    } else {
+      slide_to(tab, x, y)
+    }
   }
 
-  tab.pointer_up()
+  if hand == :mouse { tab.pointer_up() } else { tab.finger_up() }
   wait(400ms)
 }
 
@@ -67,6 +91,16 @@ pub fn hint_lines(level: Level) -> List<List<(F64, F64)>> {
 pub fn scores(tab: BrowserTab) -> List<Text> { tab.texts(css(".scorecard b")) }
 pub fn distance(tab: BrowserTab) -> Text { scores(tab).last() else panic("there's no scorecard") }
 pub fn notice(tab: BrowserTab) -> Text { tab.texts(css(".notice p")).join("") }
+
+pub fn is_in_window(box: BoundingBox, width: Int, height: Int) -> Bool {
+  0.0 <= box.x <= F64(width) - box.width and 0.0 <= box.y <= F64(height) - box.height
+}
+
+// Whether all of it is in the window, and it's large enough to use.
+pub fn is_in_view(tab: BrowserTab, target: Str, width: Int, height: Int) -> Bool {
+  box = tab.bounding_box(target)
+  box.width >= 200.0 and is_in_window(box, width, height)
+}
 
 pub fn color_at(tab: BrowserTab, x: F64, y: F64) -> TestColor {
   scale = pixels_per_centimeter(tab)

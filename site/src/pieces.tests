@@ -3,7 +3,7 @@ import ./design { Design }
 import ./layout { Layout }
 import ./sample_yards { bowl, bowls, corner, lump, lumps, with_piece }
 import ./workshop_helpers { open_workshop, set, toast, work_in }
-import ./page_helpers { distance, draw, hold, pixels_per_centimeter, point_at, scene }
+import ./page_helpers { distance, draw, hold, point_at, slide_to, touch }
 
 with test_tabs
 
@@ -102,9 +102,8 @@ test "a second finger is ignored, and a touch that's interrupted lays nothing" {
   tab = open_workshop(Design())
   tab.resize(390, 800)
   tab.click("Lump")
-  scale = pixels_per_centimeter(tab)
-  tab.finger_down(scene(), 300.0 * scale, 300.0 * scale)
-  tab.finger_down(scene(), 600.0 * scale, 600.0 * scale, finger: 2)
+  touch(tab, 300.0, 300.0)
+  touch(tab, 600.0, 600.0, finger: 2)
   tab.finger_up(finger: 2)
   expect tab.count(css(".chosen")) == 1
   tab.cancel_touch()
@@ -149,17 +148,16 @@ test "the keys lay, move and remove pieces without riding, and a held key is one
 test "a finger on the yard ends an entry, which counts before the touch does" {
   tab = open_workshop(Design())
   tab.resize(390, 900)
-  scale = pixels_per_centimeter(tab)
   tab.type("Gate", "140")
-  tab.finger_down(scene(), 156.0 * scale, 400.0 * scale)
-  tab.finger_move(scene(), 795.0 * scale, 140.0 * scale)
+  touch(tab, 156.0, 400.0)
+  slide_to(tab, 795.0, 140.0)
   tab.finger_up()
   wait(1s)
   expect work_in(tab).ride().status == :finished
 
   tab.click("Bowl")
   tab.type("Radius", "50")
-  tab.finger_down(scene(), 600.0 * scale, 600.0 * scale)
+  touch(tab, 600.0, 600.0)
   tab.finger_up()
   expect pieces_in(tab).map(piece => piece.radius()) == [50]
 }

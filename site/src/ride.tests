@@ -1,16 +1,10 @@
+import ./ride_helpers { pedal }
 import ./rig { Rig }
 
 // A bicycle starts here with its back wheel at (46, 400), and its front wheel at (156, 400).
 const bare_yard = Yard { entrance: 400.0, gate: 400.0 }
 
 fn lump_at(x: F64, wheel: Wheel) -> Lump { Lump { center: Vector(x, 400.0), wheel } }
-
-// Rolls with the handlebars held at an angle.
-fn pedal(edit ride: Ride, steps: Int, degrees: F64 = 0.0) {
-  for _ in 0..steps {
-    ride.roll(ride.pose().frame().angle() + degrees.to_radians())
-  }
-}
 
 test "a turn beyond the limit stops the ride at that point, and it goes no further" {
   var ride = Ride(bare_yard)

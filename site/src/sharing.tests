@@ -8,21 +8,9 @@ import ./sample_yards { bowl, corner, delivery, full_shelf, kept, largest, lump,
 import ./workshop_helpers {
   copied_fragment, everything_saved, lay, link_to, open_workshop, set, shelved, toast, work_in,
 }
-import ./page_helpers { clean_line, distance, draw, hint_lines, pixels_per_centimeter, scene }
+import ./page_helpers { clean_line, distance, draw, hint_lines }
 
 with test_tabs
-
-// Like `draw`, but with a finger, which reports whole pixels.
-fn swipe(tab: BrowserTab, places: [(F64, F64)]) {
-  scale = pixels_per_centimeter(tab)
-  for i, place in places {
-    (x, y) = ((place.0 * scale).round(), (place.1 * scale).round())
-    if i == 0 { tab.finger_down(scene(), x, y) } else { tab.finger_move(scene(), x, y) }
-  }
-
-  tab.finger_up()
-  wait(400ms)
-}
 
 fn made_by_touch(wanted: Design) -> BrowserTab {
   tab = open_blank_tab(browser: "phone")
@@ -34,11 +22,11 @@ fn made_by_touch(wanted: Design) -> BrowserTab {
   set(tab, "Gate", 140)
   for piece in wanted.layout.pieces {
     tab.type("Wheel", if piece.kind == :lump(:front) { "front wheel" } else { "trailer" })
-    swipe(tab, [(F64(piece.x), F64(piece.y))])
+    draw(tab, [(F64(piece.x), F64(piece.y))], hand: :finger)
   }
 
   tab.tap("Ride")
-  swipe(tab, hint_lines(levels.all[10]).flat_map(line => line))
+  draw(tab, hint_lines(levels.all[10]).flat_map(line => line), hand: :finger)
   tab.type("Name", wanted.name)
   tab
 }
@@ -70,7 +58,7 @@ test "a reversing yard that's made by touch opens in a fresh browser, where its 
   draw(tab, lines.flat_map(line => line))
   expect tab.texts(css("dialog h3")) == ["Gilded tile"]
   tab.click("Ride it again")
-  for line in lines { swipe(tab, line) }
+  for line in lines { draw(tab, line, hand: :finger) }
   expect tab.texts(css("dialog h3")) == ["Gilded tile"]
 }
 

@@ -1,10 +1,6 @@
 import ./design { Design }
-import ./level { Marks }
+import ./ride_helpers { tile_of }
 import ./sample_yards { bowl, corner, delivery, full_shelf, kept, with_piece }
-
-fn tile_of(is_clean: Bool, centimeters: Size) -> Tile {
-  Tile { front: [], back: [], trailer: [], centimeters, marks: Marks { is_clean, is_short: true } }
-}
 
 fn contents(shelf: Shelf) -> List<Text> {
   shelf.places.map(place => "{place.made.design.name[..3]} {place.tile?.centimeters else 0}")
@@ -14,7 +10,7 @@ fn two_yards() -> Shelf {
   var shelf = Shelf()
   for (made, centimeters) in [(kept(corner()), 990), (kept(delivery()), 1610)] {
     shelf.add(made)
-    shelf.hang(made.level.id, tile_of(true, centimeters))
+    shelf.hang(made.level.id, tile_of(centimeters))
   }
 
   shelf
@@ -42,14 +38,14 @@ test "the same yard isn't shelved twice, but one with another name, layout, ride
 test "each yard keeps its own best tile, until it's removed" {
   var shelf = two_yards()
   made = kept(corner())
-  for tile in [tile_of(true, 980), tile_of(true, 985), tile_of(false, 900)] {
+  for tile in [tile_of(980), tile_of(985), tile_of(900, is_clean: false)] {
     shelf.hang(made.level.id, tile)
   }
 
   expect contents(shelf) == ["My  980", "<b> 1610"]
 
   shelf.remove(made.level.id)
-  shelf.hang(made.level.id, tile_of(true, 970))
+  shelf.hang(made.level.id, tile_of(970))
   shelf.add(made)
   expect contents(shelf) == ["<b> 1610", "My  0"]
 }

@@ -1,5 +1,6 @@
 import ./level { lump }
 import ./levels
+import ./ride_helpers { tile_of }
 import ./route { ride_along }
 import ./yard { Yard }
 
@@ -26,13 +27,7 @@ test "a tile has its own ride's length and marks" {
 }
 
 fn finish_of(is_clean: Bool, is_short: Bool) -> Finish {
-  Tile {
-    front: [],
-    back: [],
-    trailer: [],
-    centimeters: 0,
-    marks: Marks { is_clean, is_short },
-  }.finish()
+  tile_of(0, is_clean: is_clean, is_short: is_short).finish()
 }
 
 expect finish_of(false, false) == :terracotta and finish_of(true, true) == :gilded

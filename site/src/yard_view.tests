@@ -1,6 +1,6 @@
 import test_tabs { BrowserTab, css, open_tab, wait }
 import ./page_helpers {
-  color_at, distance, draw, is_blue, is_red, notice, pixels_per_centimeter, point_at, scene, scores,
+  color_at, distance, draw, is_blue, is_red, notice, point_at, scores, slide_to, touch,
 }
 
 with test_tabs
@@ -95,11 +95,10 @@ test "the wheel doesn't follow a pointer that has let go" {
 test "a second finger is ignored, and a touch that's interrupted can be taken up again" {
   tab = open_tab("/")
   tab.resize(390, 800)
-  scale = pixels_per_centimeter(tab)
-  tab.finger_down(scene(), 156.0 * scale, 620.0 * scale)
-  tab.finger_move(scene(), 367.0 * scale, 620.0 * scale)
-  tab.finger_down(scene(), 200.0 * scale, 620.0 * scale, finger: 2)
-  tab.finger_move(scene(), 200.0 * scale, 100.0 * scale, finger: 2)
+  touch(tab, 156.0, 620.0)
+  slide_to(tab, 367.0, 620.0)
+  touch(tab, 200.0, 620.0, finger: 2)
+  slide_to(tab, 200.0, 100.0, finger: 2)
   tab.cancel_touch()
   wait(400ms)
   expect distance(tab) == "2.0 m" and notice(tab) == ""
