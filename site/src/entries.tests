@@ -1,9 +1,12 @@
-// Numbers that are typed in the workshop, and the press that comes straight after.
+// Edits and entries that the workshop refuses, and the press that comes straight from one.
 import test_tabs { BrowserTab, css, role, wait }
 import ./design { Design }
-import ./sample_yards { corner, lump, with_piece }
-import ./workshop_helpers { everything_saved, open_workshop, shelved, toast, work_in }
-import ./page_helpers { Hand, draw }
+import ./layout { Layout, Piece }
+import ./sample_yards { bowl, bowls, corner, lump, lumps, with_piece }
+import ./workshop_helpers {
+  enter, everything_saved, open_large, open_workshop, pieces_in, set, shelved, toast, work_in,
+}
+import ./page_helpers { Hand, distance, draw, slide_to, touch }
 
 with test_tabs
 
@@ -13,6 +16,93 @@ fn press(tab: BrowserTab, hand: Hand, button: Str) {
 
 const bad_par = "Par has to be a whole number of meters from 1 to 99, or blank."
 const bad_opening = "The entrance and the gate have to be 100 to 700 cm down."
+
+test "a setting that's refused gives its reason, and changes nothing" {
+  tab = open_workshop(corner())
+  set(tab, "Gate", 701)
+  expect toast(tab) == bad_opening
+  tab.paste("Name", "a".repeat(31))
+  expect toast(tab) == "A name can have up to 30 characters."
+  expect tab.value("Gate") == "140" and tab.value("Name") == "My Corner"
+  expect work_in(tab) == corner() and tab.is_disabled("Undo")
+}
+
+test "a par that isn't whole meters from 1 to 99 gives its reason, and changes nothing" {
+  tab = open_workshop(corner().with_par(20))
+  for typed in ["0", "100", "-5", "12.5", "ten", "1e"] {
+    enter(tab, "Par", typed)
+    expect toast(tab) == bad_par
+    expect tab.value("Par") == "20" and work_in(tab) == corner().with_par(20)
+    expect distance(tab) == "9.9 m" and tab.is_disabled("Undo")
+  }
+}
+
+test "a radius that's refused leaves the chosen bowl as it was, and the keys still remove it" {
+  pieces: List<Piece> = [bowl(600, 200, 30), lump(:back, 351, 210)]
+  tab = open_workshop(Design().with_layout(Layout { pieces }))
+  tab.press_in("Move", "enter")
+  tab.type("Piece", "Bowl at 600, 200")
+  set(tab, "Radius", 61)
+  expect toast(tab) == "A bowl’s radius has to be 20 to 60 cm." and tab.value("Radius") == "30"
+  expect pieces_in(tab) == pieces
+  tab.press_in("Move", "delete")
+  expect pieces_in(tab) == [pieces[1]]
+}
+
+test "a piece that's put down where it can't go is refused, with the reason" {
+  work = with_piece(with_piece(Design(), bowl(300, 200, 30)), lump(:back, 600, 600))
+  tab = open_large(work)
+  tab.click("Lump")
+  for (x, y, reason) in [
+    (55.0, 100.0, "All of a piece has to be 36 cm or more from the yard’s edge."),
+    (176.0, 400.0, "The front wheel would start on a piece."),
+    (349.0, 200.0, "One piece can’t overlap another."),
+  ] {
+    draw(tab, [(x, y)])
+    expect toast(tab) == reason
+    draw(tab, [(600.0, 600.0), (x, y)])
+    expect toast(tab) == reason and work_in(tab) == work and tab.is_disabled("Undo")
+    draw(tab, [(x + 1.0, y)])
+    expect toast(tab) == "" and pieces_in(tab).size == 3
+    tab.click("Undo")
+  }
+}
+
+test "a 13th lump, a 21st bowl, and a rig that the pieces don't suit are refused" {
+  pieces = lumps(11) + [lump(:trailer, 600, 600)] + bowls(20)
+  work = Design().with_layout(Layout { rig: :bicycle_and_trailer, pieces })
+  tab = open_large(work)
+  for (button, limit) in [("Lump", "12 lumps"), ("Bowl", "20 bowls")] {
+    tab.click(button)
+    draw(tab, [(400.0, 600.0)])
+    expect toast(tab) == "A yard can have up to {limit}."
+  }
+
+  tab.click("Bicycle")
+  expect toast(tab) == "A lump that’s marked for the trailer needs a rig that has one."
+  expect work_in(tab) == work and tab.attribute("Trailer", "aria-pressed") == "true"
+
+  other = open_large(with_piece(Design(), bowl(230, 400, 20)))
+  other.click("Tandem")
+  expect toast(other) == "The front wheel would start on a piece."
+}
+
+test "a finger on the yard ends an entry, which counts before the touch does" {
+  tab = open_workshop(Design())
+  tab.resize(390, 900)
+  tab.type("Gate", "140")
+  touch(tab, 156.0, 400.0)
+  slide_to(tab, 795.0, 140.0)
+  tab.finger_up()
+  wait(1s)
+  expect work_in(tab).ride().status == :finished
+
+  tab.click("Bowl")
+  tab.type("Radius", "50")
+  touch(tab, 600.0, 600.0)
+  tab.finger_up()
+  expect pieces_in(tab).map(piece => piece.radius()) == [50]
+}
 
 test "Keep, straight from a refused entry, only gives the reason, and the next press keeps" {
   set_time_limit(4m)

@@ -36,16 +36,6 @@ fn keep_with(tab: BrowserTab, par: Str) {
   tab.click("Keep this yard")
 }
 
-test "a par that isn't whole meters from 1 to 99 gives its reason, and changes nothing" {
-  tab = open_workshop(corner().with_par(20))
-  for typed in ["0", "100", "-5", "12.5", "ten", "1e"] {
-    enter(tab, "Par", typed)
-    expect toast(tab) == "Par has to be a whole number of meters from 1 to 99, or blank."
-    expect tab.value("Par") == "20" and work_in(tab) == corner().with_par(20)
-    expect distance(tab) == "9.9 m" and tab.is_disabled("Undo")
-  }
-}
-
 test "Undo and Redo cover setting and clearing the par, and the test ride stays" {
   tab = open_workshop(corner().with_par(20))
   for typed in ["99", ""] { enter(tab, "Par", typed) }

@@ -34,16 +34,6 @@ test "a test ride hangs no tile, and the work outlasts a reload and a visit to a
   expect tab.stored_keys(:local) == ["workshop"]
 }
 
-test "a setting that's refused gives its reason, and changes nothing" {
-  tab = open_workshop(corner())
-  set(tab, "Gate", 701)
-  expect toast(tab) == "The entrance and the gate have to be 100 to 700 cm down."
-  tab.paste("Name", "a".repeat(31))
-  expect toast(tab) == "A name can have up to 30 characters."
-  expect tab.value("Gate") == "140" and tab.value("Name") == "My Corner"
-  expect work_in(tab) == corner() and tab.is_disabled("Undo")
-}
-
 test "typing a name doesn't work the keys" {
   tab = open_workshop(corner())
   for key in ["r", "backspace"] { tab.press_in("Name", key) }

@@ -2,6 +2,7 @@
 import json
 import test_tabs { BrowserTab, css, open_blank_tab }
 import ./design { Design }
+import ./layout { Piece }
 import ./link { fragment_for }
 
 pub fn open_workshop(work: Design) -> BrowserTab {
@@ -12,9 +13,18 @@ pub fn open_workshop(work: Design) -> BrowserTab {
   tab
 }
 
+// Here a pixel is a centimeter.
+pub fn open_large(work: Design) -> BrowserTab {
+  tab = open_workshop(work)
+  tab.resize(1400, 904)
+  tab
+}
+
 pub fn work_in(tab: BrowserTab) -> Design {
   json.decode<Design>(tab.stored(:local, "workshop") else panic("the work has been saved"))
 }
+
+pub fn pieces_in(tab: BrowserTab) -> List<Piece> { work_in(tab).layout.pieces }
 
 pub fn enter(tab: BrowserTab, field: Str, text: Str) {
   tab.type(field, text)
