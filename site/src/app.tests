@@ -1,8 +1,8 @@
-import test_tabs { BrowserTab, css, open_tab, wait }
+import test_tabs { css, open_tab, wait }
 import ./levels
 import ./sample_yards { corner }
 import ./workshop_helpers { link_to }
-import ./page_helpers { Grip, clean_line, color_at, draw, hint_lines, is_in_view, is_red, is_white }
+import ./page_helpers { clean_line, color_at, draw, is_in_view, is_red, is_white }
 import ./vector { Vector }
 
 with test_tabs
@@ -14,52 +14,6 @@ test "the first yard shows its lumps and its bowls where they are" {
 
   // The bowl at (255, 465) has a radius of 42.
   expect is_white(color_at(tab, 216.0, 465.0)) and not is_white(color_at(tab, 210.0, 465.0))
-}
-
-fn front_wheel(tab: BrowserTab) -> (F64, F64) {
-  (ring, yard) = (tab.bounding_box(css(".handle")), tab.bounding_box(css(".yard")))
-  (radius, scale) = (ring.width / 2.0, 800.0 / yard.width)
-  ((ring.x + radius - yard.x) * scale, (ring.y + radius - yard.y) * scale)
-}
-
-fn trace_hint(number: Int, grip: Grip) -> List<Text> {
-  level = levels.all[number - 1]
-  tab = open_tab("/")
-  tab.resize(390, 800)
-  tab.set_reduced_motion(true)
-  tab.click("Yard {number}: {level.title}")
-  lines = hint_lines(level)
-  match grip {
-    :keeps_hold => draw(tab, lines.flat_map(line => line))
-    :presses_same_spot => for line in lines { draw(tab, line) }
-    :presses_wheel => for line in lines { draw(tab, [front_wheel(tab)] + line[2..]) }
-  }
-
-  tab.texts(css(".notice b, dialog h3"))
-}
-
-test "tracing the hint backs the bicycle into its bay, and earns a gilded tile" {
-  set_time_limit(4m)
-  expect trace_hint(9, Grip.all[each(0..3)]) == ["Gilded tile"]
-}
-
-test "tracing the hint backs the tandem into its bay, and earns a gilded tile" {
-  set_time_limit(4m)
-  expect trace_hint(10, Grip.all[each(0..3)]) == ["Gilded tile"]
-}
-
-test "tracing the hint backs the trailer into its bay, and earns a gilded tile" {
-  set_time_limit(4m)
-  expect trace_hint(11, Grip.all[each(0..3)]) == ["Gilded tile"]
-}
-
-test "the page fits a phone, where choosing a yard brings it into view" {
-  tab = open_tab("/")
-  tab.resize(320, 560)
-  tab.click("Yard 12: The Open Yard")
-  yard = tab.bounding_box(css(".yard"))
-  expect yard.y >= 0.0 and yard.y + yard.height <= 560.0
-  expect not tab.overflows_horizontally(css("html"))
 }
 
 test "a small phone that's held sideways shows the tile that a ride has made" {
@@ -169,21 +123,4 @@ test "every canvas has a pixel for each of the screen's, after any resize or zoo
   }
 
   expect stale == []
-}
-
-test "on the smallest phone, each way into the workshop or a made yard brings it into view" {
-  set_time_limit(2m)
-  tab = open_tab(link_to(corner()))
-  tab.resize(320, 480)
-  for (button, title) in [
-    ("Make a yard", "The Workshop"),
-    ("My Corner", "My Corner"),
-    ("Edit a copy", "The Workshop"),
-    ("Keep this yard", "My Corner"),
-  ] {
-    tab.scroll_by(css("html"), 0.0, 5000.0)
-    expect not is_in_view(tab, css(".yard"), 320, 480)
-    tab.click(button)
-    expect tab.texts(css("h2")) == [title] and is_in_view(tab, css(".yard"), 320, 480)
-  }
 }

@@ -1,4 +1,4 @@
-// What a player sees of the hint.
+// When the hint shows, what a player sees of it, and tracing it.
 import json
 import test_tabs { BrowserTab, TestColor, css, open_blank_tab, open_tab }
 import ./draft { draft_of }
@@ -6,11 +6,37 @@ import ./level { Level }
 import ./levels
 import ./sample_yards { delivery, kept }
 import ./workshop_helpers { link_to }
-import ./page_helpers { draw, hint_lines, pixels_per_centimeter }
+import ./page_helpers { Grip, draw, hint_lines, pixels_per_centimeter }
 import ./route { ride_along, stretches_of }
 import ./vector { Vector }
 
 with test_tabs
+
+// Whether there's chalk just to the right of this place.
+fn is_chalked(tab: BrowserTab, x: F64, y: F64) -> Bool {
+  scale = pixels_per_centimeter(tab)
+  [0.0, 6.0, 12.0].any(along => tab.color_at(css("#hint"), (x + along) * scale, y * scale).b > 210)
+}
+
+test "the hint is chalked on the first yard, and on others when it's asked for" {
+  tab = open_tab("/")
+  expect is_chalked(tab, 600.0, 140.0)
+  tab.click("Yard 2: Swing Wide")
+  expect not is_chalked(tab, 500.0, 658.0)
+  tab.click("Hint")
+  expect is_chalked(tab, 500.0, 658.0)
+  tab.press("h")
+  expect not is_chalked(tab, 500.0, 658.0)
+}
+
+test "the open yard's hint isn't offered for a tandem, which couldn't turn that tightly" {
+  tab = open_tab("/")
+  tab.click("Yard 12: The Open Yard")
+  tab.click("Hint")
+  expect is_chalked(tab, 330.0, 140.0)
+  tab.click("Tandem")
+  expect not is_chalked(tab, 330.0, 140.0) and tab.is_disabled("Hint")
+}
 
 // The colors that show at these places, through all of the yard's canvases.
 fn colors_seen(tab: BrowserTab, places: [Vector]) -> List<TestColor> {
@@ -105,4 +131,41 @@ test "a made yard's hint has the usual marks" {
   tab = open_tab(link_to(delivery()))
   tab.click("Hint")
   expect marks_missing(tab, kept(delivery()).level) == []
+}
+
+fn front_wheel(tab: BrowserTab) -> (F64, F64) {
+  (ring, yard) = (tab.bounding_box(css(".handle")), tab.bounding_box(css(".yard")))
+  (radius, scale) = (ring.width / 2.0, 800.0 / yard.width)
+  ((ring.x + radius - yard.x) * scale, (ring.y + radius - yard.y) * scale)
+}
+
+fn trace_hint(number: Int, grip: Grip) -> List<Text> {
+  level = levels.all[number - 1]
+  tab = open_tab("/")
+  tab.resize(390, 800)
+  tab.set_reduced_motion(true)
+  tab.click("Yard {number}: {level.title}")
+  lines = hint_lines(level)
+  match grip {
+    :keeps_hold => draw(tab, lines.flat_map(line => line))
+    :presses_same_spot => for line in lines { draw(tab, line) }
+    :presses_wheel => for line in lines { draw(tab, [front_wheel(tab)] + line[2..]) }
+  }
+
+  tab.texts(css(".notice b, dialog h3"))
+}
+
+test "tracing the hint backs the bicycle into its bay, and earns a gilded tile" {
+  set_time_limit(4m)
+  expect trace_hint(9, Grip.all[each(0..3)]) == ["Gilded tile"]
+}
+
+test "tracing the hint backs the tandem into its bay, and earns a gilded tile" {
+  set_time_limit(4m)
+  expect trace_hint(10, Grip.all[each(0..3)]) == ["Gilded tile"]
+}
+
+test "tracing the hint backs the trailer into its bay, and earns a gilded tile" {
+  set_time_limit(4m)
+  expect trace_hint(11, Grip.all[each(0..3)]) == ["Gilded tile"]
 }

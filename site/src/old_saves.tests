@@ -1,16 +1,18 @@
-// What was saved before a yard's lumps and bowls moved still has to open.
+// What earlier versions of the page saved and shared still has to open.
 import json
-import test_tabs { css, open_blank_tab }
+import test_tabs { css, open_blank_tab, open_tab }
 import ./draft { draft_of }
 import ./level { Level, bowl, lump }
 import ./levels
 import ./page_helpers { colors_from, distance, is_ivory, notice }
 import ./route { ride_along }
 import ./tile { pressed_from }
+import ./workshop_helpers { shelved }
 import ./yard { Yard }
 
 with test_tabs
 
+// The last puzzle, before its lumps and bowls moved.
 const old_level = Level {
   ..levels.all[10],
   par_meters: 21,
@@ -61,4 +63,41 @@ test "an unfinished ride from an earlier layout opens as far as a bowl that's no
   expect distance(tab) == length and notice(tab).starts_with("Crunch!") == is_stopped
   tab.press("backspace")
   expect distance(tab) != length and notice(tab) == ""
+}
+
+// These are what the page saved and copied before a maker could choose the par, so they mustn't be
+// written again.
+const old_shelf: Str = embed "before_par/shelf.json"
+const old_drafts: Str = embed "before_par/drafts.json"
+const old_work: Str = embed "before_par/workshop.json"
+const old_fragment: Str = embed "before_par/link.txt"
+
+test "a yard that was kept before par could be chosen has the same par, tile, unfinished ride and link" {
+  tab = open_blank_tab()
+  tab.store(:local, "shelf", old_shelf)
+  tab.store(:local, "drafts", old_drafts)
+  tab.visit("/")
+  tab.click("My Corner")
+  expect tab.is_visible("No longer than 11 m") and distance(tab) == "2.0 m"
+  expect tab.name_of(css(".shelf canvas")) == "Gilded tile of My Corner"
+  tab.click("Copy link")
+  expect tab.value("Link").cut('#').1 == old_fragment
+
+  tab.visit("/#{old_fragment}")
+  expect shelved(tab) == ["My Corner"] and distance(tab) == "2.0 m"
+  expect tab.stored(:local, "shelf") == old_shelf and tab.stored(:local, "drafts") == old_drafts
+}
+
+test "a link that was shared before par could be chosen opens with the same par in a fresh browser" {
+  tab = open_tab("/#{old_fragment}")
+  expect shelved(tab) == ["My Corner"] and tab.is_visible("No longer than 11 m")
+}
+
+test "work that was left in the workshop before par could be chosen is still there, with Par blank" {
+  tab = open_blank_tab()
+  tab.store(:local, "workshop", old_work)
+  tab.visit("/")
+  tab.click("Make a yard")
+  expect tab.value("Name") == "Half Done" and tab.value("Par") == "" and distance(tab) == "0.1 m"
+  expect tab.attribute("Tandem", "aria-pressed") == "true"
 }

@@ -2,10 +2,8 @@
 import math { tau }
 import test_tabs { BrowserTab, css, open_tab }
 import ./design { Design }
-import ./sample_yards { corner, largest }
-import ./workshop_helpers {
-  copied_fragment, enter, link_to, open_workshop, set, shelved, toast, work_in,
-}
+import ./sample_yards { corner }
+import ./workshop_helpers { copied_fragment, enter, open_workshop, set, shelved, toast, work_in }
 import ./page_helpers { clean_line, distance, draw }
 
 with test_tabs
@@ -144,11 +142,4 @@ test "a copy with the usual par is the same yard, and one with another has its o
     expect shelved(tab).size == 2 and tab.count(css(".shelf .tile")) == 1
     expect tab.is_visible("No longer than {par} m") and distance(tab) == length
   }
-}
-
-test "the largest yard opens from its link with a par of 99, and gives the same link back" {
-  set_time_limit(2m)
-  link = link_to(largest().with_par(99))
-  tab = open_tab(link)
-  expect tab.is_visible("No longer than 99 m") and "/#{copied_fragment(tab)}" == link
 }

@@ -1,9 +1,8 @@
-import test_tabs { BrowserTab, css, wait }
+import test_tabs { css }
 import ./design { Design }
-import ./layout { Layout }
-import ./sample_yards { bowl, bowls, corner, lump, lumps, with_piece }
+import ./sample_yards { bowl, corner, lump, with_piece }
 import ./workshop_helpers { open_large, open_workshop, pieces_in, set, toast, work_in }
-import ./page_helpers { distance, draw, hold, point_at, slide_to, touch }
+import ./page_helpers { distance, draw, hold, point_at, touch }
 
 with test_tabs
 

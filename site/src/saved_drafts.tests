@@ -105,3 +105,13 @@ test "a damaged draft costs neither the page nor its wall" {
   tab.press("up")
   expect distance(tab) == "0.1 m" and tab.is_visible("1 of 12 tiles")
 }
+
+test "an unfinished ride is still there after a look at another yard, and after a reload" {
+  tab = open_tab("/")
+  draw(tab, [(156.0, 620.0), (467.0, 620.0)])
+  tab.click("Yard 2: Swing Wide")
+  tab.click("Yard 1: The First Corner")
+  after_a_look = distance(tab)
+  tab.reload()
+  expect (after_a_look, distance(tab)) == ("3.0 m", "3.0 m")
+}

@@ -1,6 +1,6 @@
 // Links, from the page's side.
 import json
-import test_tabs { BrowserTab, css, open_blank_tab, open_tab, wait }
+import test_tabs { BrowserTab, css, open_blank_tab, open_tab }
 import ./design { Design }
 import ./levels
 import ./link { design_in }
@@ -99,6 +99,13 @@ test "the largest yard opens from its link, and gives the same link back" {
   tab = open_tab(link_to(largest()))
   expect shelved(tab) == [largest().name] and "/#{copied_fragment(tab)}" == link_to(largest())
   expect toast(tab) == "The link is copied."
+}
+
+test "the largest yard opens from its link with a par of 99, and gives the same link back" {
+  set_time_limit(2m)
+  link = link_to(largest().with_par(99))
+  tab = open_tab(link)
+  expect tab.is_visible("No longer than 99 m") and "/#{copied_fragment(tab)}" == link
 }
 
 test "a link is shown only with its own yard" {

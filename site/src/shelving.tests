@@ -99,12 +99,3 @@ test "the workshop isn't emptied if the shelf can't be saved" {
     expect tab.value("Name") == "My Corner" and distance(tab) == "9.9 m"
   }
 }
-
-test "a made yard has none of the puddles of the first yard, whose ground it shares" {
-  tab = open_workshop(corner())
-  tab.click("Keep this yard")
-  clay = tab.color_at(css("#ground"), 109.0, 470.0)
-  tab.click("Yard 1: The First Corner")
-  puddle = tab.color_at(css("#ground"), 109.0, 470.0)
-  expect clay.r - clay.b > 40 and puddle.r - puddle.b < 30
-}

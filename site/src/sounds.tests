@@ -104,3 +104,11 @@ test "another tab's work arrives silently, even if only its test ride is new" {
   draw(tab, clean_line)
   expect heard() == [:squelch(1), :squelch(2), :ring]
 }
+
+test "sound stays off after a reload" {
+  tab = open_tab("/")
+  expect tab.attribute("Sound", "aria-pressed") == "true"
+  tab.click("Sound")
+  tab.reload()
+  expect tab.attribute("Sound", "aria-pressed") == "false"
+}

@@ -1,6 +1,6 @@
 import json
 import test_tabs { BrowserTab, css, open_tab, role }
-import ./page_helpers { clean_line, distance, draw, hint_lines, scores, smudging_line }
+import ./page_helpers { clean_line, draw, hint_lines, scores, smudging_line }
 import ./route { ride_along }
 import ./tile { pressed_from }
 import ./wall { Wall }
@@ -50,13 +50,6 @@ test "two tabs share one wall, and a ride that was under way doesn't replace a b
   }
 }
 
-test "choosing the yard that's open doesn't wipe its ride" {
-  tab = open_tab("/")
-  draw(tab, [(156.0, 620.0), (267.0, 620.0)])
-  tab.click("Yard 1: The First Corner")
-  expect distance(tab) == "1.0 m"
-}
-
 test "a ride still gets its tile when nothing can be saved" {
   tab = open_tab("/")
   tab.set_storage_full(true)
@@ -89,16 +82,6 @@ test "in the open yard, a change of rig can be undone, and a longer ride's tile 
   expect tab.stored(:local, "wall") == shorter
   tab.click("Hang this one instead")
   expect tab.stored(:local, "wall") != shorter
-}
-
-test "an unfinished ride is still there after a look at another yard, and after a reload" {
-  tab = open_tab("/")
-  draw(tab, [(156.0, 620.0), (467.0, 620.0)])
-  tab.click("Yard 2: Swing Wide")
-  tab.click("Yard 1: The First Corner")
-  after_a_look = distance(tab)
-  tab.reload()
-  expect (after_a_look, distance(tab)) == ("3.0 m", "3.0 m")
 }
 
 const short_line: List<(F64, F64)> = [

@@ -1,6 +1,6 @@
 import test_tabs { css, open_tab }
 import ./sample_yards { corner }
-import ./workshop_helpers { open_workshop, set, toast, work_in }
+import ./workshop_helpers { open_workshop, set }
 import ./page_helpers { clean_line, distance, draw, notice }
 
 with test_tabs

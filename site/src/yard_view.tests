@@ -2,6 +2,8 @@ import test_tabs { BrowserTab, css, open_tab, wait }
 import ./page_helpers {
   color_at, distance, draw, is_blue, is_red, notice, point_at, scores, slide_to, touch,
 }
+import ./sample_yards { corner }
+import ./workshop_helpers { open_workshop }
 
 with test_tabs
 
@@ -149,4 +151,13 @@ test "steering turns the front wheel, and leaves the frame where it is" {
   expect frame.a == 255 and not is_blue(color_at(tab, 166.0, 610.0))
   for _ in 0..9 { tab.press("left") }
   expect color_at(tab, 120.0, 620.0) == frame and is_blue(color_at(tab, 166.0, 610.0))
+}
+
+test "a made yard has none of the puddles of the first yard, whose ground it shares" {
+  tab = open_workshop(corner())
+  tab.click("Keep this yard")
+  clay = tab.color_at(css("#ground"), 109.0, 470.0)
+  tab.click("Yard 1: The First Corner")
+  puddle = tab.color_at(css("#ground"), 109.0, 470.0)
+  expect clay.r - clay.b > 40 and puddle.r - puddle.b < 30
 }
