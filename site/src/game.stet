@@ -23,8 +23,7 @@ pub var ride = saved_drafts.last_synced
 pub var design: Design? = none
 pub live is_in_workshop = @design is not none
 
-// A tile takes its par and its place on the wall from the level, so the ride has to be in that
-// yard.
+// A tile takes its par and its rack from the level, so the ride has to be in that yard.
 tested claim Yard { ..@ride.yard, rig: @level.yard.rig } == @level.yard
 tested claim @ride.yard.rig == @level.yard.rig or @level.is_open_yard()
 
@@ -145,7 +144,7 @@ fn after_riding() {
 
 fn finish() {
   let_go()
-  if not @is_in_workshop { tiles.hang_and_show_ridden() }
+  tiles.hang_and_show_ridden()
 }
 
 // Forgets the last press on the yard, and any of its line that's still to be ridden.

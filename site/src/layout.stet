@@ -70,7 +70,9 @@ pub fn Layout.yard(self) -> Yard {
     gate: F64(@gate),
     bowls: @pieces.filter_map(piece => piece.as_bowl()),
     lumps: @pieces.filter_map(piece => piece.as_lump()),
-    is_made: true,
+    rounds_headings: true,
+    // A puddle would be taken for a piece.
+    has_puddles: false,
   }
 }
 

@@ -7,6 +7,9 @@ import ./rules { was_smudged }
 import ./vector { Vector }
 import ./yard { Bowl, Lump, Yard }
 
+// Where tiles hang. The wall has the twelve yards', and the shelf has the made ones'.
+pub type Rack = wall | shelf
+
 pub data Level {
   // Tiles are saved under this, so it mustn't change.
   key id: Text,
@@ -16,6 +19,8 @@ pub data Level {
   glaze_hue: Int,
   // The open yard has no par, and no stars to earn.
   par_meters: Size?,
+  // The workshop has none, since a test ride makes no tile.
+  rack: Rack? = :wall,
   yard: Yard,
   route: List<Leg>,
 }

@@ -38,6 +38,7 @@ pub fn workshop(design: Design) -> Level {
     tip: "Ride out of the gate, and then lay lumps on the tracks.",
     glaze_hue: 0,
     par_meters: min(design.par else max_meters, max_meters),
+    rack: none,
     yard: design.layout.yard(),
     route: [],
   }

@@ -102,6 +102,7 @@ fn level_for(design: Design, ride: Ride) -> Level {
     tip: "Its maker rode it in {meters(ride.centimeters())}, without a smudge. Hint shows how.",
     glaze_hue: Int(digest[16]) * 360 / 256,
     par_meters: design.par else usual_par(ride),
+    rack: :shelf,
     yard: ride.yard,
     route: route_of(ride),
   }

@@ -13,7 +13,7 @@ import ./sharpness
 import ./tile { Tile }
 import ./tiles
 import ./wall { is_better }
-import ./words { advice_for, meters }
+import ./words { advice_for }
 import ./yard { yard_size }
 import ./yards
 
@@ -49,7 +49,9 @@ action save_picture(tile: Tile, level: Level) {
   encoder = OffscreenCanvas(picture_pixels, picture_pixels)
   (encoder.get_context("2d") else panic("a canvas has a 2D context")).draw_image(canvas, 0, 0)
   picture = await encoder.convert_to_blob()
-  name = if level.yard.is_made { level.title } else { level.id }
+
+  // A made yard's id is only a digest.
+  name = if level.rack == :shelf { level.title } else { level.id }
   Files.download(File([picture], "{name}-tile.png", type: "image/png"))
 }
 
@@ -64,7 +66,7 @@ pub view TileDialog(tile: Tile, level: Level) {
     <TilePicture tile={tile} level={level}/>
     <div class="verdict">
       <h3>"{tile.finish().title} tile"</h3>
-      if level.is_open_yard() and saved_wall.wall.tiles.get(level.id) != tile {
+      if level.is_open_yard() and tiles.hung != tile {
         <HangOffer tile={tile}/>
       } else if level.is_open_yard() {
         <p>"There’s no other like it. It hangs on your wall until you choose to hang another."</p>
@@ -73,10 +75,8 @@ pub view TileDialog(tile: Tile, level: Level) {
         <ul class="scorecard" aria-label="Stars">
           <Stars level={level} marks={tile.marks} centimeters={tile.centimeters}/>
         </ul>
-        if tiles.hung is some(hung) and is_better(hung, tile) {
-          <p>
-            "Your better tile stays on the {if level.yard.is_made { "shelf" } else { "wall" }}."
-          </p>
+        if level.rack is some(rack) and tiles.hung is some(hung) and is_better(hung, tile) {
+          <p>"Your better tile stays on the {rack.name}."</p>
         }
       }
       if levels.after(level) is some(next) {

@@ -25,13 +25,14 @@ pub data Yard {
   gate: Opening,
   bowls: List<Bowl> = [],
   lumps: List<Lump> = [],
-  // Whether a player made it.
-  is_made: Bool = false,
+  // Whether each step's heading is rounded, so that a link can hold the ride exactly.
+  rounds_headings: Bool = false,
+  has_puddles: Bool = true,
 }
 
 // The heading that a line or a key gives the front wheel, when it points this way.
 pub fn Yard.heading_for(self, angle: F64) -> F64 {
-  if @is_made { on_nearest_notch(angle) } else { angle }
+  if @rounds_headings { on_nearest_notch(angle) } else { angle }
 }
 
 pub fn Yard.start(self) -> Pose { @rig.parked(Vector(wall_margin + 10.0, @entrance)) }

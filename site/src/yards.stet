@@ -16,8 +16,7 @@ pub var opening_count = 0
 tested claim if game.design is some(shown) and game.is_between_moves { shown == saved_work.work }
 
 // This tab or another may remove the yard that's open.
-live is_removed =
-  game.level.yard.is_made and not game.is_in_workshop and shelving.shelf.get(game.level.id) is none
+live is_removed = game.level.rack == :shelf and shelving.shelf.get(game.level.id) is none
 
 pub fn open(level: Level) {
   tiles.put_away()

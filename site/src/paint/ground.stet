@@ -17,8 +17,7 @@ pub fn paint_ground(pen: Pen, yard: Yard) {
   for _ in 0..24 { paint_broom_marks(pen, edit rng) }
   paint_grit(pen, edit rng)
 
-  // In a made yard, a puddle would be taken for a piece.
-  if not yard.is_made {
+  if yard.has_puddles {
     for _ in 0..6 { paint_puddle(pen, edit rng) }
   }
 
