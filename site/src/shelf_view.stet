@@ -7,6 +7,7 @@ import ./game
 import ./level { Level }
 import ./link { fragment_for }
 import ./made { Made }
+import ./rack_button { RackButton }
 import ./shelf { shelf_size }
 import ./shelving { Refusal }
 import ./tile { Tile }
@@ -24,23 +25,13 @@ pub view ShelfView() {
     </header>
     <div>
       for place in shelving.shelf.places key place.made.level.id {
-        <Place level={place.made.level} tile={place.tile}/>
+        level = place.made.level
+        <RackButton level={level} tile={place.tile} label={level.title}>
+          <small>{level.title}</small>
+        </RackButton>
       }
     </div>
   </nav>
-}
-
-view Place(level: Level, tile: Tile?) {
-  <button
-    class="plain"
-    aria-label={level.title}
-    aria-description={tile?.finish().title}
-    aria-current={level.id == game.level.id}
-    on.click={yards.open(level)}
-  >
-    if tile is some(hung) { <TilePicture tile={hung} level={level}/> }
-    <small>{level.title}</small>
-  </button>
 }
 
 // What can be done with the made yard that's open.

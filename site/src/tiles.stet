@@ -11,7 +11,7 @@ pub live hung = hung_for(game.level)
 // The tile that's being looked at close up.
 pub var shown: Tile? = none
 
-pub fn hung_for(level: Level) -> Tile? {
+fn hung_for(level: Level) -> Tile? {
   match try level.rack {
     :wall => saved_wall.wall.tiles.get(level.id)
     :shelf => shelving.shelf.get(level.id)?.tile

@@ -3,6 +3,7 @@ import icons { Icon }
 import ./game
 import ./level { Level }
 import ./levels
+import ./rack_button { RackButton }
 import ./saved_wall
 import ./tile_view { TilePicture }
 import ./tiles
@@ -21,27 +22,20 @@ pub view WallView() {
       }
     </header>
     <div>
-      for index, level in levels.all { <Place number={index + 1} level={level}/> }
+      for index, level in levels.all { <NumberedYard number={index + 1} level={level}/> }
     </div>
   </nav>
 }
 
-view Place(number: Int, level: Level) {
+view NumberedYard(number: Int, level: Level) {
   live tile = saved_wall.wall.tiles.get(level.id)
 
-  <button
-    class="plain"
-    aria-label="Yard {number}: {level.title}"
-    aria-description={@tile?.finish().title}
-    aria-current={level.id == game.level.id}
-    on.click={yards.open(level)}
-  >
-    if @tile is some(tile) {
-      <TilePicture tile={tile} level={level}/>
-      <span class="yard-number">"{number}"</span>
-    } else {
+  <RackButton level={level} tile={@tile} label="Yard {number}: {level.title}">
+    if @tile is none {
       <b>"{number} "</b>
       <small>{level.title}</small>
+    } else {
+      <span class="yard-number">"{number}"</span>
     }
-  </button>
+  </RackButton>
 }
