@@ -4,14 +4,11 @@ import icons { Icon }
 import widgets/dialog
 import widgets/toasts
 import ./game
-import ./level { Level }
 import ./link { fragment_for }
 import ./made { Made }
 import ./rack_button { RackButton }
 import ./shelf { shelf_size }
 import ./shelving { Refusal }
-import ./tile { Tile }
-import ./tile_view { TilePicture }
 import ./tiles
 import ./yards
 

@@ -5,7 +5,6 @@ import ./level { Level }
 import ./levels
 import ./rack_button { RackButton }
 import ./saved_wall
-import ./tile_view { TilePicture }
 import ./tiles
 import ./yards
 
