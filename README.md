@@ -1,18 +1,43 @@
 # The Back Wheel's Story
 
-A puzzle in a potter's yard. You draw where a bicycle's front wheel goes, and its back wheel cuts
-the corners. Roll each lump of clay with the wheel that it's marked for, miss the bowls, and leave
-by the gate. The ride is then pressed into a tile, which hangs on your wall and can be saved as a
-picture. Eleven yards bring in a tandem, a trailer and reversing, and the twelfth is for doodling.
-You can also make yards of your own, and swap them by link, with no server.
+This is a puzzle game for the browser, set in a potter's yard. You draw where a bicycle's front wheel
+goes, and its back wheel cuts the corners. You roll each lump of clay with the wheel that it's marked
+for, miss the bowls, and leave by the gate. The ride is then pressed into a tile, which hangs on your
+wall and can be saved as a picture.
 
-It's written in Stet, whose pages are experimental. It has only been tried in Chromium.
+Eleven yards are puzzles, which bring in a tandem, a trailer and reversing. The twelfth is the open
+yard, which is for doodling. You can also make yards of your own, and swap them by link. The game has
+no server, and saves everything in your browser.
 
-    stet run --watch    # serves the page, and prints its address
-    stet prove          # proves the claims
-    stet test           # runs the tests, many of which need Chromium
-    stet test --scripts # also opens links side by side, in the built site
-    stet release        # writes the site to site/dist
+## How to run it
+
+The game is written in Stet, whose pages are experimental, and it has only been tried in Chromium. You
+need `stet`, and node 22.15 or later. Run this command in the project's top folder.
+
+    stet run
+
+It serves the page until you stop it, and prints the page's address.
+
+    Open http://127.0.0.1:8080
+
+Open that address. On a first visit it shows The First Corner, where you can earn the best tile with
+the arrow keys alone. Press them as each row says, and check the length on the scorecard beside the
+yard. If you miscount, press R to start over.
+
+| First steer | Then pedal | The ride is then |
+|-|-|-|
+| | Up, 20 times | 2.0 m |
+| Left, 9 times | Up, 21 times | 4.1 m |
+| Right, 9 times | Up, 25 times | 6.6 m |
+| Right, 9 times | Up, 16 times | 8.2 m |
+| Left, 9 times | Up, 19 times | 10.0 m |
+
+The back wheel presses both lumps, and the last press takes the bicycle out of the gate. A dialog then
+shows your **Gilded tile**, which is hanging on your wall when you close it. You can earn the same with
+a mouse or a finger, by dragging the front wheel along the white dashes.
+
+To put the game on a site, run `stet release`, which writes it to site/dist. Serve that by https or
+from localhost, since the page needs one of those for the locks that [links](#links) rely on.
 
 ## How to play
 
@@ -184,9 +209,10 @@ for **Copy link**, **Edit a copy** and **Remove**.
 
 ## What's proved
 
-The proofs cover the rules, which work on the ride, the wall and the shelf that one tab holds. That
-the page uses those rules, shows their answers, and saves and loads them is only tested, unless a
-line below says otherwise. So no proof says that saved work is safe.
+`stet prove` proves the claims in the code, for every input. The proofs cover the rules, which work
+on the ride, the wall and the shelf that one tab holds. That the page uses those rules, shows their
+answers, and saves and loads them is only tested, unless a line below says otherwise. So no proof
+says that saved work is safe.
 
 ### Rides
 
@@ -265,57 +291,82 @@ in the rest of the page.
 
 ## What's only tested
 
-- The tracks agree with the exact tractrix, and with the circles that Pythagoras gives.
-- Where a ride starts, and that in the twelve yards no wheel starts in a bowl or on a lump.
-- That exact and shaky tracings of each hint earn both stars, and that three of the hints back into
-  a bay. No test says that a bay's lump can't be reached without reversing.
-- The open yard has no lumps to smudge.
-- Which way a drawn line or a key sends the front wheel, and that a press finds the nearest track.
-- That an unfinished ride is saved, and comes back exactly as it was.
-- That the yard and the tile are in view and sharp, in windows from 320 by 480 or 568 by 280 up.
-- That a notice is off the yard, and in view whenever the whole yard is.
-- That the page keeps a ride with its own level, and hangs its tile when it finishes.
-- When the offer to replace a tile shows, that it waits for its button, where the focus is, and that
-  the page changes the saved wall in no other way.
-- That the test ride that's shown is exactly the one that's saved, kept and shared.
-- That the workshop shows the saved work between moves, and that no move replaces another tab's.
-- That a yard comes back from its link and its save, with its par, that a damaged link is noticed,
-  and that the largest yard takes under 6,000 characters of a link. The rest is left for the page's
-  address.
-- That a yard from before par could be chosen keeps its par, tile, unfinished ride and link. The test
-  opens what that version saved and shared, which is in site/src/before_par.
-- What **Par** accepts, that typing the usual par makes the very same yard as a blank, and that
-  **Edit a copy** brings the par along.
-- That links which are opened together each end with their yard or a message. test/links_together.mjs
-  opens them in real tabs.
-- That drawing through every point of a made yard's hint repeats its maker's ride.
-- That making, opening and removing a yard leave the wall, the workshop and other yards' unfinished
-  rides alone, and that a removed yard's ride goes with it.
-- That a press which comes straight from a refused entry keeps and lays nothing.
-- Which reason is given for a refusal, and when **Edit a copy** asks.
-- The rest of the page: drawing, touch, the keys, Undo, saving, two tabs, what the scorecard and the
-  notices show, and sample pixels of the yard, the hint and the tile.
+`stet test` runs the tests, many of which need Chromium. `stet test --scripts` also runs
+test/links_together.mjs, which opens links side by side in real tabs of the built site. The tests check
+each of these on examples, and no proof covers them.
 
-The tests check which sounds are made and when, but not how they sound.
+### Rides and yards
+
+- The tracks agree with the exact tractrix, and with the circles that Pythagoras gives.
+- A ride starts where it should, and in the twelve yards no wheel starts in a bowl or on a lump.
+- A drawn line or a key sends the front wheel the right way, and a press finds the nearest track.
+- Exact and shaky tracings of each hint earn both stars, and three of the hints back into a bay. No
+  test says that a bay's lump can't be reached without reversing.
+- Drawing through every point of a made yard's hint repeats its maker's ride.
+- The open yard has no lumps to smudge.
+- The example above earns its gilded tile.
+
+### Making and sharing a yard
+
+- The test ride that's shown is exactly the one that's saved, kept and shared.
+- **Par** accepts what the rules say, typing the usual par makes the very same yard as a blank, and
+  **Edit a copy** brings the par along.
+- Each refusal gives the right reason. A press that comes straight from a refused entry keeps no yard,
+  and lays no piece that needs a field's number.
+- **Edit a copy** asks before it replaces other work.
+- A yard comes back from its link and its save with its par, and a damaged link is noticed. The largest
+  yard takes under 6,000 characters of a link, which leaves the rest for the page's address.
+- Links that are opened together each end with their yard or a message.
+
+### Saving
+
+- An unfinished ride is saved, and comes back exactly as it was.
+- The page keeps a ride with its own level, and hangs its tile when it finishes.
+- The offer to replace a tile shows when it should, waits for its button, and doesn't take the focus.
+  The page changes the saved wall in no other way.
+- The workshop shows the saved work between moves, and no move replaces another tab's.
+- Making, opening and removing a yard leave the wall, the workshop and other yards' unfinished rides
+  alone, and a removed yard's ride goes with it.
+- A yard from before par could be chosen keeps its par, tile, unfinished ride and link. The test opens
+  what that version saved and shared, which is in site/src/before_par.
+
+### The page
+
+- The yard and the tile are in view and sharp, in windows from 320 by 480 or 568 by 280 up.
+- A notice is off the yard, and in view whenever the whole yard is.
+- Drawing, touch, the keys, Undo and two tabs work as the rules say, and the scorecard and the notices
+  show the right things.
+- Sample pixels of the yard, the hint and the tile have the right colors.
+- The right sounds are made at the right times. No test hears how they sound.
 
 ## The code
 
-The page is in site/src, and test/ has the one test that's a script.
+The page is in site/src, and begins at app.stet. `stet run --watch` serves it afresh after each edit.
 
 | Part | Files |
 |-|-|
 | The rules | vector, trailing, rig, yard, ride, line, level, tile, wall, draft |
-| The rules of made yards | layout, notch, design, made, link, shelf |
+| The rules of made yards | layout, fault, notch, design, made, link, shelf |
 | What the claims measure by, and lemmas | rules, layout_rules, trailing_lemmas |
 | The yards and their hints | levels, levels/, route |
-| The state | game, sounds, workshop, pieces, shelving, turns |
-| The views | app, yard_view, notice, tile_view, wall_view, workshop_view, shelf_view, scorecard, controls, help, words |
+| The state of play | game, undoing, yards, tiles, hints, sounds |
+| The state of the workshop | workshop, pieces, entries |
+| The saves | saved_wall, saved_drafts, saved_work, shelving, turns |
+| The views | app, yard_view, notice, tile_view, wall_view, shelf_view, rack_button, workshop_view, uncovered_button, scorecard, controls, help, words |
 | Painting on the canvas | paint/, sharpness |
 
-It uses Stet's look, icons, dialog, toasts, shortcuts and extra/undo. It leaves these parts out.
+In the code, a *design* is a made yard's name, layout, test ride and par, and the *work* is the design
+that the workshop has saved. A yard is *kept* when it's put on the shelf. The wall and the shelf are the
+two *racks*. A *draft* is what's saved of an unfinished ride, and a *move* is one step of Undo.
 
-- **toasts** for the reason for a stop, since that has to stay up until it's dealt with, and keep
-  clear of the yard.
-- **tabs,** since the wall is a grid, and the arrow keys ride the bicycle.
-- **zoomable,** since the whole yard is always in view, and a drag draws.
-- **tooltips** and **menus,** since the few buttons are all in sight, and say what they do.
+The tests of x.stet are in x.tests. Three subjects span several files, and have par.tests,
+sharing.tests and old_saves.tests. The tests share what's in sample_yards.tests, ride_helpers.tests,
+page_helpers.tests and workshop_helpers.tests.
+
+The page uses Stet's look, icons, dialog, toasts, shortcuts and extra/undo. It leaves these parts out.
+
+- The reason for a stop isn't one of the **toasts**, since it has to stay up until it's dealt with, and
+  keep clear of the yard.
+- The wall doesn't use **tabs**, since it's a grid, and the arrow keys ride the bicycle.
+- The yard isn't **zoomable**, since all of it is always in view, and a drag draws.
+- There are no **tooltips** or **menus**, since the few buttons are all in sight, and say what they do.

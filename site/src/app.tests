@@ -2,10 +2,30 @@ import test_tabs { css, open_tab, wait }
 import ./levels
 import ./sample_yards { corner }
 import ./workshop_helpers { link_to }
-import ./page_helpers { clean_line, color_at, draw, is_in_view, is_red, is_white }
+import ./page_helpers { clean_line, color_at, distance, draw, is_in_view, is_red, is_white }
 import ./vector { Vector }
 
 with test_tabs
+
+test "the example in README.md earns the first yard's gilded tile" {
+  set_time_limit(4m)
+  tab = open_tab("/")
+  for (key, presses, pedals, length) in [
+    ("left", 0, 20, "2.0 m"),
+    ("left", 9, 21, "4.1 m"),
+    ("right", 9, 25, "6.6 m"),
+    ("right", 9, 16, "8.2 m"),
+    ("left", 9, 19, "10.0 m"),
+  ] {
+    for _ in 0..presses { tab.press(key) }
+    for _ in 0..pedals { tab.press("up") }
+    expect distance(tab) == length
+  }
+
+  expect tab.texts(css("dialog h3")) == ["Gilded tile"]
+  tab.click("Close")
+  expect tab.name_of(css(".wall canvas")) == "Gilded tile of The First Corner"
+}
 
 test "the first yard shows its lumps and its bowls where they are" {
   tab = open_tab("/")
