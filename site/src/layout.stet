@@ -43,8 +43,17 @@ pub fn Piece.as_bowl(self) -> Bowl? {
   Bowl { center: @center(), radius: F64(radius) }
 }
 
+// The proofs about a kept yard need to know that `Layout.fault` returns. These loose bounds show
+// that its sums can't overflow.
+spec fn is_small(piece: Piece) -> Bool {
+  0 <= piece.x <= 800 and 0 <= piece.y <= 800 and 0 <= piece.radius() <= 60
+}
+
 // Two pieces may touch.
 fn Piece.overlaps(self, other: Piece) -> Bool {
+  proved require is_small(self), is_small(other)
+  claim never panics
+
   (across, down, reach) = (@x - other.x, @y - other.y, @radius() + other.radius())
   across * across + down * down < reach * reach
 }
@@ -92,6 +101,7 @@ pub fn Layout.fault(self) -> Fault? {
   yard = @yard()
   for i, piece in @pieces {
     invariant every earlier in @pieces[..i] { layout_rules.fits(earlier, @rig, yard.start()) }
+    invariant every earlier in @pieces[..i] { is_small(earlier) }
 
     if piece.fault_in(yard) is some(fault) { return fault }
     if @pieces[..i].any(earlier => piece.overlaps(earlier)) { return :overlap }
@@ -101,6 +111,8 @@ pub fn Layout.fault(self) -> Fault? {
 }
 
 fn Piece.fault_in(self, yard: Yard) -> Fault? {
+  claim never panics
+  claim if result is none { is_small(self) }
   claim (result is none) == layout_rules.fits(self, yard.rig, yard.start())
 
   radius = @radius()
